@@ -1,0 +1,17 @@
+# Notes
+
+## Open questions
+- **Does an exception end a territory's grace shares?** The spec says both that an exception beats any territory and that a departing representative keeps a share. We took the first as the stronger: from the day an account is named, nobody earns on it through a territory, not even a grace share. Someone who loses an *exception* does keep a grace share.
+- **How large is the share, and how does it shrink?** The spec doesn't say. Each redraw sets its own terms, and the default is 50%, falling evenly to nothing over 90 days.
+- **Can several people hold one territory at once?** We assumed not. A person may hold several territories.
+- **Can a deal that was closed by mistake be reopened?** We assumed not, since commission may have been paid on it. There are no refunds or corrections yet.
+- **Who may see a deal's credits?** Everyone who's signed in, so that an argument can be settled by looking. Targets are private to their holder and the administrators.
+
+## Rules that must always hold
+1. A deal's credits add up to its value to the cent, and what nobody owns is shown as unassigned.
+2. If an account is named for me, no territory takes any of its deals from me.
+3. The previous representative only gets a share of deals that were opened before the handover. That share never grows, and it ends with the grace period.
+4. No account is in two territories on the same day.
+5. Once a deal is won, its credits never change, and no later redraw contradicts them.
+6. I carry a territory's target only for the days that I held it, and the shares of a target add up to it to the cent.
+7. A preview changes nothing, and shows what publishing the same redraw would do.
