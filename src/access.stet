@@ -1,0 +1,48 @@
+// Who is calling, and which rows they may reach. A statement takes each table from one of these
+// functions, so a write needs an administrator in hand.
+
+import json { Json }
+import keys
+import sql { Row }
+import server/auth
+import server/http { Staff }
+import server/tables
+
+// ## Callers
+
+// In order of rank, since the library knows a role by its number.
+pub type Role = representative | admin
+pub Role is Json
+pub Role is Row
+
+pub type Admin = Staff<Text>
+
+// The first migration adds this person.
+const first_admin_id: Str = "1"
+
+data TokenOwner is Row { id: Int, role: Role }
+
+// The first administrator's token is a setting. Every other is stored, as its hash.
+pub fn sign_in(request: http.SignInRequest, admin_token: keys.Key) -> auth.SignIn<Text> {
+  proof = auth.verify_key("ADMIN_TOKEN", request.bearer(), admin_token) catch e {
+    return auth.key_unavailable(e)
+  }
+
+  if proof is not none {
+    return auth.by_proof_lookup(proof, _ => :found(copy first_admin_id, Int(Role.admin)))
+  }
+
+  auth.by_hash(request.bearer(), hash => {
+    owner = People.whole().find_by_token<TokenOwner>("token_hash", hash) else return :unknown
+    :found("{owner.id}", Int(owner.role))
+  })
+}
+
+// ## Tables
+
+type Editable<T: sql.Named> = sql.Writable<T, sql.Everyone>
+
+pub type People {}
+People is tables.Shared { name = "person" }
+
+pub fn edit_people(_: Admin) -> Editable<People> { People.rows() }
