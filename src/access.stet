@@ -5,7 +5,7 @@ import json { Json }
 import keys
 import sql { Row }
 import server/auth
-import server/http { Staff }
+import server/http { SignedIn, Staff }
 import server/tables
 
 // ## Callers
@@ -15,6 +15,7 @@ pub type Role = representative | admin
 pub Role is Json
 pub Role is Row
 
+pub type User = SignedIn<Text>
 pub type Admin = Staff<Text>
 
 // The first migration adds this person.
@@ -45,4 +46,5 @@ type Editable<T: sql.Named> = sql.Writable<T, sql.Everyone>
 pub type People {}
 People is tables.Shared { name = "person" }
 
+pub fn people() -> sql.Rows<People> { People.rows().read_only() }
 pub fn edit_people(_: Admin) -> Editable<People> { People.rows() }

@@ -1,5 +1,7 @@
 // The small types that the rules and the API share. Each range is tested where a value comes in.
 import unicode
 
+pub type PersonId = distinct Int
+
 pub type Name = Text
   where it.char_count() <= 100 and not unicode.trim(it).is_empty(), "must have 1 to 100 characters"
