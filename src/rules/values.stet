@@ -5,3 +5,6 @@ pub type PersonId = distinct Int
 
 pub type Name = Text
   where it.char_count() <= 100 and not unicode.trim(it).is_empty(), "must have 1 to 100 characters"
+
+// A deal's value or a target, up to ten billion in the company's currency.
+pub type Cents = Int where 0 <= it <= 1_000_000_000_000

@@ -1,0 +1,30 @@
+// Calendar days, which the rules count with and the API shows as dates.
+import time { Date }
+
+// The days since 1970 of the years 1 to 9999. Postgres has no year 0.
+pub type DayNumber = Int where -719_162 <= it <= 2_932_896
+
+pub data Day { number: DayNumber }
+pub Day is Ordered
+
+pub Day is Shown {
+  fn text(self) -> Text { "{Date.from_day_number(@number)}" }
+}
+
+pub Day is FromText {
+  misfit = "must be a date, such as 2027-03-01"
+  fn read(text: Str) -> Day? {
+    Day { number: try DayNumber.of((try Date.read(text)).day_number()) }
+  }
+}
+
+pub fn Day.days_since(self, earlier: Day) -> Int { @number - earlier.number }
+
+// The day in UTC.
+pub fn day_of(moment: Moment) -> Day { Day { number: time.date(moment).day_number() } }
+
+expect Day.read("1970-01-02") == Day { number: 1 }
+expect Day.read("0000-12-31") is none and Day.read("2027-02-29") is none
+expect "{Day { number: -719_162 }}" == "0001-01-01"
+
+test "a day reads back" (day: Day) { expect Day.read("{day}") == day }
