@@ -12,7 +12,24 @@ pub data Tenure { starts_on: Day, owner: Owner?, grace: Grace }
 
 // Before its first tenure, an account has no owner.
 pub data Timeline { tenures: List<Tenure> }
-  where every i in 1..tenures.size { tenures[i - 1].starts_on < tenures[i].starts_on }
+  where every i in 0..tenures.size {
+    every j in 0..i { tenures[j].starts_on < tenures[i].starts_on }
+  }
+
+// Whether `owner` has the account on `day`.
+spec fn Timeline.is_owned_by(self, owner: Owner?, day: Day) -> Bool {
+  owner == @tenures.last_where(tenure => tenure.starts_on <= day)?.owner
+}
+
+// Whether `former` lost the account on `day`, to someone else or to nobody, with this much grace.
+spec fn Timeline.has_handover(self, former: Owner, day: Day, grace_days: Int) -> Bool {
+  any at in 1..@tenures.size {
+    @tenures[at].starts_on == day
+      and @tenures[at - 1].owner == former
+      and @tenures[at].owner?.person_id != former.person_id
+      and @tenures[at].grace.days >= grace_days
+  }
+}
 
 pub data Sale { value: Cents, opened_on: Day, closed_on: Day }
 
@@ -27,6 +44,35 @@ data Stake { former: Owner, handed_over_on: Day, grace: Grace, held: Cents }
 
 fn Stake.worth(self, day: Day) -> Cents { @grace.share(@held, @handed_over_on, day) }
 
+proof fn stakes_only_shrink(stakes: [Stake], earlier: Day, later: Day) {
+  require earlier <= later, every stake in stakes { stake.handed_over_on <= earlier }
+  claim stakes.sum(stake => stake.worth(later)) <= stakes.sum(stake => stake.worth(earlier))
+
+  prove every stake in stakes { stake.worth(later) <= stake.worth(earlier) } by {
+    grace.share_never_grows(stake.grace, stake.held, stake.handed_over_on, earlier, later)
+  }
+
+  sum_le(stakes, stake => stake.worth(later), stake => stake.worth(earlier))
+}
+
+// What's left of `value` after these parts are taken from it.
+fn left_after(value: Cents, parts: [Cents]) -> Cents {
+  proved require parts.sum() <= value
+  claim never panics
+  claim result == value - parts.sum()
+
+  var left = value
+  for at, part in parts {
+    invariant left == value - parts[..at].sum()
+
+    prove parts[at + 1..].sum() >= 0
+    prove parts.sum() == parts[..at].sum() + part + parts[at + 1..].sum()
+    left -= part
+  }
+
+  left
+}
+
 fn is_named(owner: Owner?) -> Bool { owner is some(Owner { basis: :exception, .. }) }
 
 // Whether `former` keeps a stake in a deal when `next` begins.
@@ -38,8 +84,18 @@ pub fn Timeline.split(self, sale: Sale) -> Split {
   // The credits add up to the deal's value. Their type says that none is negative.
   claim result.shares.sum(share => share.cents) + result.rest == sale.value
 
-  // Only a deal that was open at a handover earns a share.
+  // In particular, the grace shares never come to more than the deal is worth.
+  claim never panics
+
+  claim @is_owned_by(result.owner, sale.closed_on)
+
+  // A share only goes to someone who handed the account over while the deal was open, and only
+  // during that handover's grace period.
   claim every share in result.shares { sale.opened_on < share.handed_over_on <= sale.closed_on }
+  claim every share in result.shares {
+    days_passed = sale.closed_on.days_since(share.handed_over_on)
+    @has_handover(share.former, share.handed_over_on, days_passed + 1)
+  }
 
   // Nobody earns through a territory on an account that's named for someone.
   claim if is_named(result.owner) {
@@ -47,12 +103,30 @@ pub fn Timeline.split(self, sale: Sale) -> Split {
   }
 
   var owner: Owner? = none, stakes = List<Stake>()
-  for tenure in @tenures {
+  spec var as_of = Day { number: -719_162 }
+  for at, tenure in @tenures {
+    invariant if at == 0 {
+      owner is none and stakes.is_empty()
+    } else {
+      owner == @tenures[at - 1].owner and as_of == @tenures[at - 1].starts_on
+    }
+
+    invariant as_of <= sale.closed_on
+    invariant every stake in stakes { sale.opened_on < stake.handed_over_on <= as_of }
+    invariant every stake in stakes {
+      @has_handover(stake.former, stake.handed_over_on, stake.grace.days)
+    }
+
+    invariant stakes.sum(stake => stake.worth(as_of)) <= sale.value
+
     day = tenure.starts_on
     if day > sale.closed_on { break }
 
+    proof stakes_only_shrink(stakes, as_of, day)
+    spec as_of = day
+
     if owner is some(former) and earns_grace(former, tenure, sale.opened_on) {
-      held = sale.value - stakes.sum(stake => stake.worth(day))
+      held = left_after(sale.value, stakes.map(stake => stake.worth(day)))
       stakes.push(Stake { former, handed_over_on: day, grace: tenure.grace, held })
     }
 
@@ -60,6 +134,7 @@ pub fn Timeline.split(self, sale: Sale) -> Split {
     owner = tenure.owner
   }
 
+  proof stakes_only_shrink(stakes, as_of, sale.closed_on)
   shares = stakes
     .map(stake => GraceShare {
       former: stake.former,
@@ -67,5 +142,5 @@ pub fn Timeline.split(self, sale: Sale) -> Split {
       cents: stake.worth(sale.closed_on),
     })
     .filter(share => share.cents > 0)
-  Split { rest: sale.value - shares.sum(share => share.cents), shares, owner }
+  Split { rest: left_after(sale.value, shares.map(share => share.cents)), shares, owner }
 }
