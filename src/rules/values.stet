@@ -2,6 +2,7 @@
 import unicode
 
 pub type PersonId = distinct Int
+pub type AccountId = distinct Int
 
 pub type Name = Text
   where it.char_count() <= 100 and not unicode.trim(it).is_empty(), "must have 1 to 100 characters"

@@ -1,0 +1,45 @@
+import ./samples { account_in, first_map, plan_of }
+
+fn owners(redraws: [Str], account: Account) -> List<Text> {
+  plan_of(redraws).timeline(account).tenures.map(tenure => match tenure.owner {
+    none => "{tenure.starts_on} nobody"
+    some(Owner { person_id, basis: :exception }) => "{tenure.starts_on} {person_id} by name"
+    some(Owner { person_id, basis: :territory(name) }) => "{tenure.starts_on} {person_id} in {name}"
+  })
+}
+
+test "an account follows its region into another territory, and its neighbors stay" {
+  moved = `
+    {"starts_on":"2027-02-01","territories":[{"name":"West","covers":{"regions":["ca"]}},
+     {"name":"East","covers":{"regions":["ny","nv"]}}]}
+    `
+  expect owners([first_map, moved], account_in("nv"))
+    == ["2027-01-01 1 in West", "2027-02-01 2 in East"]
+  expect owners([first_map, moved], account_in("ca")) == ["2027-01-01 1 in West"]
+  expect owners([first_map, moved], account_in("tx")).is_empty()
+}
+
+test "an exception beats the territory until it's lifted, whoever holds that" {
+  redraws: List<Str> = [
+    first_map,
+    `{"starts_on":"2027-02-01","exceptions":[{"account_id":1,"person_id":3}]}`,
+    `{"starts_on":"2027-04-01","exceptions":[{"account_id":1,"person_id":null}]}`,
+    `{"starts_on":"2027-03-01","assignments":[{"territory":"West","person_id":4}]}`,
+  ]
+  expect owners(redraws, account_in("ca"))
+    == ["2027-01-01 1 in West", "2027-02-01 3 by name", "2027-04-01 4 in West"]
+}
+
+test "a retired territory comes back vacant" {
+  redraws: List<Str> = [
+    first_map,
+    `{"starts_on":"2027-02-01","retired":["East"]}`,
+    `{"starts_on":"2027-03-01","territories":[{"name":"East","covers":{"regions":["ny"]}}]}`,
+  ]
+  expect owners(redraws, account_in("ny")) == ["2027-01-01 2 in East", "2027-02-01 nobody"]
+}
+
+test "the later of two redraws on one day wins, and leaves no trace of the other" {
+  corrected = `{"starts_on":"2027-01-01","assignments":[{"territory":"West","person_id":5}]}`
+  expect owners([first_map, corrected], account_in("ca")) == ["2027-01-01 5 in West"]
+}

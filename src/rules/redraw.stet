@@ -1,0 +1,28 @@
+// What an administrator publishes: changes to the map that all take effect on one day. Whatever a
+// redraw doesn't mention stays as it was.
+import json { Json }
+import sql { Row }
+import ./calendar { Day }
+import ./grace { Grace }
+import ./scope { Scope }
+import ./values { AccountId, Name, PersonId }
+
+// A new territory, or new borders for the one that has this name.
+pub data Territory is Json, Row { name: Name, covers: Scope }
+
+// With no person, the territory is vacant.
+pub data Assignment is Row { territory: Name, person_id: PersonId? }
+pub Assignment is Json { writes_null = true }
+
+// With no person, the account goes back to its territory.
+pub data Exception is Row { account_id: AccountId, person_id: PersonId? }
+pub Exception is Json { writes_null = true }
+
+pub data Redraw is Json {
+  starts_on: Day,
+  grace: Grace = Grace {},
+  territories: List<Territory> = [],
+  retired: List<Name> = [],
+  assignments: List<Assignment> = [],
+  exceptions: List<Exception> = [],
+}
