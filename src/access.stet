@@ -48,3 +48,9 @@ People is tables.Shared { name = "person" }
 
 pub fn people() -> sql.Rows<People> { People.rows().read_only() }
 pub fn edit_people(_: Admin) -> Editable<People> { People.rows() }
+
+pub type Accounts {}
+Accounts is tables.Shared { name = "account" }
+
+pub fn accounts() -> sql.Rows<Accounts> { Accounts.rows().read_only() }
+pub fn edit_accounts(_: Admin) -> Editable<Accounts> { Accounts.rows() }

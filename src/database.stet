@@ -21,5 +21,16 @@ pub Migrations is db.Schema {
         insert into person (name, role) values ('admin', 'admin')
         """,
     ),
+    db.step(
+      "create_account",
+      """
+        create table account (
+          id bigserial primary key,
+          name text not null,
+          region text not null,
+          industry text not null,
+          employees bigint not null check (employees >= 0))
+        """,
+    ),
   ]
 }

@@ -37,3 +37,9 @@ pub fn add_representative(name: Str) -> Int {
 pub fn signed_in(person_id: Int) -> TestClient {
   with_token("person {person_id}", admin().post("/people/{person_id}/token", "").text_at("token"))
 }
+
+pub fn add_account(region: Str, industry: Str = "Tech", employees: Int = 50) -> Int {
+  profile =
+    json.object().put("region", region).put("industry", industry).put("employees", employees)
+  add("/accounts", json.object().put("name", "Acme").object("profile", profile).finish())
+}

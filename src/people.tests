@@ -3,7 +3,7 @@ import server/scenarios { anonymous }
 import ./fixtures { add_representative, admin, signed_in, with_server }
 
 with scenarios
-with Keys, keys.KeyChecks = fixtures.server_keys()
+with keys.Keys, keys.KeyChecks = fixtures.server_keys()
 
 test "an administrator adds a person, who needs a name" {
   with_server(() => {

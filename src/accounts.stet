@@ -1,0 +1,31 @@
+// The customers that deals are made with.
+import json { Json }
+import sql { Row }
+import server/db { Page, Tx }
+import server/http { Created }
+import server/row
+import server/verbs { Verbs }
+import ./access { Admin, User }
+import ./api { Added, Paging }
+import ./rules/scope { Profile }
+import ./rules/values { AccountId, Name }
+
+pub fn add_routes(edit router: http.Router<Text>) {
+  router.change("POST /accounts", add_account)
+  router.read("GET /accounts", list_accounts)
+}
+
+data NewAccount is Json { name: Name, profile: Profile }
+data ListedAccount is Json, Row { id: AccountId, name: Text, profile: Profile }
+
+fn add_account(admin: Admin, edit tx: Tx, new: NewAccount) -> Created<Added> {
+  Created(row.required(tx.execute_one<Added>("""
+    insert into {access.edit_accounts(admin)} (name, region, industry, employees)
+    values ({new.name}, {new.profile.region}, {new.profile.industry}, {new.profile.employees})
+    returning id
+    """)))
+}
+
+fn list_accounts(_: User, paging: Paging) -> Page<ListedAccount> {
+  db.page<ListedAccount>(access.accounts(), "id", paging.page())
+}
