@@ -54,3 +54,33 @@ Accounts is tables.Shared { name = "account" }
 
 pub fn accounts() -> sql.Rows<Accounts> { Accounts.rows().read_only() }
 pub fn edit_accounts(_: Admin) -> Editable<Accounts> { Accounts.rows() }
+
+pub type Redraws {}
+Redraws is tables.Shared { name = "redraw" }
+
+pub fn redraws() -> sql.Rows<Redraws> { Redraws.rows().read_only() }
+pub fn edit_redraws(_: Admin) -> Editable<Redraws> { Redraws.rows() }
+
+pub type Territories {}
+Territories is tables.Shared { name = "territory" }
+
+pub fn territories() -> sql.Rows<Territories> { Territories.rows().read_only() }
+pub fn edit_territories(_: Admin) -> Editable<Territories> { Territories.rows() }
+
+pub type Retirements {}
+Retirements is tables.Shared { name = "retirement" }
+
+pub fn retirements() -> sql.Rows<Retirements> { Retirements.rows().read_only() }
+pub fn edit_retirements(_: Admin) -> Editable<Retirements> { Retirements.rows() }
+
+pub type Assignments {}
+Assignments is tables.Shared { name = "assignment" }
+
+pub fn assignments() -> sql.Rows<Assignments> { Assignments.rows().read_only() }
+pub fn edit_assignments(_: Admin) -> Editable<Assignments> { Assignments.rows() }
+
+pub type Exceptions {}
+Exceptions is tables.Shared { name = "account_exception" }
+
+pub fn exceptions() -> sql.Rows<Exceptions> { Exceptions.rows().read_only() }
+pub fn edit_exceptions(_: Admin) -> Editable<Exceptions> { Exceptions.rows() }

@@ -32,5 +32,38 @@ pub Migrations is db.Schema {
           employees bigint not null check (employees >= 0))
         """,
     ),
+    db.step(
+      "create_redraw",
+      """
+        create table redraw (
+          id bigserial primary key,
+          starts_on date not null,
+          days integer not null check (days between 0 and 3650),
+          percent integer not null check (percent between 0 and 100));
+        create table territory (
+          redraw_id bigint not null references redraw on delete cascade,
+          name text not null,
+          regions text[] not null,
+          industries text[] not null,
+          min_employees bigint not null,
+          max_employees bigint,
+          primary key (redraw_id, name));
+        create table retirement (
+          redraw_id bigint not null references redraw on delete cascade,
+          territory text not null,
+          primary key (redraw_id, territory));
+        create table assignment (
+          redraw_id bigint not null references redraw on delete cascade,
+          territory text not null,
+          person_id bigint references person,
+          primary key (redraw_id, territory));
+        create table account_exception (
+          redraw_id bigint not null references redraw on delete cascade,
+          account_id bigint not null references account,
+          person_id bigint references person,
+          primary key (redraw_id, account_id));
+        create index exception_by_account on account_exception (account_id)
+        """,
+    ),
   ]
 }

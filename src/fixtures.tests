@@ -3,10 +3,14 @@
 import json
 import keys { FakeKeys }
 import server/db { Schema }
-import server/scenarios { TestClient, as_user }
+import server/scenarios { Reply, TestClient, as_user }
 import server/test_db
 import ./database
 import ./main
+import ./rules/grace { Grace }
+import ./rules/redraw { Assignment, Redraw }
+import ./rules/samples { on }
+import ./rules/values { PersonId }
 
 const admin_token: Str = "the admin's token for tests"
 
@@ -43,3 +47,39 @@ pub fn add_account(region: Str, industry: Str = "Tech", employees: Int = 50) -> 
     json.object().put("region", region).put("industry", industry).put("employees", employees)
   add("/accounts", json.object().put("name", "Acme").object("profile", profile).finish())
 }
+
+// The ids that `draw_first_map` gives out.
+pub const ann = 2
+pub const bo = 3
+pub const cy = 4
+pub const in_california = 1
+pub const in_new_york = 2
+pub const in_texas = 3
+
+// From January 1, Ann has West and Bo has East. Cy has nothing, and no territory covers Texas.
+pub fn draw_first_map() {
+  expect ["Ann", "Bo", "Cy"].map(name => add_representative(name)) == [ann, bo, cy]
+  expect ["CA", "NY", "TX"].map(region => add_account(region))
+    == [in_california, in_new_york, in_texas]
+  _ = add(
+    "/redraws",
+    `
+      {"starts_on":"2027-01-01",
+       "territories":[{"name":"West","covers":{"regions":["CA","NV"]}},
+                      {"name":"East","covers":{"regions":["NY"]}}],
+       "assignments":[{"territory":"West","person_id":2},{"territory":"East","person_id":3}]}
+      `,
+  )
+}
+
+// A redraw that gives West to someone else, with half kept for ten days.
+pub fn west_goes_to(person_id: Int?, starts_on: Str) -> Text {
+  assignment = Assignment { territory: "West", person_id: person_id.map(id => PersonId(id)) }
+  json.encode(Redraw {
+    starts_on: on(starts_on),
+    grace: Grace { days: 10 },
+    assignments: [assignment],
+  })
+}
+
+pub fn refusal_of(reply: Reply) -> Text { "{reply.status()} {reply.text_at("code")}" }

@@ -11,12 +11,15 @@ import server/db { Db }
 import server/http
 import ./access { Role }
 import ./accounts
+import ./api
 import ./database
 import ./people
+import ./redraws
 
 fn add_routes(edit router: http.Router<Text>) {
   people.add_routes(edit router)
   accounts.add_routes(edit router)
+  redraws.add_routes(edit router)
   router.health("/healthz", () => true)
 }
 
@@ -49,7 +52,7 @@ pub fn main() {
         port,
         http_config,
         request => access.sign_in(request, admin_token),
-        http.json_errors,
+        api.error_response,
         add_routes,
       )
     }

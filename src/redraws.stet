@@ -1,0 +1,83 @@
+// Publishing redraws, which is the only way that the map changes.
+import error
+import server/db { Tx }
+import server/http { Created }
+import server/verbs { Verbs }
+import ./access { Admin, User }
+import ./api { Added }
+import ./rules/plan { Plan }
+import ./rules/redraw { Redraw }
+import ./rules/vetting { Flaw }
+import ./schedule
+
+// One redraw may replace the whole map.
+pub const large_request = http.Options { max_body: 2_000_000, cpu: 5s }
+
+pub fn add_routes(edit router: http.Router<Text>) {
+  router.with(large_request, group => group.change("POST /redraws", publish))
+  router.query("GET /redraws/:id", show_redraw)
+}
+
+fn publish(admin: Admin, edit tx: Tx, proposed: Redraw) -> Created<Added> {
+  check_against_rows(edit tx, proposed)
+  _ = vetted(schedule.load_plan(edit tx, :no_accounts), proposed)
+  Created(Added { id: schedule.save(admin, edit tx, proposed) })
+}
+
+fn show_redraw(_: User, edit tx: Tx, id: Int) -> Redraw {
+  error.found(schedule.load(edit tx, :all_accounts).swap_remove(id))
+}
+
+// Refuses a redraw that doesn't fit the rest of the database.
+pub fn check_against_rows(edit tx: Tx, proposed: Redraw) {
+  people = proposed.assignments.filter_map(assignment => assignment.person_id)
+    + proposed.exceptions.filter_map(exception => exception.person_id)
+  unknown_person =
+    tx.one<Int>("select unnest({people}::bigint[]) except select id from {access.people()} limit 1")
+  if unknown_person is some(id) {
+    fail error.conflict("there's no person {id}", code: "unknown_person")
+  }
+
+  accounts = proposed.exceptions.map(exception => exception.account_id)
+  unknown_account = tx.one<Int>(
+    "select unnest({accounts}::bigint[]) except select id from {access.accounts()} limit 1"
+  )
+  if unknown_account is some(id) {
+    fail error.conflict("there's no account {id}", code: "unknown_account")
+  }
+}
+
+// Returns the plan that publishing `proposed` gives, or refuses the request.
+pub fn vetted(current: Plan, proposed: Redraw) -> Plan {
+  vetting.with_redraw(current, proposed) catch flaw { fail refusal(flaw) }
+}
+
+fn refusal(flaw: Flaw) -> error.Error {
+  match flaw {
+    :repeated_territory(name) => api.with_details(
+      error.bad_request("a territory is listed twice", code: "repeated_territory"),
+      [("territory", name)],
+    )
+    :repeated_account(id) =>
+      error.bad_request("account {Int(id)} is listed twice", code: "repeated_account")
+    :empty_scope(name) => api.with_details(
+      error.bad_request("max_employees is less than min_employees", code: "empty_scope"),
+      [("territory", name)],
+    )
+    :other_grace(agreed) => error.conflict(
+      "that day's other redraws have a grace of {agreed.percent} percent for {agreed.days} days",
+      code: "other_grace",
+    )
+    :unknown_territory(name, day) => api.with_details(
+      error.conflict(
+        "a territory wouldn't exist on a day that it's needed",
+        code: "unknown_territory",
+      ),
+      [("territory", name), ("on", "{day}")],
+    )
+    :overlap(name, other, day) => api.with_details(
+      error.conflict("two territories would overlap", code: "overlap"),
+      [("territory", name), ("other", other), ("on", "{day}")],
+    )
+  }
+}

@@ -1,0 +1,54 @@
+import keys
+import tasks
+import server/scenarios
+import ./fixtures { add, admin, draw_first_map, refusal_of, west_goes_to, with_server }
+import ./rules/samples { redraw_of }
+
+with scenarios
+with keys.Keys, keys.KeyChecks = fixtures.server_keys()
+
+test "a redraw reads back as it was published" {
+  with_server(() => {
+    draw_first_map()
+    sent = `
+      {"starts_on":"2027-04-01","grace":{"days":30,"percent":80},"retired":["East"],
+       "territories":[{"name":"Big","covers":{"regions":["ny","a,\"b\""],"min_employees":500}},
+                      {"name":"Shops","covers":{"regions":["ny"],"industries":["retail"],"max_employees":9}}],
+       "assignments":[{"territory":"Big","person_id":3},{"territory":"West","person_id":null}],
+       "exceptions":[{"account_id":1,"person_id":4},{"account_id":2,"person_id":null}]}
+      `
+    id = add("/redraws", sent)
+    expect redraw_of(admin().get("/redraws/{id}").body) == redraw_of(sent)
+    expect admin().get("/redraws/99").status() == 404
+  })
+}
+
+fn covering_texas(name: Str) -> Text {
+  `{"starts_on":"2027-04-01","territories":[{"covers":{"regions":["tx"]},"name":"` + name + `"}]}`
+}
+
+test "a refusal says which territories overlap, and when" {
+  with_server(() => {
+    _ = add("/redraws", covering_texas("South"))
+    reply = admin().post("/redraws", covering_texas("Gulf"))
+    expect refusal_of(reply) == "409 overlap"
+    expect reply.json_at("details") == `{"territory":"South","other":"Gulf","on":"2027-04-01"}`
+  })
+}
+
+test "a redraw can only name people and accounts that exist" {
+  with_server(() => {
+    draw_first_map()
+    expect refusal_of(admin().post("/redraws", west_goes_to(99, "2027-04-01")))
+      == "409 unknown_person"
+    unknown = `{"starts_on":"2027-04-01","exceptions":[{"account_id":99,"person_id":2}]}`
+    expect refusal_of(admin().post("/redraws", unknown)) == "409 unknown_account"
+  })
+}
+
+test "when two administrators draw over the same region at once, only one gets it" {
+  with_server(() => {
+    statuses = tasks.map_index(2, i => admin().post("/redraws", covering_texas("T{i}")).status())
+    expect statuses.sorted() == [201, 409]
+  })
+}

@@ -1,0 +1,83 @@
+// Saves and loads the published redraws. Each is a row, with a table for each kind of change.
+import sql { Row }
+import server/db { Tx }
+import server/row
+import ./access { Admin }
+import ./rules/calendar { Day }
+import ./rules/grace { Grace }
+import ./rules/plan { Plan }
+import ./rules/redraw { Assignment, Exception, Redraw, Territory }
+import ./rules/values { AccountId, Name }
+
+data Heading is Row { id: Int, starts_on: Day, grace: Grace }
+data Change<T> { redraw_id: Int, change: T }
+Change<T: Row> is Row
+data Retirement is Row { territory: Name }
+
+// Returns the redraw's id.
+pub fn save(admin: Admin, edit tx: Tx, redraw: Redraw) -> Int {
+  id = row.required(tx.execute_one<Int>("""
+    insert into {access.edit_redraws(admin)} (starts_on, days, percent)
+    values ({redraw.starts_on}, {redraw.grace.days}, {redraw.grace.percent}) returning id
+    """))
+
+  retirements = redraw.retired.map(territory => Retirement { territory })
+  _ = tx.insert_all(access.edit_territories(admin), changes_of(id, redraw.territories))
+  _ = tx.insert_all(access.edit_retirements(admin), changes_of(id, retirements))
+  _ = tx.insert_all(access.edit_assignments(admin), changes_of(id, redraw.assignments))
+  _ = tx.insert_all(access.edit_exceptions(admin), changes_of(id, redraw.exceptions))
+  id
+}
+
+fn changes_of<T: Copy>(redraw_id: Int, changes: [T]) -> List<Change<T>> {
+  changes.map(change => Change { redraw_id, change })
+}
+
+// A company may have far more accounts than territories, so a caller says whose changes it needs.
+pub type Wanted = all_accounts | no_accounts | account(AccountId)
+
+type AccountFilter {}
+
+fn Wanted.filter(self) -> sql.Fragment<AccountFilter> {
+  match self {
+    :all_accounts => "true"
+    :no_accounts => "false"
+    :account(id) => "account_id = {id}"
+  }
+}
+
+// Returns the redraws by their ids, in the order of publishing.
+pub fn load(edit tx: Tx, wanted: Wanted) -> Map<Int, Redraw> {
+  var redraws = Map<Int, Redraw>()
+  for heading in tx.all<Heading>("select * from {access.redraws()} order by id") {
+    redraws[heading.id] = Redraw { starts_on: heading.starts_on, grace: heading.grace }
+  }
+
+  territories = tx.all<Change<Territory>>("select * from {access.territories()} order by name")
+  attach(edit redraws, territories, (redraw, change) => redraw.territories.push(change))
+
+  retired = tx.all<Change<Retirement>>("select * from {access.retirements()} order by territory")
+  attach(edit redraws, retired, (redraw, change) => redraw.retired.push(change.territory))
+
+  assigned = tx.all<Change<Assignment>>("select * from {access.assignments()} order by territory")
+  attach(edit redraws, assigned, (redraw, change) => redraw.assignments.push(change))
+
+  exceptions = tx.all<Change<Exception>>(
+    "select * from {access.exceptions()} where {wanted.filter()} order by account_id"
+  )
+  attach(edit redraws, exceptions, (redraw, change) => redraw.exceptions.push(change))
+  redraws
+}
+
+fn attach<T>(
+  edit redraws: Map<Int, Redraw>,
+  take rows: List<Change<T>>,
+  add: fn(edit Redraw, take T),
+) {
+  for saved in take rows {
+    edit redraw = redraws.get(saved.redraw_id) else panic("a foreign key names the redraw")
+    add(edit redraw, take saved.change)
+  }
+}
+
+pub fn load_plan(edit tx: Tx, wanted: Wanted) -> Plan { Plan.of(load(edit tx, wanted).values()) }
