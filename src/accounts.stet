@@ -1,4 +1,5 @@
 // The customers that deals are made with.
+import error
 import json { Json }
 import sql { Row }
 import server/db { Page, Tx }
@@ -7,8 +8,11 @@ import server/row
 import server/verbs { Verbs }
 import ./access { Admin, User }
 import ./api { Added, Paging }
+import ./rules/credit { Timeline }
+import ./rules/plan { Account }
 import ./rules/scope { Profile }
 import ./rules/values { AccountId, Name }
+import ./schedule
 
 pub fn add_routes(edit router: http.Router<Text>) {
   router.change("POST /accounts", add_account)
@@ -28,4 +32,10 @@ fn add_account(admin: Admin, edit tx: Tx, new: NewAccount) -> Created<Added> {
 
 fn list_accounts(_: User, paging: Paging) -> Page<ListedAccount> {
   db.page<ListedAccount>(access.accounts(), "id", paging.page())
+}
+
+// Who has owned the account, and who is going to. It fails with 404 if there's no such account.
+pub fn timeline(edit tx: Tx, id: AccountId) -> Timeline {
+  account = error.found(tx.find<Account>(access.accounts(), id))
+  schedule.load_plan(edit tx, :account(id)).timeline(account)
 }

@@ -15,11 +15,13 @@ import ./api
 import ./database
 import ./people
 import ./redraws
+import ./territory_map
 
 fn add_routes(edit router: http.Router<Text>) {
   people.add_routes(edit router)
   accounts.add_routes(edit router)
   redraws.add_routes(edit router)
+  territory_map.add_routes(edit router)
   router.health("/healthz", () => true)
 }
 

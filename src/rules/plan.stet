@@ -1,4 +1,5 @@
 // The map as it is on every day, past and future, once some redraws have been applied.
+import sql { Row }
 import ./calendar { Day }
 import ./credit { Owner, Tenure, Timeline }
 import ./grace { Grace }
@@ -7,7 +8,7 @@ import ./redraw { Redraw }
 import ./scope { Profile, Scope }
 import ./values { AccountId, Name, PersonId }
 
-pub data Account { id: AccountId, profile: Profile }
+pub data Account is Row { id: AccountId, profile: Profile }
 
 pub type Plan {
   pub readonly scopes: Map<Name, History<Scope>> = Map(),
