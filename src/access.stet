@@ -84,3 +84,9 @@ Exceptions is tables.Shared { name = "account_exception" }
 
 pub fn exceptions() -> sql.Rows<Exceptions> { Exceptions.rows().read_only() }
 pub fn edit_exceptions(_: Admin) -> Editable<Exceptions> { Exceptions.rows() }
+
+pub type Deals {}
+Deals is tables.Shared { name = "deal" }
+
+pub fn deals() -> sql.Rows<Deals> { Deals.rows().read_only() }
+pub fn edit_deals(_: Admin) -> Editable<Deals> { Deals.rows() }

@@ -65,5 +65,21 @@ pub Migrations is db.Schema {
         create index exception_by_account on account_exception (account_id)
         """,
     ),
+    db.step(
+      "create_deal",
+      """
+        create table deal (
+          id bigserial primary key,
+          account_id bigint not null references account,
+          name text not null,
+          value_cents bigint not null check (value_cents between 0 and 1000000000000),
+          status text not null default 'open' check (status in ('open', 'won', 'lost')),
+          opened_on date not null,
+          closed_on date check (closed_on >= opened_on),
+          check ((status = 'open') = (closed_on is null)));
+        create index deal_by_account on deal (account_id, id);
+        create index deal_by_status on deal (status, closed_on)
+        """,
+    ),
   ]
 }

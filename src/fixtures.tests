@@ -83,3 +83,16 @@ pub fn west_goes_to(person_id: Int?, starts_on: Str) -> Text {
 }
 
 pub fn refusal_of(reply: Reply) -> Text { "{reply.status()} {reply.text_at("code")}" }
+
+pub fn deal_body(account_id: Int, value_cents: Int, opened_on: Str) -> Text {
+  json.object()
+    .put("account_id", account_id)
+    .put("name", "Renewal")
+    .put("value_cents", value_cents)
+    .put("opened_on", opened_on)
+    .finish()
+}
+
+pub fn add_deal(account_id: Int, value_cents: Int, opened_on: Str = "2027-01-15") -> Int {
+  add("/deals", deal_body(account_id, value_cents, opened_on))
+}

@@ -13,6 +13,7 @@ import ./access { Role }
 import ./accounts
 import ./api
 import ./database
+import ./deals
 import ./people
 import ./redraws
 import ./territory_map
@@ -22,6 +23,7 @@ fn add_routes(edit router: http.Router<Text>) {
   accounts.add_routes(edit router)
   redraws.add_routes(edit router)
   territory_map.add_routes(edit router)
+  deals.add_routes(edit router)
   router.health("/healthz", () => true)
 }
 

@@ -1,0 +1,103 @@
+// A deal is opened, may change in value, and is then won or lost for good.
+import error
+import json { Json }
+import sql { Row }
+import server/db { Page, Tx }
+import server/http { Created }
+import server/row
+import server/verbs { Verbs }
+import ./access { Admin, User }
+import ./api { Added, Paging }
+import ./rules/calendar { Day }
+import ./rules/values { AccountId, Cents, Name }
+
+pub fn add_routes(edit router: http.Router<Text>) {
+  router.change("POST /deals", open_deal)
+  router.read("GET /deals", list_deals)
+  router.read("GET /deals/:id", show_deal)
+  router.change("PATCH /deals/:id", revalue)
+  router.change("POST /deals/:id/lose", lose)
+}
+
+pub type Status = open | won | lost
+pub Status is Json
+pub Status is Row
+
+pub data Deal is Json, Row {
+  id: Int,
+  account_id: AccountId,
+  name: Text,
+  value_cents: Cents,
+  status: Status,
+  opened_on: Day,
+  closed_on: Day?,
+}
+
+data NewDeal is Json { account_id: AccountId, name: Name, value_cents: Cents, opened_on: Day? }
+
+fn open_deal(admin: Admin, edit tx: Tx, new: NewDeal) -> Created<Added> {
+  today = api.today()
+  opened_on = new.opened_on else today
+  error.check(opened_on <= today, "a deal can't be opened in the future", code: "future_date")
+
+  if tx.one<Int>("select id from {access.accounts()} where id = {new.account_id}") is none {
+    fail error.conflict("there's no account {Int(new.account_id)}", code: "unknown_account")
+  }
+
+  Created(row.required(tx.execute_one<Added>("""
+    insert into {access.edit_deals(admin)} (account_id, name, value_cents, opened_on)
+    values ({new.account_id}, {new.name}, {new.value_cents}, {opened_on}) returning id
+    """)))
+}
+
+data Filter is http.Query { account_id: AccountId? = none, status: Status? = none }
+
+fn list_deals(_: User, filter: Filter, paging: Paging) -> Page<Deal> {
+  var rows = access.deals()
+  if filter.account_id is some(id) { rows = rows.where("account_id = {id}") }
+  if filter.status is some(status) { rows = rows.where("status = {status}") }
+  db.page<Deal>(rows, "id", paging.page())
+}
+
+fn show_deal(_: User, id: Int) -> Deal { error.found(db.find<Deal>(access.deals(), id)) }
+
+fn find_open(edit tx: Tx, id: Int) -> Deal {
+  deal = error.found(tx.find<Deal>(access.deals(), id))
+  if deal.status is not :open {
+    fail error.conflict("the deal is {deal.status}", code: "closed")
+  }
+
+  deal
+}
+
+data NewValue is Json { value_cents: Cents }
+
+fn revalue(admin: Admin, edit tx: Tx, id: Int, new: NewValue) {
+  deal = find_open(edit tx, id)
+  tx.save(access.edit_deals(admin), deal, Deal { ..deal, value_cents: new.value_cents })
+}
+
+pub data Closing is Json { closed_on: Day? }
+
+// Marks an open deal as won or lost, and returns it as it then is.
+pub fn close(admin: Admin, edit tx: Tx, id: Int, status: Status, closing: Closing) -> Deal {
+  deal = find_open(edit tx, id)
+  today = api.today()
+  closed_on = closing.closed_on else today
+  error.check(closed_on <= today, "a deal can't be closed in the future", code: "future_date")
+  deal.check_open_by(closed_on)
+
+  closed = Deal { ..deal, status, closed_on }
+  tx.save(access.edit_deals(admin), deal, closed)
+  closed
+}
+
+pub fn Deal.check_open_by(self, day: Day) {
+  if day < @opened_on {
+    fail error.conflict("a deal can't close before it was opened", code: "before_opening")
+  }
+}
+
+fn lose(admin: Admin, edit tx: Tx, id: Int, closing: Closing) {
+  _ = close(admin, edit tx, id, :lost, closing)
+}
