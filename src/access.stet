@@ -90,3 +90,9 @@ Deals is tables.Shared { name = "deal" }
 
 pub fn deals() -> sql.Rows<Deals> { Deals.rows().read_only() }
 pub fn edit_deals(_: Admin) -> Editable<Deals> { Deals.rows() }
+
+pub type Credits {}
+Credits is tables.Shared { name = "credit" }
+
+pub fn credits() -> sql.Rows<Credits> { Credits.rows().read_only() }
+pub fn edit_credits(_: Admin) -> Editable<Credits> { Credits.rows() }

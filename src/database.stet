@@ -1,5 +1,6 @@
 // The tables, and the rules that the database keeps about them.
 import server/db
+import server/db_rules
 import server/idempotency_sql
 
 pub type Migrations {}
@@ -81,5 +82,33 @@ pub Migrations is db.Schema {
         create index deal_by_status on deal (status, closed_on)
         """,
     ),
+    db.step(
+      "create_credit",
+      """
+        create table credit (
+          deal_id bigint not null references deal,
+          position integer not null,
+          basis text not null check (basis in ('territory', 'exception', 'unassigned')),
+          person_id bigint references person,
+          territory text,
+          handed_over_on date,
+          cents bigint not null check (cents >= 0),
+          primary key (deal_id, position),
+          check ((basis = 'unassigned') = (person_id is null)),
+          check ((basis = 'territory') = (territory is not null)));
+        create index credit_by_person on credit (person_id, deal_id)
+        """,
+    ),
+    db_rules.always(
+      "credits_add_up",
+      "deal",
+      """
+        (select coalesce(sum(cents), 0) from credit where deal_id = deal.id)
+          = case when status = 'won' then value_cents else 0 end
+        """,
+    ),
+    db_rules.on_update("closed_deal_is_final", "deal", "old.status = 'open'"),
+    db_rules.on_update("credit_is_final", "credit", "false"),
+    db_rules.on_delete("credit_is_kept", "credit", "false"),
   ]
 }

@@ -61,7 +61,7 @@ fn list_deals(_: User, filter: Filter, paging: Paging) -> Page<Deal> {
 
 fn show_deal(_: User, id: Int) -> Deal { error.found(db.find<Deal>(access.deals(), id)) }
 
-fn find_open(edit tx: Tx, id: Int) -> Deal {
+pub fn find_open(edit tx: Tx, id: Int) -> Deal {
   deal = error.found(tx.find<Deal>(access.deals(), id))
   if deal.status is not :open {
     fail error.conflict("the deal is {deal.status}", code: "closed")

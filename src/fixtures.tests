@@ -96,3 +96,7 @@ pub fn deal_body(account_id: Int, value_cents: Int, opened_on: Str) -> Text {
 pub fn add_deal(account_id: Int, value_cents: Int, opened_on: Str = "2027-01-15") -> Int {
   add("/deals", deal_body(account_id, value_cents, opened_on))
 }
+
+pub fn win(deal_id: Int, closed_on: Str) -> Reply {
+  admin().post("/deals/{deal_id}/win", json.object().put("closed_on", closed_on).finish())
+}

@@ -12,6 +12,7 @@ import server/http
 import ./access { Role }
 import ./accounts
 import ./api
+import ./credits
 import ./database
 import ./deals
 import ./people
@@ -24,6 +25,7 @@ fn add_routes(edit router: http.Router<Text>) {
   redraws.add_routes(edit router)
   territory_map.add_routes(edit router)
   deals.add_routes(edit router)
+  credits.add_routes(edit router)
   router.health("/healthz", () => true)
 }
 

@@ -1,0 +1,94 @@
+// Credits a deal when it's won, and forecasts the credits of one that's still open.
+import error
+import format { Flat }
+import json { Json }
+import sql { Row }
+import server/db { Tx }
+import server/http
+import server/row_ids
+import server/verbs { Verbs }
+import ./access { Admin, User }
+import ./accounts
+import ./api { OwnerView }
+import ./deals { Closing, Deal }
+import ./rules/calendar { Day }
+import ./rules/credit { Sale, Split }
+import ./rules/values { Cents }
+
+pub fn add_routes(edit router: http.Router<Text>) {
+  router.change("POST /deals/:id/win", win)
+  router.query("GET /deals/:id/credits", show_credits)
+  router.query("GET /deals/:id/forecast", forecast)
+}
+
+// Only a grace share has `handed_over_on`.
+pub data Credit is Json, Row { owner: Flat<OwnerView>, handed_over_on: Day?, cents: Cents }
+
+// The grace shares come first, oldest first. The last line is the owner's, or is unassigned.
+pub fn lines_of(split: Split) -> List<Credit> {
+  claim result.sum(line => line.cents) == split.shares.sum(share => share.cents) + split.rest
+
+  var lines = split.shares.map(share => Credit {
+    owner: Flat(api.view_owner(share.former)),
+    handed_over_on: share.handed_over_on,
+    cents: share.cents,
+  })
+
+  lines.push(Credit {
+    owner: Flat(api.view_owner(split.owner)),
+    handed_over_on: none,
+    cents: split.rest,
+  })
+
+  lines
+}
+
+data Credits is Json { value_cents: Cents, closed_on: Day, credits: List<Credit> }
+
+// Credits are never changed or deleted, so a repeat can always be sent them.
+Credits is row_ids.Searchable {
+  skip credits
+  skip closed_on
+}
+
+fn work_out(edit tx: Tx, deal: Deal, closed_on: Day) -> Credits {
+  claim if succeeds { result.credits.sum(line => line.cents) == deal.value_cents }
+
+  sale = Sale { value: deal.value_cents, opened_on: deal.opened_on, closed_on }
+  split = accounts.timeline(edit tx, deal.account_id).split(sale)
+  Credits { value_cents: deal.value_cents, closed_on, credits: lines_of(split) }
+}
+
+fn closing_day(won: Deal) -> Day { won.closed_on else panic("a constraint requires the day") }
+
+data SavedCredit is Row { deal_id: Int, position: Int, credit: Credit }
+
+fn win(admin: Admin, edit tx: Tx, id: Int, closing: Closing) -> Credits {
+  deal = deals.close(admin, edit tx, id, :won, closing)
+  earned = work_out(edit tx, deal, closing_day(deal))
+  for position, credit in earned.credits {
+    tx.insert(access.edit_credits(admin), SavedCredit { deal_id: id, position, credit })
+  }
+
+  earned
+}
+
+fn show_credits(_: User, edit tx: Tx, id: Int) -> Credits {
+  deal = error.found(tx.find<Deal>(access.deals(), id))
+  if deal.status is not :won {
+    fail error.conflict("the deal is {deal.status}", code: "not_won")
+  }
+
+  credits =
+    tx.all<Credit>("select * from {access.credits()} where deal_id = {id} order by position")
+  Credits { value_cents: deal.value_cents, closed_on: closing_day(deal), credits }
+}
+
+pub data IfClosed is http.Query { closed_on: Day? = none }
+
+fn forecast(_: User, edit tx: Tx, id: Int, asked: IfClosed) -> Credits {
+  deal = deals.find_open(edit tx, id)
+  closed_on = asked.closed_on else api.today()
+  deal.check_open_by(closed_on)
+  work_out(edit tx, deal, closed_on)
+}
