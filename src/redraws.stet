@@ -5,6 +5,7 @@ import server/http { Created }
 import server/verbs { Verbs }
 import ./access { Admin, User }
 import ./api { Added }
+import ./rules/calendar { Day }
 import ./rules/plan { Plan }
 import ./rules/redraw { Redraw }
 import ./rules/vetting { Flaw }
@@ -28,8 +29,25 @@ fn show_redraw(_: User, edit tx: Tx, id: Int) -> Redraw {
   error.found(schedule.load(edit tx, :all_accounts).swap_remove(id))
 }
 
+// The map is settled up to the day of the latest won deal, so that saved credits always agree with
+// it. This and a win each read what the other writes, so they can't both commit unaware.
+fn check_not_settled(edit tx: Tx, day: Day) {
+  last_win = tx.one<Day>("""
+    select closed_on from {access.deals()} where status = 'won' and closed_on >= {day}
+    order by closed_on desc limit 1
+    """)
+    else return
+
+  fail api.with_details(
+    error.conflict("the map can't change on or before the day of a won deal", code: "settled"),
+    [("through", "{last_win}")],
+  )
+}
+
 // Refuses a redraw that doesn't fit the rest of the database.
 pub fn check_against_rows(edit tx: Tx, proposed: Redraw) {
+  check_not_settled(edit tx, proposed.starts_on)
+
   people = proposed.assignments.filter_map(assignment => assignment.person_id)
     + proposed.exceptions.filter_map(exception => exception.person_id)
   unknown_person =

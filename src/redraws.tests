@@ -1,7 +1,10 @@
 import keys
 import tasks
 import server/scenarios
-import ./fixtures { add, admin, draw_first_map, refusal_of, west_goes_to, with_server }
+import ./fixtures {
+  add, add_deal, admin, ann, cy, draw_first_map, in_california, refusal_of, west_goes_to, win,
+  with_server,
+}
 import ./rules/samples { redraw_of }
 
 with scenarios
@@ -50,5 +53,33 @@ test "when two administrators draw over the same region at once, only one gets i
   with_server(() => {
     statuses = tasks.map_index(2, i => admin().post("/redraws", covering_texas("T{i}")).status())
     expect statuses.sorted() == [201, 409]
+  })
+}
+
+test "a redraw can't reach back to the day of a won deal" {
+  with_server(() => {
+    draw_first_map()
+    expect win(add_deal(in_california, 100), "2027-02-10").status() == 200
+    expect admin().post("/deals/{add_deal(in_california, 100)}/lose", "\{}").status() == 204
+
+    reply = admin().post("/redraws", west_goes_to(cy, "2027-02-10"))
+    expect refusal_of(reply) == "409 settled" and reply.text_at("details.through") == "2027-02-10"
+    _ = add("/redraws", west_goes_to(cy, "2027-02-11"))
+  })
+}
+
+test "when a win races a backdated redraw, the credits agree with the map" {
+  with_server(() => {
+    draw_first_map()
+    id = add_deal(in_california, 100, "2027-02-05")
+    replies = simulate(only: [], () => tasks.map_index(2, i => if i == 0 {
+      win(id, "2027-02-10")
+    } else {
+      admin().post("/redraws", west_goes_to(cy, "2027-02-01"))
+    }))
+
+    is_published = replies[1].status() == 201
+    expect is_published or refusal_of(replies[1]) == "409 settled"
+    expect replies[0].int_at("credits.0.person_id") == if is_published { cy } else { ann }
   })
 }
