@@ -1,21 +1,26 @@
-// Publishing redraws, which is the only way that the map changes.
+// Publishing and withdrawing redraws, which is the only way that the map changes.
 import error
-import server/db { Tx }
+import server/db { Page, Tx }
 import server/http { Created }
 import server/verbs { Verbs }
 import ./access { Admin, User }
-import ./api { Added }
+import ./api { Added, Paging }
 import ./rules/calendar { Day }
 import ./rules/plan { Plan }
 import ./rules/redraw { Redraw }
 import ./rules/vetting { Flaw }
-import ./schedule
+import ./schedule { Heading }
 
 // One redraw may replace the whole map.
 pub const large_request = http.Options { max_body: 2_000_000, cpu: 5s }
 
 pub fn add_routes(edit router: http.Router<Text>) {
-  router.with(large_request, group => group.change("POST /redraws", publish))
+  router.with(large_request, group => {
+    group.change("POST /redraws", publish)
+    group.change("DELETE /redraws/:id", withdraw)
+  })
+
+  router.read("GET /redraws", list_redraws)
   router.query("GET /redraws/:id", show_redraw)
 }
 
@@ -23,6 +28,19 @@ fn publish(admin: Admin, edit tx: Tx, proposed: Redraw) -> Created<Added> {
   check_against_rows(edit tx, proposed)
   _ = vetted(schedule.load_plan(edit tx, :no_accounts), proposed)
   Created(Added { id: schedule.save(admin, edit tx, proposed) })
+}
+
+fn withdraw(admin: Admin, edit tx: Tx, id: Int) {
+  withdrawn = error.found(tx.find<Heading>(access.redraws(), id))
+  check_not_settled(edit tx, withdrawn.starts_on)
+  tx.must_change("delete from {access.edit_redraws(admin)} where id = {id}")
+
+  remaining = schedule.load_plan(edit tx, :no_accounts)
+  vetting.check_remaining(remaining, withdrawn.starts_on) catch flaw { fail refusal(flaw) }
+}
+
+fn list_redraws(_: User, paging: Paging) -> Page<Heading> {
+  db.page<Heading>(access.redraws(), "starts_on, id", paging.page())
 }
 
 fn show_redraw(_: User, edit tx: Tx, id: Int) -> Redraw {

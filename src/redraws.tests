@@ -83,3 +83,25 @@ test "when a win races a backdated redraw, the credits agree with the map" {
     expect replies[0].int_at("credits.0.person_id") == if is_published { cy } else { ann }
   })
 }
+
+test "a redraw can be withdrawn until a deal is won under it" {
+  with_server(() => {
+    draw_first_map()
+    id = add("/redraws", west_goes_to(cy, "2027-02-01"))
+    expect admin().get("/redraws").int_at("items.1.id") == id
+    expect admin().delete("/redraws/{id}").status() == 204
+    expect admin().delete("/redraws/{id}").status() == 404
+
+    expect win(add_deal(in_california, 100), "2027-02-10").int_at("credits.0.person_id") == ann
+    expect refusal_of(admin().delete("/redraws/1")) == "409 settled"
+  })
+}
+
+test "a redraw that a later one needs is kept" {
+  with_server(() => {
+    draw_first_map()
+    _ = add("/redraws", west_goes_to(cy, "2027-02-01"))
+    expect refusal_of(admin().delete("/redraws/1")) == "409 unknown_territory"
+    expect admin().get("/redraws").int_at("items.size") == 2
+  })
+}

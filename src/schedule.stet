@@ -1,4 +1,5 @@
 // Saves and loads the published redraws. Each is a row, with a table for each kind of change.
+import json { Json }
 import sql { Row }
 import server/db { Tx }
 import server/row
@@ -9,7 +10,7 @@ import ./rules/plan { Plan }
 import ./rules/redraw { Assignment, Exception, Redraw, Territory }
 import ./rules/values { AccountId, Name }
 
-data Heading is Row { id: Int, starts_on: Day, grace: Grace }
+pub data Heading is Json, Row { id: Int, starts_on: Day, grace: Grace }
 data Change<T> { redraw_id: Int, change: T }
 Change<T: Row> is Row
 data Retirement is Row { territory: Name }

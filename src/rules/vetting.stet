@@ -36,10 +36,10 @@ pub fn with_redraw(current: Plan, proposed: Redraw) -> Plan {
   next
 }
 
-// Fails with a Flaw if the `remaining` plan depends on the redraw that was taken out of it.
-pub fn check_without(remaining: Plan, withdrawn: Redraw) {
+// Fails with a Flaw if the plan depends on a withdrawn redraw, which was to start on `day`.
+pub fn check_remaining(remaining: Plan, day: Day) {
   check_holders(remaining)
-  check_overlaps(remaining, withdrawn.starts_on)
+  check_overlaps(remaining, day)
 }
 
 fn check_alone(proposed: Redraw) {

@@ -1,4 +1,4 @@
-import ./samples { first_map, plan_of, redraw_of }
+import ./samples { first_map, on, plan_of, redraw_of }
 
 // Proposes these changes for February 1, on top of the `published` redraws.
 fn propose(changes: Str, published: [Str] = [first_map]) {
@@ -63,19 +63,16 @@ test "redraws on one day have to agree on the grace terms" {
 }
 
 test "a redraw can't be withdrawn while a later one depends on it" {
-  retirement = `{"starts_on":"2027-02-01","retired":["West"]}`
+  retired_on = on("2027-02-01")  // The withdrawn redraw retired West.
   successor =
     `{"starts_on":"2027-03-01","territories":[{"name":"Coast","covers":{"regions":["ca"]}}]}`
-  check_without(plan_of([first_map]), redraw_of(retirement))
-  expect check_without(plan_of([first_map, successor]), redraw_of(retirement)) fails :overlap(
+  check_remaining(plan_of([first_map]), retired_on)
+  expect check_remaining(plan_of([first_map, successor]), retired_on) fails :overlap(
     "West",
     "Coast",
     _,
   )
 
   assigned = `{"starts_on":"2027-03-01","assignments":[{"territory":"West","person_id":3}]}`
-  expect check_without(plan_of([assigned]), redraw_of(first_map)) fails :unknown_territory(
-    "West",
-    _,
-  )
+  expect check_remaining(plan_of([assigned]), on("2027-01-01")) fails :unknown_territory("West", _)
 }
