@@ -1,4 +1,6 @@
 // Calendar days, which the rules count with and the API shows as dates.
+import json { Json }
+import sql { Row }
 import time { Date }
 
 // The days since 1970 of the years 1 to 9999. Postgres has no year 0.
@@ -19,6 +21,20 @@ pub Day is FromText {
 }
 
 pub fn Day.days_since(self, earlier: Day) -> Int { @number - earlier.number }
+
+// Both days are included.
+pub data Period is Json, Row { first_day: Day, last_day: Day }
+  where first_day <= last_day, "can't end before it starts"
+
+pub fn Period.days(self) -> Int { @last_day.days_since(@first_day) + 1 }
+
+pub fn Period.includes(self, day: Day) -> Bool { @first_day <= day <= @last_day }
+
+pub fn Period.shared_with(self, other: Period) -> Period? {
+  (first_day, last_day) = (max(@first_day, other.first_day), min(@last_day, other.last_day))
+  if first_day > last_day { return none }
+  Period { first_day, last_day }
+}
 
 // The day in UTC.
 pub fn day_of(moment: Moment) -> Day { Day { number: time.date(moment).day_number() } }

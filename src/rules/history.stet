@@ -1,5 +1,5 @@
 // A fact that changes over time, such as who holds a territory.
-import ./calendar { Day }
+import ./calendar { Day, Period }
 
 // The fact has this value, or none, from `starts_on` until the next entry.
 pub data Entry<T> { starts_on: Day, value: T? }
@@ -24,6 +24,20 @@ pub fn History.set(edit self, day: Day, take value: T?) {
 pub fn History.on(self, day: Day) -> read T? {
   at = try @entries.find_last_where(entry => entry.starts_on <= day)
   @entries[at].value
+}
+
+// The last day of `period` up to which the value stays as it is on the first.
+pub fn History.same_through<T: Equal>(self, period: Period) -> Day {
+  claim period.includes(result)
+  claim every day: Day {
+    if period.first_day <= day <= result { @on(day) == @on(period.first_day) }
+  }
+
+  value = @on(period.first_day)
+  change = @entries.first_where(
+    entry => entry.starts_on > period.first_day and entry.value != value
+  ) else return period.last_day
+  min(period.last_day, Day { number: change.starts_on.number - 1 })
 }
 
 // The values that it has had, each from its first day until the day that it was replaced, if any.

@@ -1,6 +1,6 @@
 // The map as it is on every day, past and future, once some redraws have been applied.
 import sql { Row }
-import ./calendar { Day }
+import ./calendar { Day, Period }
 import ./credit { Owner, Tenure, Timeline }
 import ./grace { Grace }
 import ./history { History }
@@ -51,6 +51,11 @@ pub fn Plan.scope_on(self, territory: Name, day: Day) -> read Scope? {
 
 pub fn Plan.holder_on(self, territory: Name, day: Day) -> PersonId? {
   (try @holders.get(territory)).on(day)
+}
+
+pub fn Plan.same_holder_through(self, territory: Name, period: Period) -> Day {
+  history = @holders.get(territory) else return period.last_day
+  history.same_through(period)
 }
 
 pub fn Plan.named_on(self, account_id: AccountId, day: Day) -> PersonId? {
