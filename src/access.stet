@@ -96,3 +96,9 @@ Credits is tables.Shared { name = "credit" }
 
 pub fn credits() -> sql.Rows<Credits> { Credits.rows().read_only() }
 pub fn edit_credits(_: Admin) -> Editable<Credits> { Credits.rows() }
+
+pub type Targets {}
+Targets is tables.Shared { name = "target" }
+
+pub fn targets() -> sql.Rows<Targets> { Targets.rows().read_only() }
+pub fn edit_targets(_: Admin) -> Editable<Targets> { Targets.rows() }

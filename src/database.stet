@@ -110,5 +110,17 @@ pub Migrations is db.Schema {
     db_rules.on_update("closed_deal_is_final", "deal", "old.status = 'open'"),
     db_rules.on_update("credit_is_final", "credit", "false"),
     db_rules.on_delete("credit_is_kept", "credit", "false"),
+    db.step(
+      "create_target",
+      """
+        create table target (
+          id bigserial primary key,
+          territory text not null,
+          first_day date not null,
+          last_day date not null check (last_day >= first_day),
+          cents bigint not null check (cents between 0 and 1000000000000));
+        create index target_by_end on target (last_day)
+        """,
+    ),
   ]
 }

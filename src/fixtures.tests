@@ -100,3 +100,8 @@ pub fn add_deal(account_id: Int, value_cents: Int, opened_on: Str = "2027-01-15"
 pub fn win(deal_id: Int, closed_on: Str) -> Reply {
   admin().post("/deals/{deal_id}/win", json.object().put("closed_on", closed_on).finish())
 }
+
+pub fn target_body(territory: Str, first_day: Str, last_day: Str, cents: Int) -> Text {
+  period = json.object().put("first_day", first_day).put("last_day", last_day)
+  json.object().put("territory", territory).object("period", period).put("cents", cents).finish()
+}

@@ -17,6 +17,7 @@ import ./database
 import ./deals
 import ./people
 import ./redraws
+import ./targets
 import ./territory_map
 
 fn add_routes(edit router: http.Router<Text>) {
@@ -26,6 +27,7 @@ fn add_routes(edit router: http.Router<Text>) {
   territory_map.add_routes(edit router)
   deals.add_routes(edit router)
   credits.add_routes(edit router)
+  targets.add_routes(edit router)
   router.health("/healthz", () => true)
 }
 
