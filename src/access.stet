@@ -5,8 +5,9 @@ import json { Json }
 import keys
 import sql { Row }
 import server/auth
-import server/http { SignedIn, Staff }
+import server/http { MaybeStaff, SignedIn, Staff }
 import server/tables
+import ./rules/values { PersonId }
 
 // ## Callers
 
@@ -17,6 +18,7 @@ pub Role is Row
 
 pub type User = SignedIn<Text>
 pub type Admin = Staff<Text>
+pub type Viewer = MaybeStaff<Text>  // a user, who may or may not be an administrator
 
 // The first migration adds this person.
 const first_admin_id: Str = "1"
@@ -37,6 +39,11 @@ pub fn sign_in(request: http.SignInRequest, admin_token: keys.Key) -> auth.SignI
     owner = People.whole().find_by_token<TokenOwner>("token_hash", hash) else return :unknown
     :found("{owner.id}", Int(owner.role))
   })
+}
+
+// A representative sees only their own statement. The unassigned one has no person.
+pub fn may_see_statement(viewer: Viewer, whose: PersonId?) -> Bool {
+  viewer.staff is not none or (whose is some(id) and viewer.caller.id == "{id}")
 }
 
 // ## Tables

@@ -9,7 +9,7 @@ import server/verbs { Verbs }
 import ./access { Admin, User }
 import ./api { Added, Paging }
 import ./rules/calendar { Day }
-import ./rules/values { AccountId, Cents, Name }
+import ./rules/values { AccountId, Cents, Name, PersonId }
 
 pub fn add_routes(edit router: http.Router<Text>) {
   router.change("POST /deals", open_deal)
@@ -50,12 +50,20 @@ fn open_deal(admin: Admin, edit tx: Tx, new: NewDeal) -> Created<Added> {
     """)))
 }
 
-data Filter is http.Query { account_id: AccountId? = none, status: Status? = none }
+data Filter is http.Query {
+  account_id: AccountId? = none,
+  status: Status? = none,
+  credited_to: PersonId? = none,
+}
 
 fn list_deals(_: User, filter: Filter, paging: Paging) -> Page<Deal> {
   var rows = access.deals()
   if filter.account_id is some(id) { rows = rows.where("account_id = {id}") }
   if filter.status is some(status) { rows = rows.where("status = {status}") }
+  if filter.credited_to is some(id) {
+    rows = rows.where("id in (select deal_id from {access.credits()} where person_id = {id})")
+  }
+
   db.page<Deal>(rows, "id", paging.page())
 }
 

@@ -17,6 +17,7 @@ import ./database
 import ./deals
 import ./people
 import ./redraws
+import ./statements
 import ./targets
 import ./territory_map
 
@@ -28,6 +29,7 @@ fn add_routes(edit router: http.Router<Text>) {
   deals.add_routes(edit router)
   credits.add_routes(edit router)
   targets.add_routes(edit router)
+  statements.add_routes(edit router)
   router.health("/healthz", () => true)
 }
 

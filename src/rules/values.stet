@@ -4,6 +4,9 @@ import unicode
 pub type PersonId = distinct Int
 pub type AccountId = distinct Int
 
+// Sorts people by id, after the line for what's unassigned.
+pub fn listing_order(person_id: PersonId?) -> PersonId { person_id else PersonId(0) }
+
 pub type Name = Text
   where it.char_count() <= 100 and not unicode.trim(it).is_empty(), "must have 1 to 100 characters"
 

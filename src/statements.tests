@@ -1,0 +1,59 @@
+import keys
+import server/scenarios
+import ./fixtures {
+  add, add_deal, admin, ann, bo, cy, draw_first_map, in_california, in_texas, signed_in,
+  target_body, west_goes_to, win, with_server,
+}
+
+with scenarios
+with keys.Keys, keys.KeyChecks = fixtures.server_keys()
+
+// West's target is 100 a day. Ann has it in January, and Cy from then on.
+fn first_quarter() {
+  draw_first_map()
+  _ = add("/targets", target_body("West", "2027-01-01", "2027-03-31", 9_000))
+  _ = add("/redraws", west_goes_to(cy, "2027-02-01"))
+  expect win(add_deal(in_california, 70), "2027-01-31").status() == 200
+  expect win(add_deal(in_california, 1_000), "2027-02-03").status() == 200
+  expect win(add_deal(in_texas, 5), "2027-02-28").status() == 200
+}
+
+const whole_quarter: Str = "/statements?first_day=2027-01-01&last_day=2027-03-31"
+
+fn totals(path: Str) -> List<Text> {
+  reply = admin().get(path)
+  fields = ["person_id", "credited_cents", "grace_cents", "target_cents"]
+  List.filled_by(
+    reply.int_at("statements.size"),
+    at => fields.map(field => reply.json_at("statements.{at}.{field}")).join(" "),
+  )
+}
+
+test "a statement has a person's credits and their prorated target" {
+  with_server(() => {
+    first_quarter()
+    expect totals(whole_quarter) == ["null 5 0 0", "{ann} 470 400 3100", "{cy} 600 0 5900"]
+    expect totals("/statements?first_day=2027-02-03&last_day=2027-02-27")
+      == ["{ann} 400 400 0", "{cy} 600 0 2500"]
+    expect admin().get(whole_quarter).json_at("statements.1.targets")
+      == `[{"territory":"West","period":{"first_day":"2027-01-01","last_day":"2027-01-31"},"days":31,"cents":3100}]`
+    expect admin().get("/statements?first_day=2027-01-02&last_day=2027-01-01").status() == 400
+  })
+}
+
+test "a representative sees only their own statement" {
+  with_server(() => {
+    first_quarter()
+    own = signed_in(cy).get(whole_quarter)
+    expect own.int_at("statements.size") == 1 and own.int_at("statements.0.person_id") == cy
+    expect signed_in(bo).get(whole_quarter).int_at("statements.size") == 0
+  })
+}
+
+test "the deals behind a statement can be listed" {
+  with_server(() => {
+    first_quarter()
+    expect admin().get("/deals?credited_to={ann}").int_at("items.size") == 2
+    expect admin().get("/deals?credited_to={cy}").int_at("items.0.value_cents") == 1_000
+  })
+}
