@@ -16,6 +16,7 @@ import ./credits
 import ./database
 import ./deals
 import ./people
+import ./previews
 import ./redraws
 import ./statements
 import ./targets
@@ -30,6 +31,7 @@ fn add_routes(edit router: http.Router<Text>) {
   credits.add_routes(edit router)
   targets.add_routes(edit router)
   statements.add_routes(edit router)
+  previews.add_routes(edit router)
   router.health("/healthz", () => true)
 }
 

@@ -20,6 +20,8 @@ pub Day is FromText {
   }
 }
 
+pub const end_of_time = Day { number: 2_932_896 }
+
 pub fn Day.days_since(self, earlier: Day) -> Int { @number - earlier.number }
 
 // Both days are included.

@@ -20,6 +20,7 @@ pub Effect is Json
 
 // With no person, this is about what's unassigned.
 pub data Impact { person_id: PersonId?, before: Totals = Totals {}, after: Totals = Totals {} }
+pub Impact is Json { writes_null = true }
 
 // Credit is what they'd earn now, and pipeline is what they'd earn once grace has run out. A target
 // moves with its territory, so it's neither a gain nor a loss by itself.
