@@ -109,3 +109,9 @@ Targets is tables.Shared { name = "target" }
 
 pub fn targets() -> sql.Rows<Targets> { Targets.rows().read_only() }
 pub fn edit_targets(_: Admin) -> Editable<Targets> { Targets.rows() }
+
+pub type Reclassifications {}
+Reclassifications is tables.Shared { name = "reclassification" }
+
+pub fn reclassifications() -> sql.Rows<Reclassifications> { Reclassifications.rows().read_only() }
+pub fn edit_reclassifications(_: Admin) -> Editable<Reclassifications> { Reclassifications.rows() }

@@ -16,7 +16,7 @@ import ./schedule
 
 pub fn add_routes(edit router: http.Router<Text>) {
   router.change("POST /accounts", add_account)
-  router.read("GET /accounts", list_accounts)
+  router.query("GET /accounts", list_accounts)
 }
 
 data NewAccount is Json { name: Name, profile: Profile }
@@ -30,12 +30,20 @@ fn add_account(admin: Admin, edit tx: Tx, new: NewAccount) -> Created<Added> {
     """)))
 }
 
-fn list_accounts(_: User, paging: Paging) -> Page<ListedAccount> {
-  db.page<ListedAccount>(access.accounts(), "id", paging.page())
+// Each is shown with the profile that it has today.
+fn list_accounts(_: User, edit tx: Tx, paging: Paging) -> Page<ListedAccount> {
+  var page = tx.page<ListedAccount>(access.accounts(), "id", paging.page())
+  plan = schedule.load_plan(edit tx, :accounts(page.items.map(listed => listed.id)))
+  today = api.today()
+  for edit listed in page.items {
+    listed.profile = plan.profile_on(Account { id: listed.id, profile: listed.profile }, today)
+  }
+
+  page
 }
 
 // Who has owned the account, and who is going to. It fails with 404 if there's no such account.
 pub fn timeline(edit tx: Tx, id: AccountId) -> Timeline {
   account = error.found(tx.find<Account>(access.accounts(), id))
-  schedule.load_plan(edit tx, :account(id)).timeline(account)
+  schedule.load_plan(edit tx, :accounts([id])).timeline(account)
 }

@@ -122,5 +122,18 @@ pub Migrations is db.Schema {
         create index target_by_end on target (last_day)
         """,
     ),
+    db.step(
+      "create_reclassification",
+      """
+        create table reclassification (
+          redraw_id bigint not null references redraw on delete cascade,
+          account_id bigint not null references account,
+          region text not null,
+          industry text not null,
+          employees bigint not null check (employees >= 0),
+          primary key (redraw_id, account_id));
+        create index reclassification_by_account on reclassification (account_id)
+        """,
+    ),
   ]
 }

@@ -75,6 +75,7 @@ pub fn check_against_rows(edit tx: Tx, proposed: Redraw) {
   }
 
   accounts = proposed.exceptions.map(exception => exception.account_id)
+    + proposed.reclassified.map(change => change.account_id)
   unknown_account = tx.one<Int>(
     "select unnest({accounts}::bigint[]) except select id from {access.accounts()} limit 1"
   )

@@ -7,7 +7,7 @@ import ./access { Admin }
 import ./rules/calendar { Day }
 import ./rules/grace { Grace }
 import ./rules/plan { Plan }
-import ./rules/redraw { Assignment, Exception, Redraw, Territory }
+import ./rules/redraw { Assignment, Exception, Reclassification, Redraw, Territory }
 import ./rules/values { AccountId, Name }
 
 pub data Heading is Json, Row { id: Int, starts_on: Day, grace: Grace }
@@ -27,6 +27,7 @@ pub fn save(admin: Admin, edit tx: Tx, redraw: Redraw) -> Int {
   _ = tx.insert_all(access.edit_retirements(admin), changes_of(id, retirements))
   _ = tx.insert_all(access.edit_assignments(admin), changes_of(id, redraw.assignments))
   _ = tx.insert_all(access.edit_exceptions(admin), changes_of(id, redraw.exceptions))
+  _ = tx.insert_all(access.edit_reclassifications(admin), changes_of(id, redraw.reclassified))
   id
 }
 
@@ -35,7 +36,7 @@ fn changes_of<T: Copy>(redraw_id: Int, changes: [T]) -> List<Change<T>> {
 }
 
 // A company may have far more accounts than territories, so a caller says whose changes it needs.
-pub type Wanted = all_accounts | no_accounts | account(AccountId)
+pub type Wanted = all_accounts | no_accounts | accounts(List<AccountId>)
 
 type AccountFilter {}
 
@@ -43,7 +44,7 @@ fn Wanted.filter(self) -> sql.Fragment<AccountFilter> {
   match self {
     :all_accounts => "true"
     :no_accounts => "false"
-    :account(id) => "account_id = {id}"
+    :accounts(ids) => "account_id = any({ids})"
   }
 }
 
@@ -67,6 +68,11 @@ pub fn load(edit tx: Tx, wanted: Wanted) -> Map<Int, Redraw> {
     "select * from {access.exceptions()} where {wanted.filter()} order by account_id"
   )
   attach(edit redraws, exceptions, (redraw, change) => redraw.exceptions.push(change))
+
+  reclassified = tx.all<Change<Reclassification>>(
+    "select * from {access.reclassifications()} where {wanted.filter()} order by account_id"
+  )
+  attach(edit redraws, reclassified, (redraw, change) => redraw.reclassified.push(change))
   redraws
 }
 

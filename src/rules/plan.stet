@@ -8,12 +8,14 @@ import ./redraw { Redraw }
 import ./scope { Profile, Scope }
 import ./values { AccountId, Name, PersonId }
 
+// The profile is the one that it was added with, which holds until it's reclassified.
 pub data Account is Row { id: AccountId, profile: Profile }
 
 pub type Plan {
   pub readonly scopes: Map<Name, History<Scope>> = Map(),
   pub readonly holders: Map<Name, History<PersonId>> = Map(),
   pub readonly exceptions: Map<AccountId, History<PersonId>> = Map(),
+  pub readonly profiles: Map<AccountId, History<Profile>> = Map(),
   pub readonly graces: Map<Day, Grace> = Map(),  // for each day on which a redraw starts
 }
 
@@ -43,6 +45,10 @@ pub fn Plan.apply(edit self, redraw: Redraw) {
   for exception in redraw.exceptions {
     @exceptions.get_or_insert(exception.account_id, History.empty()).set(day, exception.person_id)
   }
+
+  for change in redraw.reclassified {
+    @profiles.get_or_insert(change.account_id, History.empty()).set(day, change.profile)
+  }
 }
 
 pub fn Plan.scope_on(self, territory: Name, day: Day) -> read Scope? {
@@ -62,8 +68,13 @@ pub fn Plan.named_on(self, account_id: AccountId, day: Day) -> PersonId? {
   (try @exceptions.get(account_id)).on(day)
 }
 
+pub fn Plan.profile_on(self, account: Account, day: Day) -> read Profile {
+  history = @profiles.get(account.id) else return account.profile
+  history.on(day) else account.profile
+}
+
 fn Plan.covers_on(self, territory: Name, account: Account, day: Day) -> Bool {
-  @scope_on(territory, day) is some(scope) and scope.covers(account.profile)
+  @scope_on(territory, day) is some(scope) and scope.covers(@profile_on(account, day))
 }
 
 // `territories` has to have every territory that ever covers the account.
@@ -83,9 +94,16 @@ fn Plan.owner_on(self, account: Account, territories: [Name], day: Day) -> Owner
 }
 
 fn Plan.territories_ever_covering(self, account: Account) -> List<Name> {
+  var profiles: List<Profile> = [account.profile]
+  if @profiles.get(account.id) is some(history) {
+    profiles.append(history.entries.filter_map(entry => entry.value))
+  }
+
   var names = List<Name>()
   for name, history in @scopes {
-    if history.entries.any(entry => entry.value is some(scope) and scope.covers(account.profile)) {
+    if history.entries.any(
+      entry => entry.value is some(scope) and profiles.any(one => scope.covers(one))
+    ) {
       names.push(name)
     }
   }
@@ -97,6 +115,7 @@ fn Plan.territories_ever_covering(self, account: Account) -> List<Name> {
 fn Plan.turning_days(self, account: Account, territories: [Name]) -> List<Day> {
   var days = List<Day>()
   if @exceptions.get(account.id) is some(history) { days.append(history.days()) }
+  if @profiles.get(account.id) is some(history) { days.append(history.days()) }
   for name in territories {
     if @scopes.get(name) is some(history) { days.append(history.days()) }
     if @holders.get(name) is some(history) { days.append(history.days()) }

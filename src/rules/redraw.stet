@@ -4,7 +4,7 @@ import json { Json }
 import sql { Row }
 import ./calendar { Day }
 import ./grace { Grace }
-import ./scope { Scope }
+import ./scope { Profile, Scope }
 import ./values { AccountId, Name, PersonId }
 
 // A new territory, or new borders for the one that has this name.
@@ -18,6 +18,9 @@ pub Assignment is Json { writes_null = true }
 pub data Exception is Row { account_id: AccountId, person_id: PersonId? }
 pub Exception is Json { writes_null = true }
 
+// An account that has moved, grown or changed its trade, and so may be in another territory.
+pub data Reclassification is Json, Row { account_id: AccountId, profile: Profile }
+
 pub data Redraw is Json {
   starts_on: Day,
   grace: Grace = Grace {},
@@ -25,4 +28,5 @@ pub data Redraw is Json {
   retired: List<Name> = [],
   assignments: List<Assignment> = [],
   exceptions: List<Exception> = [],
+  reclassified: List<Reclassification> = [],
 }

@@ -53,7 +53,9 @@ fn check_alone(proposed: Redraw) {
     fail Flaw.repeated_territory(name)
   }
 
-  if first_repeat(proposed.exceptions.map(exception => exception.account_id)) is some(id) {
+  named = proposed.exceptions.map(exception => exception.account_id)
+  reclassified = proposed.reclassified.map(change => change.account_id)
+  if (first_repeat(named) else first_repeat(reclassified)) is some(id) {
     fail Flaw.repeated_account(id)
   }
 }
