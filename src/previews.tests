@@ -55,3 +55,68 @@ test "a preview is for administrators, and doesn't look back" {
     expect refusal_of(admin().post("/previews?closed_on=2027-02-28", proposed)) == "400 past_date"
   })
 }
+
+type Few = Int where 0 <= it <= 3
+data Move { wait: Few, west: Few, named: Few, grace_weeks: Few }
+type Moves = List<Move> where it.size <= 3
+
+fn person_or_nobody(choice: Few) -> Text { ["null", "2", "3", "4"][choice] }
+
+fn body_of(move: Move) -> Text {
+  """
+    \{"starts_on":"2027-03-0{move.wait * 2 + 1}","grace":\{"days":{move.grace_weeks * 7}},
+     "assignments":[\{"territory":"West","person_id":{person_or_nobody(move.west)}}],
+     "exceptions":[\{"account_id":2,"person_id":{person_or_nobody(move.named)}}]}
+    """
+}
+
+// What the other routes say of each person: their forecast credit, and their target.
+fn standings(deal_ids: [Int]) -> Map<(Text, Text), Int> {
+  var totals = Map<(Text, Text), Int>()
+  for id in deal_ids {
+    forecast = json.parse(admin().get("/deals/{id}/forecast?closed_on=2027-03-06").body)
+    for line in forecast.at("credits").items() {
+      person = line.at("person_id").opt_int().map(number => "{number}") else "null"
+      totals.get_or_insert((person, "credit_cents"), 0) += line.at("cents").int()
+    }
+  }
+
+  reply = admin().get("/statements?first_day=2027-01-01&last_day=2027-12-31")
+  for at in 0..reply.int_at("statements.size") {
+    person = reply.json_at("statements.{at}.person_id")
+    totals[(person, "target_cents")] = reply.int_at("statements.{at}.target_cents")
+  }
+
+  totals.retain((_, cents) => cents != 0)
+  totals
+}
+
+test "publishing a redraw does what its preview said" (moves: Moves) {
+  set_time_limit(120s)
+  with_server(() => {
+    draw_first_map()
+    deal_ids = [add_deal(1, 1_001), add_deal(2, 333), add_deal(1, 77, "2027-03-01"), add_deal(3, 5)]
+    _ = add("/targets", target_body("West", "2027-01-01", "2027-12-31", 1_000_000))
+
+    var expected = standings(deal_ids)
+    for move in moves {
+      said = admin().post("/previews?closed_on=2027-03-06", body_of(move))
+      published = admin().post("/redraws", body_of(move))
+      if published.status() != 201 {
+        expect refusal_of(published) == "409 other_grace" and said.body == published.body
+        continue
+      }
+
+      for at in 0..said.int_at("people.size") {
+        for field in ["credit_cents", "target_cents"] {
+          edit cents = expected.get_or_insert((said.json_at("people.{at}.person_id"), field), 0)
+          expect cents == said.int_at("people.{at}.before.{field}")
+          cents = said.int_at("people.{at}.after.{field}")
+        }
+      }
+
+      expected.retain((_, cents) => cents != 0)
+      expect standings(deal_ids) == expected
+    }
+  })
+}
