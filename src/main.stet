@@ -23,6 +23,9 @@ import ./targets
 import ./territory_map
 
 fn add_routes(edit router: http.Router<Text>) {
+  // Only an administrator may call a route that writes.
+  claim before http.Router.adds(_, route, _) { route.entry is :staff or not route.writes }
+
   people.add_routes(edit router)
   accounts.add_routes(edit router)
   redraws.add_routes(edit router)
