@@ -5,7 +5,7 @@ import ./credit { Owner, Tenure, Timeline }
 import ./grace { Grace }
 import ./history { History }
 import ./redraw { Redraw }
-import ./scope { Profile, Scope }
+import ./scope { Label, Profile, Scope }
 import ./values { AccountId, Name, PersonId }
 
 // The profile is the one that it was added with, which holds until it's reclassified.
@@ -17,6 +17,10 @@ pub type Plan {
   pub readonly exceptions: Map<AccountId, History<PersonId>> = Map(),
   pub readonly profiles: Map<AccountId, History<Profile>> = Map(),
   pub readonly graces: Map<Day, Grace> = Map(),  // for each day on which a redraw starts
+
+  // The territories that have ever listed a region, or under none, that have ever taken any. A
+  // preview looks up every account that has an open deal, so it can't try each territory in turn.
+  by_region: Map<Label?, List<Name>> = Map(),
 }
 
 // The redraws have to be in the order of publishing, since the later of two on one day wins.
@@ -31,6 +35,10 @@ pub fn Plan.apply(edit self, redraw: Redraw) {
   @graces[day] = redraw.grace
   for territory in redraw.territories {
     @scopes.get_or_insert(territory.name, History.empty()).set(day, territory.covers)
+
+    regions = territory.covers.regions
+    if regions.is_empty() { @by_region.get_or_insert(none, []).push(territory.name) }
+    for region in regions { @by_region.get_or_insert(region, []).push(territory.name) }
   }
 
   for name in redraw.retired {
@@ -93,6 +101,11 @@ fn Plan.owner_on(self, account: Account, territories: [Name], day: Day) -> Owner
   Owner { person_id: try @holder_on(territory, day), basis: :territory(territory) }
 }
 
+fn Plan.ever_covers(self, territory: Name, profile: Profile) -> Bool {
+  @scopes.get(territory) is some(history)
+    and history.entries.any(entry => entry.value is some(scope) and scope.covers(profile))
+}
+
 fn Plan.territories_ever_covering(self, account: Account) -> List<Name> {
   var profiles: List<Profile> = [account.profile]
   if @profiles.get(account.id) is some(history) {
@@ -100,11 +113,12 @@ fn Plan.territories_ever_covering(self, account: Account) -> List<Name> {
   }
 
   var names = List<Name>()
-  for name, history in @scopes {
-    if history.entries.any(
-      entry => entry.value is some(scope) and profiles.any(one => scope.covers(one))
-    ) {
-      names.push(name)
+  for profile in profiles {
+    for region in [some(profile.region), none] {
+      candidates = @by_region.get(region) else continue
+      for name in candidates {
+        if @ever_covers(name, profile) { names.push_unique(name) }
+      }
     }
   }
 
