@@ -33,7 +33,7 @@ fn add_account(admin: Admin, edit tx: Tx, new: NewAccount) -> Created<Added> {
 // Each is shown with the profile that it has today.
 fn list_accounts(_: User, edit tx: Tx, paging: Paging) -> Page<ListedAccount> {
   var page = tx.page<ListedAccount>(access.accounts(), "id", paging.page())
-  plan = schedule.load_plan(edit tx, :accounts(page.items.map(listed => listed.id)))
+  plan = schedule.load_plan(edit tx, :profiles_of(page.items.map(listed => listed.id)))
   today = api.today()
   for edit listed in page.items {
     listed.profile = plan.profile_on(Account { id: listed.id, profile: listed.profile }, today)
@@ -45,5 +45,6 @@ fn list_accounts(_: User, edit tx: Tx, paging: Paging) -> Page<ListedAccount> {
 // Who has owned the account, and who is going to. It fails with 404 if there's no such account.
 pub fn timeline(edit tx: Tx, id: AccountId) -> Timeline {
   account = error.found(tx.find<Account>(access.accounts(), id))
-  schedule.load_plan(edit tx, :accounts([id])).timeline(account)
+  wanted = schedule.owners_of(edit tx, id)
+  schedule.load_plan(edit tx, wanted).timeline(account)
 }

@@ -51,7 +51,7 @@ fn read_inputs(edit tx: Tx, proposed: Redraw) -> Inputs {
     where status = 'open' order by account.id
     """)
   Inputs {
-    plan: schedule.load_plan(edit tx, :all_accounts),
+    plan: schedule.load_plan(edit tx, :everything),
     deals,
     targets: targets.during(edit tx, Period {
       first_day: proposed.starts_on,

@@ -26,7 +26,7 @@ pub fn add_routes(edit router: http.Router<Text>) {
 
 fn publish(admin: Admin, edit tx: Tx, proposed: Redraw) -> Created<Added> {
   check_against_rows(edit tx, proposed)
-  _ = vetted(schedule.load_plan(edit tx, :no_accounts), proposed)
+  _ = vetted(schedule.load_plan(edit tx, :territories), proposed)
   Created(Added { id: schedule.save(admin, edit tx, proposed) })
 }
 
@@ -35,7 +35,7 @@ fn withdraw(admin: Admin, edit tx: Tx, id: Int) {
   check_not_settled(edit tx, withdrawn.starts_on)
   tx.must_change("delete from {access.edit_redraws(admin)} where id = {id}")
 
-  remaining = schedule.load_plan(edit tx, :no_accounts)
+  remaining = schedule.load_plan(edit tx, :territories)
   vetting.check_remaining(remaining, withdrawn.starts_on) catch flaw { fail refusal(flaw) }
 }
 
@@ -44,7 +44,7 @@ fn list_redraws(_: User, paging: Paging) -> Page<Heading> {
 }
 
 fn show_redraw(_: User, edit tx: Tx, id: Int) -> Redraw {
-  error.found(schedule.load(edit tx, :all_accounts).swap_remove(id))
+  error.found(schedule.load(edit tx, :redraw(id)).swap_remove(id))
 }
 
 // The map is settled up to the day of the latest won deal, so that saved credits always agree with

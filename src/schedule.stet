@@ -35,42 +35,87 @@ fn changes_of<T: Copy>(redraw_id: Int, changes: [T]) -> List<Change<T>> {
   changes.map(change => Change { redraw_id, change })
 }
 
-// A company may have far more accounts than territories, so a caller says whose changes it needs.
-pub type Wanted = all_accounts | no_accounts | accounts(List<AccountId>)
+// The history only grows, so a caller says which part of it is needed.
+pub type Wanted =
+  | everything
+  | redraw(Int)
+  | territories  // their borders and holders, and nothing about accounts
+  | holders
+  | owners_of(account: AccountId, territories: List<Text>)
+  | profiles_of(List<AccountId>)
 
+type BorderFilter {}
+type HolderFilter {}
 type AccountFilter {}
 
-fn Wanted.filter(self) -> sql.Fragment<AccountFilter> {
+fn Wanted.borders(self) -> sql.Fragment<BorderFilter> {
   match self {
-    :all_accounts => "true"
-    :no_accounts => "false"
-    :accounts(ids) => "account_id = any({ids})"
+    :everything | :territories => "true"
+    :holders | :profiles_of(_) => "false"
+    :redraw(id) => "redraw_id = {id}"
+    :owners_of(_, names) => "name = any({names})"
   }
 }
 
-// Returns the redraws by their ids, in the order of publishing.
+// This is for assignments and retirements.
+fn Wanted.holdings(self) -> sql.Fragment<HolderFilter> {
+  match self {
+    :everything | :territories | :holders => "true"
+    :profiles_of(_) => "false"
+    :redraw(id) => "redraw_id = {id}"
+    :owners_of(_, names) => "territory = any({names})"
+  }
+}
+
+fn Wanted.accounts(self) -> sql.Fragment<AccountFilter> {
+  match self {
+    :everything => "true"
+    :territories | :holders => "false"
+    :redraw(id) => "redraw_id = {id}"
+    :owners_of(id, _) => "account_id = {id}"
+    :profiles_of(ids) => "account_id = any({ids})"
+  }
+}
+
+// Only a territory that has ever taken one of the account's regions can bear on who owns it.
+pub fn owners_of(edit tx: Tx, id: AccountId) -> Wanted {
+  :owners_of(id, tx.all<Text>("""
+    select distinct name from {access.territories()}
+    where cardinality(regions) = 0 or regions && array(
+      select region from {access.accounts()} where id = {id}
+      union select region from {access.reclassifications()} where account_id = {id})
+    """))
+}
+
+// Returns the redraws by their ids, in the order of publishing. Each has only the wanted changes.
 pub fn load(edit tx: Tx, wanted: Wanted) -> Map<Int, Redraw> {
   var redraws = Map<Int, Redraw>()
   for heading in tx.all<Heading>("select * from {access.redraws()} order by id") {
     redraws[heading.id] = Redraw { starts_on: heading.starts_on, grace: heading.grace }
   }
 
-  territories = tx.all<Change<Territory>>("select * from {access.territories()} order by name")
+  territories = tx.all<Change<Territory>>(
+    "select * from {access.territories()} where {wanted.borders()} order by name"
+  )
   attach(edit redraws, territories, (redraw, change) => redraw.territories.push(change))
 
-  retired = tx.all<Change<Retirement>>("select * from {access.retirements()} order by territory")
+  retired = tx.all<Change<Retirement>>(
+    "select * from {access.retirements()} where {wanted.holdings()} order by territory"
+  )
   attach(edit redraws, retired, (redraw, change) => redraw.retired.push(change.territory))
 
-  assigned = tx.all<Change<Assignment>>("select * from {access.assignments()} order by territory")
+  assigned = tx.all<Change<Assignment>>(
+    "select * from {access.assignments()} where {wanted.holdings()} order by territory"
+  )
   attach(edit redraws, assigned, (redraw, change) => redraw.assignments.push(change))
 
   exceptions = tx.all<Change<Exception>>(
-    "select * from {access.exceptions()} where {wanted.filter()} order by account_id"
+    "select * from {access.exceptions()} where {wanted.accounts()} order by account_id"
   )
   attach(edit redraws, exceptions, (redraw, change) => redraw.exceptions.push(change))
 
   reclassified = tx.all<Change<Reclassification>>(
-    "select * from {access.reclassifications()} where {wanted.filter()} order by account_id"
+    "select * from {access.reclassifications()} where {wanted.accounts()} order by account_id"
   )
   attach(edit redraws, reclassified, (redraw, change) => redraw.reclassified.push(change))
   redraws

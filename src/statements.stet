@@ -42,7 +42,7 @@ fn list_statements(viewer: Viewer, edit tx: Tx, window: Window) -> Statements {
     statements[person_id] = Statement { person_id, credited_cents, grace_cents }
   }
 
-  plan = schedule.load_plan(edit tx, :no_accounts)
+  plan = schedule.load_plan(edit tx, :holders)
   for target in targets.during(edit tx, period) {
     for stint in target.stints(plan, period) {
       edit statement =

@@ -43,3 +43,25 @@ test "an account's owners are listed with the reason for each" {
     expect admin().get("/accounts/99/owners").status() == 404
   })
 }
+
+test "an account's owners include territories that take any region, and those that it has left" {
+  with_server(() => {
+    draw_first_map()
+    _ = add(
+      "/redraws",
+      `{"starts_on":"2027-02-01","territories":[{"name":"West","covers":{"regions":["NV"]}}]}`,
+    )
+    large = `
+      {"starts_on":"2027-03-01","retired":["West","East"],
+       "territories":[{"name":"Large","covers":{"min_employees":50}}],
+       "assignments":[{"territory":"Large","person_id":4}]}
+      `
+    _ = add("/redraws", large)
+    _ = add("/redraws", `{"starts_on":"2027-04-01","retired":["Large"]}`)
+
+    owners = admin().get("/accounts/{in_california}/owners")
+    bases = List.filled_by(owners.int_at("owners.size"), at => owners.text_at("owners.{at}.basis"))
+    expect bases == ["territory", "unassigned", "territory", "unassigned"]
+    expect owners.text_at("owners.2.territory") == "Large"
+  })
+}
