@@ -11,8 +11,8 @@ import ./rules/redraw { Redraw }
 import ./rules/vetting { Flaw }
 import ./schedule { Heading }
 
-// One redraw may replace the whole map.
-pub const large_request = http.Options { max_body: 2_000_000, cpu: 5s }
+// One redraw may replace the whole map, and vetting the largest takes some seconds.
+pub const large_request = http.Options { max_body: 2_000_000, cpu: 15s, memory: 1 << 30 }
 
 pub fn add_routes(edit router: http.Router<Text>) {
   router.with(large_request, group => {
@@ -31,19 +31,21 @@ fn publish(admin: Admin, edit tx: Tx, proposed: Redraw) -> Created<Added> {
 }
 
 fn withdraw(admin: Admin, edit tx: Tx, id: Int) {
-  withdrawn = error.found(tx.find<Heading>(access.redraws(), id))
+  withdrawn = find(edit tx, id)
   check_not_settled(edit tx, withdrawn.starts_on)
   tx.must_change("delete from {access.edit_redraws(admin)} where id = {id}")
 
   remaining = schedule.load_plan(edit tx, :territories)
-  vetting.check_remaining(remaining, withdrawn.starts_on) catch flaw { fail refusal(flaw) }
+  vetting.check_remaining(remaining, withdrawn) catch flaw { fail refusal(flaw) }
 }
 
 fn list_redraws(_: User, paging: Paging) -> Page<Heading> {
   db.page<Heading>(access.redraws(), "starts_on, id", paging.page())
 }
 
-fn show_redraw(_: User, edit tx: Tx, id: Int) -> Redraw {
+fn show_redraw(_: User, edit tx: Tx, id: Int) -> Redraw { find(edit tx, id) }
+
+fn find(edit tx: Tx, id: Int) -> Redraw {
   error.found(schedule.load(edit tx, :redraw(id)).swap_remove(id))
 }
 

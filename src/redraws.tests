@@ -35,7 +35,7 @@ test "a refusal says which territories overlap, and when" {
     _ = add("/redraws", covering_texas("South"))
     reply = admin().post("/redraws", covering_texas("Gulf"))
     expect refusal_of(reply) == "409 overlap"
-    expect reply.json_at("details") == `{"territory":"South","other":"Gulf","on":"2027-04-01"}`
+    expect reply.json_at("details") == `{"territory":"Gulf","other":"South","on":"2027-04-01"}`
   })
 }
 

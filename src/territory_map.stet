@@ -7,6 +7,7 @@ import server/verbs { Verbs }
 import ./access { User }
 import ./accounts
 import ./api { OwnerView }
+import ./redraws
 import ./rules/calendar { Day }
 import ./rules/redraw { Exception }
 import ./rules/scope { Scope }
@@ -14,7 +15,7 @@ import ./rules/values { AccountId, PersonId }
 import ./schedule
 
 pub fn add_routes(edit router: http.Router<Text>) {
-  router.query("GET /map", show_map)
+  router.with(redraws.large_request, group => group.query("GET /map", show_map))
   router.query("GET /accounts/:id/owners", list_owners)
 }
 

@@ -72,17 +72,17 @@ fn World.owner(self) -> Int {
   @holders[@areas_with(@cell).first() else return 0]
 }
 
+fn is_always_sound(steps: [Step]) -> Bool {
+  List.filled_by(last_day + 1, day => world_on(steps, day)).all(world => world.is_sound())
+}
+
 fn may_publish(steps: [Step], step: Step) -> Bool {
   if step.change is :retire(area) | :assign(area, _)
       and world_on(steps, step.day).zones[area] is none {
     return false
   }
 
-  for day in 0..=last_day {
-    if not world_on(copy steps + [step], day).is_sound() { return false }
-  }
-
-  true
+  is_always_sound(copy steps + [step])
 }
 
 // The grace terms of the redraws on each day.
@@ -183,6 +183,19 @@ test "the rules agree with a day-by-day model" (proposals: List<Step>, value: Ce
 
     expect may_publish(steps, step)
     steps.push(step)
+  }
+
+  // Any of them may be withdrawn, if the map is sound without it.
+  for at, step in steps {
+    var others = copy steps, remaining = first_plan()
+    _ = others.remove(at)
+    for other in others { remaining.apply(redraw_of(other.day, other.change)) }
+    vetting.check_remaining(remaining, redraw_of(step.day, step.change)) catch vetting.Flaw(_) {
+      expect not is_always_sound(others)
+      continue
+    }
+
+    expect is_always_sound(others)
   }
 
   worlds = List.filled_by(last_day + 1, day => world_on(steps, day))

@@ -10,6 +10,9 @@ import ./values { AccountId, Name, PersonId }
 // A new territory, or new borders for the one that has this name.
 pub data Territory is Json, Row { name: Name, covers: Scope }
 
+// Each is compared with every other, so the work grows with the square of this limit.
+pub type Territories = List<Territory> where it.size <= 2_000
+
 // With no person, the territory is vacant.
 pub data Assignment is Row { territory: Name, person_id: PersonId? }
 pub Assignment is Json { writes_null = true }
@@ -24,7 +27,7 @@ pub data Reclassification is Json, Row { account_id: AccountId, profile: Profile
 pub data Redraw is Json {
   starts_on: Day,
   grace: Grace = Grace {},
-  territories: List<Territory> = [],
+  territories: Territories = [],
   retired: List<Name> = [],
   assignments: List<Assignment> = [],
   exceptions: List<Exception> = [],

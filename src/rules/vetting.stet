@@ -14,7 +14,7 @@ pub type Flaw =
   | empty_scope(Name)
   | other_grace(Grace)
   | unknown_territory(Name, Day)
-  | overlap(Name, Name, Day)
+  | overlap(Name, Name, Day)  // The first is the territory that the redraw changes.
 
 // Returns the plan that publishing `proposed` gives, or fails with a Flaw.
 pub fn with_redraw(current: Plan, proposed: Redraw) -> Plan {
@@ -32,14 +32,14 @@ pub fn with_redraw(current: Plan, proposed: Redraw) -> Plan {
   for name in proposed.retired { check_exists(current, name, day) }
   for assignment in proposed.assignments { check_exists(next, assignment.territory, day) }
   check_holders(next)
-  if not proposed.territories.is_empty() { check_overlaps(next, day) }
+  check_overlaps(next, proposed)
   next
 }
 
-// Fails with a Flaw if the plan depends on a withdrawn redraw, which was to start on `day`.
-pub fn check_remaining(remaining: Plan, day: Day) {
+// Fails with a Flaw if the plan depends on the redraw that was taken out of it.
+pub fn check_remaining(remaining: Plan, withdrawn: Redraw) {
   check_holders(remaining)
-  check_overlaps(remaining, day)
+  check_overlaps(remaining, withdrawn)
 }
 
 fn check_alone(proposed: Redraw) {
@@ -83,40 +83,42 @@ fn check_holders(plan: Plan) {
 // A territory's borders, for as long as they last.
 data Area { name: Name, span: Span<Scope> }
 
-fn check_overlaps(plan: Plan, since: Day) {
-  var areas = List<Area>()
+// The plan had no overlaps until this redraw was published or withdrawn. That only changed the
+// borders that its own territories have on its day, so a new overlap has to involve one of those.
+fn check_overlaps(plan: Plan, redraw: Redraw) {
+  day = redraw.starts_on
+  touched = Set.of(redraw.territories.map(territory => territory.name) + redraw.retired)
+  var changed = List<Area>(), others = List<Area>()
   for name, history in plan.scopes {
     for span in history.spans() {
-      if span.ends_before is not some(end) or end > since { areas.push(Area { name, span }) }
+      if touched.has(name) and span.includes(day) {
+        changed.push(Area { name, span })
+      } else if span.ends_before is not some(end) or end > day {
+        others.push(Area { name, span })
+      }
     }
   }
 
-  if find_overlap(areas) is some(flaw) { fail flaw }
+  for area in take changed {
+    if area.find_overlap(others) is some(flaw) { fail flaw }
+    others.push(area)
+  }
 }
 
 spec fn Area.has(self, profile: Profile, day: Day) -> Bool {
   @span.includes(day) and @span.value.covers(profile)
 }
 
-fn find_overlap(areas: [Area]) -> Flaw? {
-  // If none is found, no account is ever in two of the areas on one day.
+fn Area.find_overlap(self, others: [Area]) -> Flaw? {
+  // If none is found, no account is ever in this area and one of the others on the same day.
   claim if result is none {
     every profile: Profile, day: Day {
-      every i in 0..areas.size {
-        every j in 0..i {
-          not (areas[j].has(profile, day) and areas[i].has(profile, day))
-        }
-      }
+      every other in others { not (@has(profile, day) and other.has(profile, day)) }
     }
   }
 
-  for at, area in areas {
-    if areas[..at].first_where(earlier => earlier.clashes_with(area)) is some(other) {
-      return :overlap(other.name, area.name, max(other.span.starts_on, area.span.starts_on))
-    }
-  }
-
-  none
+  other = try others.first_where(candidate => @clashes_with(candidate))
+  :overlap(@name, other.name, max(other.span.starts_on, @span.starts_on))
 }
 
 fn Area.clashes_with(self, other: Area) -> Bool {

@@ -1,4 +1,4 @@
-import ./samples { first_map, on, plan_of, redraw_of }
+import ./samples { first_map, plan_of, redraw_of }
 
 // Proposes these changes for February 1, on top of the `published` redraws.
 fn propose(changes: Str, published: [Str] = [first_map]) {
@@ -12,8 +12,8 @@ const new_south: Str =
 
 test "territories can't overlap, but can trade a region in one redraw" {
   expect propose(`"territories":[{"name":"East","covers":{"regions":["ny","NV"]}}]`) fails :overlap(
-    "West",
     "East",
+    "West",
     _,
   )
   propose(
@@ -63,16 +63,24 @@ test "redraws on one day have to agree on the grace terms" {
 }
 
 test "a redraw can't be withdrawn while a later one depends on it" {
-  retired_on = on("2027-02-01")  // The withdrawn redraw retired West.
+  retirement = redraw_of(`{"starts_on":"2027-02-01","retired":["West"]}`)
   successor =
     `{"starts_on":"2027-03-01","territories":[{"name":"Coast","covers":{"regions":["ca"]}}]}`
-  check_remaining(plan_of([first_map]), retired_on)
-  expect check_remaining(plan_of([first_map, successor]), retired_on) fails :overlap(
+  check_remaining(plan_of([first_map]), retirement)
+  expect check_remaining(plan_of([first_map, successor]), retirement) fails :overlap(
     "West",
     "Coast",
     _,
   )
 
   assigned = `{"starts_on":"2027-03-01","assignments":[{"territory":"West","person_id":3}]}`
-  expect check_remaining(plan_of([assigned]), on("2027-01-01")) fails :unknown_territory("West", _)
+  expect check_remaining(plan_of([assigned]), redraw_of(first_map)) fails :unknown_territory(
+    "West",
+    _,
+  )
+}
+
+test "a redraw's own territories can't overlap each other" {
+  twins = `"territories":[{"name":"A","covers":{"regions":["tx"]}},{"name":"B","covers":{"regions":["tx"]}}]`
+  expect propose(twins) fails :overlap("B", "A", _)
 }
