@@ -18,9 +18,21 @@ pub type Plan {
   pub readonly profiles: Map<AccountId, History<Profile>> = Map(),
   pub readonly graces: Map<Day, Grace> = Map(),  // for each day on which a redraw starts
 
-  // The territories that have ever listed a region, or under none, that have ever taken any. A
-  // preview looks up every account that has an open deal, so it can't try each territory in turn.
-  by_region: Map<Label?, List<Name>> = Map(),
+  // A preview looks up every account that has an open deal, so it can't try each territory in turn.
+  index: Map<Listing, List<Name>> = Map(),
+}
+
+// A territory is listed under each region that it has ever had. If it takes any region, it's listed
+// under its industries.
+type Listing = region(Label) | industry(Label) | anywhere
+
+fn listings_of(scope: Scope) -> List<Listing> {
+  if not scope.regions.is_empty() { return scope.regions.map(label => Listing.region(label)) }
+  if not scope.industries.is_empty() {
+    return scope.industries.map(label => Listing.industry(label))
+  }
+
+  [:anywhere]
 }
 
 // The redraws have to be in the order of publishing, since the later of two on one day wins.
@@ -35,10 +47,9 @@ pub fn Plan.apply(edit self, redraw: Redraw) {
   @graces[day] = redraw.grace
   for territory in redraw.territories {
     @scopes.get_or_insert(territory.name, History.empty()).set(day, territory.covers)
-
-    regions = territory.covers.regions
-    if regions.is_empty() { @by_region.get_or_insert(none, []).push(territory.name) }
-    for region in regions { @by_region.get_or_insert(region, []).push(territory.name) }
+    for listing in listings_of(territory.covers) {
+      @index.get_or_insert(listing, []).push(territory.name)
+    }
   }
 
   for name in redraw.retired {
@@ -114,8 +125,8 @@ fn Plan.territories_ever_covering(self, account: Account) -> List<Name> {
 
   var names = List<Name>()
   for profile in profiles {
-    for region in [some(profile.region), none] {
-      candidates = @by_region.get(region) else continue
+    for listing in [Listing.region(profile.region), :industry(profile.industry), :anywhere] {
+      candidates = @index.get(listing) else continue
       for name in candidates {
         if @ever_covers(name, profile) { names.push_unique(name) }
       }

@@ -43,3 +43,13 @@ test "the later of two redraws on one day wins, and leaves no trace of the other
   corrected = `{"starts_on":"2027-01-01","assignments":[{"territory":"West","person_id":5}]}`
   expect owners([first_map, corrected], account_in("ca")) == ["2027-01-01 5 in West"]
 }
+
+test "a territory may go by industry alone" {
+  by_industry = `
+    {"starts_on":"2027-01-01",
+     "territories":[{"name":"Shops","covers":{"industries":["retail"]}},
+                    {"name":"Tech","covers":{"industries":["tech"]}}],
+     "assignments":[{"territory":"Shops","person_id":1},{"territory":"Tech","person_id":2}]}
+    `
+  expect owners([by_industry], account_in("tx")) == ["2027-01-01 2 in Tech"]
+}
