@@ -15,3 +15,20 @@
 5. Once a deal is won, its credits never change, and no later redraw contradicts them.
 6. I carry a territory's target only for the days that I held it, and the shares of a target add up to it to the cent.
 7. A preview changes nothing, and shows what publishing the same redraw would do.
+
+## Other rules
+- Today is the day in UTC. A deal can't be opened or closed after it, or closed before it was opened.
+- A redraw can't be published or withdrawn if it starts on or before the day of the latest won deal, for any account. So load the map's history before the old deals.
+- A redraw can't be withdrawn if that would leave an overlap, or someone holding a territory that doesn't exist.
+- Of two redraws for one day, the later one wins where they differ. They have to have the same grace terms.
+- A redraw's day is the new owner's first, so a deal that's opened on it is all theirs.
+- It isn't a handover if the same person keeps an account, even through another territory or an exception.
+- Someone who loses an account to nobody still keeps a grace share, and the rest is unassigned. When a vacancy is filled, the new holder gets what would have been unassigned.
+- A grace share is rounded down, and one of no cents isn't listed. The odd cents go with the main credit.
+- Retiring a territory ends its assignment, so it's vacant if it's drawn again.
+- Regions and industries are compared and shown in lower case, without outer spaces. A territory's name has to match exactly.
+- A territory's targets can't overlap in time. Redrawing its borders doesn't change them, and an exception moves no target.
+- A statement counts a deal on the day that it was won. Someone with no credit and no target in the period has no statement.
+- A preview's closing day can't be in the past.
+- Person 1 is the first administrator. ADMIN_TOKEN always signs them in, and is only revoked by changing that setting.
+- Revoking someone's token doesn't take their territories or exceptions. That takes a redraw.
