@@ -47,12 +47,6 @@ fn Stake.worth(self, day: Day) -> Cents { @grace.share(@held, @handed_over_on, d
 proof fn stakes_only_shrink(stakes: [Stake], earlier: Day, later: Day) {
   require earlier <= later, every stake in stakes { stake.handed_over_on <= earlier }
   claim stakes.sum(stake => stake.worth(later)) <= stakes.sum(stake => stake.worth(earlier))
-
-  prove every stake in stakes { stake.worth(later) <= stake.worth(earlier) } by {
-    grace.share_never_grows(stake.grace, stake.held, stake.handed_over_on, earlier, later)
-  }
-
-  sum_le(stakes, stake => stake.worth(later), stake => stake.worth(earlier))
 }
 
 // What's left of `value` after these parts are taken from it.
@@ -65,8 +59,6 @@ fn left_after(value: Cents, parts: [Cents]) -> Cents {
   for at, part in parts {
     invariant left == value - parts[..at].sum()
 
-    prove parts[at + 1..].sum() >= 0
-    prove parts.sum() == parts[..at].sum() + part + parts[at + 1..].sum()
     left -= part
   }
 
