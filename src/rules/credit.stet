@@ -3,6 +3,8 @@ import ./calendar { Day }
 import ./grace { Grace }
 import ./values { Cents, Name, PersonId }
 
+part proofs/credit
+
 // Why someone owns an account.
 pub type Basis = territory(Name) | exception
 pub data Owner { person_id: PersonId, basis: Basis }
@@ -38,16 +40,62 @@ pub data GraceShare { former: Owner, handed_over_on: Day, cents: Cents }
 // The `rest` is the owner's on the closing day. With no owner, it's unassigned.
 pub data Split { shares: List<GraceShare>, owner: Owner?, rest: Cents }
 
+// Whether tenure `at` took the account from someone while a deal was open, and no exception before
+// tenure `until` has ended their share.
+spec fn Timeline.leaves_share(self, at: Int, until: Int, opened_on: Day) -> Bool {
+  1 <= at < until <= @tenures.size
+    and opened_on < @tenures[at].starts_on
+    and @tenures[at - 1].owner is some(former)
+    and @tenures[at].owner?.person_id != former.person_id
+    and (former.basis is :exception
+      or every later in at..until { @tenures[later].owner?.basis != :exception })
+}
+
+// What's left of a deal on the first day of tenure `at`, after the shares that the first `count`
+// tenures have left to others.
+spec fn Timeline.left_at(self, at: Int, count: Int, value: Int, opened_on: Day) -> Int {
+  opaque
+
+  decreases max(count, 0)
+
+  if not (0 < count <= at < @tenures.size) { return value }
+
+  last = count - 1
+  left = @left_at(at, last, value, opened_on)
+  if not @leaves_share(last, at, opened_on) { return left }
+
+  days_passed = @tenures[at].starts_on.days_since(@tenures[last].starts_on)
+  left - @tenures[last].grace.promises(@left_at(last, last, value, opened_on), days_passed)
+}
+
+spec fn Timeline.count_begun_by(self, day: Day) -> Int {
+  @tenures.find_where(tenure => tenure.starts_on > day) else @tenures.size
+}
+
+// What whoever lost the account to tenure `at` is owed from a sale.
+spec fn Timeline.owed(self, at: Int, sale: Sale) -> Int {
+  opaque
+
+  if not @leaves_share(at, @count_begun_by(sale.closed_on), sale.opened_on) { return 0 }
+
+  days_passed = sale.closed_on.days_since(@tenures[at].starts_on)
+  @tenures[at].grace.promises(@left_at(at, at, sale.value, sale.opened_on), days_passed)
+}
+
+spec fn Timeline.is_paid_by(self, at: Int, sale: Sale, share: GraceShare) -> Bool {
+  opaque
+
+  1 <= at < @tenures.size
+    and @tenures[at - 1].owner == share.former
+    and @tenures[at].starts_on == share.handed_over_on
+    and @owed(at, sale) == share.cents
+}
+
 // A former owner's stake in a deal. `held` is what they would have earned on the day of the
 // handover, after earlier stakes. So however many handovers there are, no stake is promised twice.
 data Stake { former: Owner, handed_over_on: Day, grace: Grace, held: Cents }
 
 fn Stake.worth(self, day: Day) -> Cents { @grace.share(@held, @handed_over_on, day) }
-
-proof fn stakes_only_shrink(stakes: [Stake], earlier: Day, later: Day) {
-  require earlier <= later, every stake in stakes { stake.handed_over_on <= earlier }
-  claim stakes.sum(stake => stake.worth(later)) <= stakes.sum(stake => stake.worth(earlier))
-}
 
 // What's left of `value` after these parts are taken from it.
 fn left_after(value: Cents, parts: [Cents]) -> Cents {
@@ -81,6 +129,23 @@ pub fn Timeline.split(self, sale: Sale) -> Split {
 
   claim @is_owned_by(result.owner, sale.closed_on)
 
+  // Each departing owner gets exactly what they're owed, once, and there are no other shares.
+  claim every at in 1..@tenures.size {
+    if @owed(at, sale) > 0 {
+      any share in result.shares { @is_paid_by(at, sale, share) }
+    }
+  }
+
+  claim every share in result.shares {
+    share.cents > 0 and any at in 1..@tenures.size { @is_paid_by(at, sale, share) }
+  }
+
+  claim every j in 0..result.shares.size {
+    every i in 0..j {
+      result.shares[i].handed_over_on < result.shares[j].handed_over_on
+    }
+  }
+
   // A share only goes to someone who handed the account over while the deal was open, and only
   // during that handover's grace period.
   claim every share in result.shares { sale.opened_on < share.handed_over_on <= sale.closed_on }
@@ -104,6 +169,7 @@ pub fn Timeline.split(self, sale: Sale) -> Split {
     }
 
     invariant as_of <= sale.closed_on
+    invariant @is_funded_until(at, sale) and stakes == @stakes_until(at, sale)
     invariant every stake in stakes { sale.opened_on < stake.handed_over_on <= as_of }
     invariant every stake in stakes {
       @has_handover(stake.former, stake.handed_over_on, stake.grace.days)
@@ -116,23 +182,73 @@ pub fn Timeline.split(self, sale: Sale) -> Split {
 
     proof stakes_only_shrink(stakes, as_of, day)
     spec as_of = day
+    proof @stakes_add_up(at, sale, day)
+    proof @next_stakes(at, sale)
 
     if owner is some(former) and earns_grace(former, tenure, sale.opened_on) {
       held = left_after(sale.value, stakes.map(stake => stake.worth(day)))
       stakes.push(Stake { former, handed_over_on: day, grace: tenure.grace, held })
     }
 
+    prove stakes.sum(stake => stake.worth(day)) <= sale.value
     if is_named(tenure.owner) { stakes.retain(stake => stake.former.basis is :exception) }
     owner = tenure.owner
   }
 
   proof stakes_only_shrink(stakes, as_of, sale.closed_on)
-  shares = stakes
-    .map(stake => GraceShare {
-      former: stake.former,
-      handed_over_on: stake.handed_over_on,
-      cents: stake.worth(sale.closed_on),
-    })
-    .filter(share => share.cents > 0)
+  prove stakes == @stakes_until(@count_begun_by(sale.closed_on), sale)
+  shares = stakes.map(stake => stake.share_on(sale.closed_on)).filter(share => share.cents > 0)
+  proof @shares_are_owed(sale, stakes, shares)
+  prove shares.map(share => share.cents).sum() <= sale.value
   Split { rest: left_after(sale.value, shares.map(share => share.cents)), shares, owner }
+}
+
+fn Stake.share_on(self, day: Day) -> GraceShare {
+  GraceShare { former: @former, handed_over_on: @handed_over_on, cents: @worth(day) }
+}
+
+// If a deal saw just one handover, and that wasn't to an exception, then the departing owner isn't
+// left out. They get their percentage of the whole deal, less an equal part for each day since.
+pub proof fn one_handover_pays_its_terms(timeline: Timeline, sale: Sale, at: Int, former: Owner) {
+  require 1 <= at < timeline.tenures.size
+  require timeline.tenures[at - 1].starts_on <= sale.opened_on
+  require sale.opened_on < timeline.tenures[at].starts_on <= sale.closed_on
+  require timeline.tenures.get(at + 1) is not some(next) or sale.closed_on < next.starts_on
+  require timeline.tenures[at - 1].owner == former
+  require timeline.tenures[at].owner?.person_id != former.person_id
+  require not is_named(timeline.tenures[at].owner)
+  claim timeline.split(sale).rest
+    == sale.value - timeline.tenures[at].grace.promises(
+      sale.value,
+      sale.closed_on.days_since(timeline.tenures[at].starts_on),
+    )
+  claim every share in timeline.split(sale).shares { share.former == former }
+
+  prove timeline.count_begun_by(sale.closed_on) == at + 1
+
+  timeline.nothing_taken_yet(at, at, sale)
+  prove every other in 1..timeline.tenures.size { other == at or timeline.owed(other, sale) == 0 }
+  prove timeline.split(sale).shares.size <= 1
+}
+
+// Nobody gains by holding a deal back: closing it later never makes a grace share larger, whatever
+// other handovers there are.
+pub proof fn waiting_never_pays(timeline: Timeline, sale: Sale, later: Day) {
+  require sale.closed_on <= later
+  claim every share in timeline.split(Sale { ..sale, closed_on: later }).shares {
+    share.handed_over_on > sale.closed_on or any was in timeline.split(sale).shares {
+      was.former == share.former
+        and was.handed_over_on == share.handed_over_on
+        and was.cents >= share.cents
+    }
+  }
+
+  prove every at in 1..timeline.tenures.size {
+    if timeline.tenures[at].starts_on <= sale.closed_on
+        and timeline.owed(at, Sale { ..sale, closed_on: later }) > 0 {
+      timeline.owed(at, Sale { ..sale, closed_on: later }) <= timeline.owed(at, sale)
+    }
+  } by {
+    timeline.owed_only_shrinks(at, sale, later)
+  }
 }

@@ -10,9 +10,15 @@ pub type Percent = Int where 0 <= it <= 100
 // The share is `percent` on the day of the handover, and falls evenly to nothing `days` later.
 pub data Grace is Json, Row { days: GraceDays = 90, percent: Percent = 50 }
 
+// The terms as README.md gives them, for a deal that closes `days_passed` after the handover.
+pub spec fn Grace.promises(self, held: Int, days_passed: Int) -> Int {
+  if 0 <= days_passed < @days { held * @percent * (@days - days_passed) / (100 * @days) } else { 0 }
+}
+
 // What someone keeps of the `held` cents that they handed over, if the deal closes on `day`. It's
 // rounded down, so the odd cent goes to the new owner.
 pub fn Grace.share(self, held: Cents, handed_over_on: Day, day: Day) -> Cents {
+  claim result == @promises(held, day.days_since(handed_over_on))
   claim result * 100 <= held * @percent
   claim if day.days_since(handed_over_on) >= @days { result == 0 }
   claim if day == handed_over_on and @days > 0 { result == held * @percent / 100 }
