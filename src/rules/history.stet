@@ -11,8 +11,50 @@ pub type History<T> { pub readonly entries: List<Entry<T>> = [] }
 
 pub fn History.empty() -> History<T> { History {} }
 
+// The entry that's in force on `day`.
+pub spec fn History.entry_on(self, day: Day) -> Entry<T>? {
+  @entries.last_where(entry => entry.starts_on <= day)
+}
+
+// What's in force on `day` once `change` is made, if `current` was until then.
+pub spec fn after_change<T>(current: Entry<T>?, change: Entry<T>?, day: Day) -> Entry<T>? {
+  new = change else return current
+  if new.starts_on <= day and (current is not some(was) or was.starts_on <= new.starts_on) {
+    new
+  } else {
+    current
+  }
+}
+
+// Which of these changes is in force on `day`. It's the latest to have started, and of two that
+// started together, the later one in the list.
+pub spec fn in_force<T>(changes: [Entry<T>?], day: Day) -> Entry<T>? {
+  claim every change in changes {
+    if change is some(made) and made.starts_on <= day {
+      result is some(winner) and made.starts_on <= winner.starts_on
+    }
+  }
+
+  claim if result is some(winner) {
+    winner.starts_on <= day and any at in 0..changes.size {
+      identical(changes[at], result)
+        and every later in at + 1..changes.size { changes[later]?.starts_on != winner.starts_on }
+    }
+  }
+
+  if changes.is_empty() { return none }
+  after_change(in_force(changes[..changes.size - 1], day), changes[changes.size - 1], day)
+}
+
 // Days may be set in any order. Setting one again replaces its value.
 pub fn History.set(edit self, day: Day, take value: T?) {
+  claim every other: Day {
+    identical(
+      @entry_on(other),
+      after_change((old self).entry_on(other), Entry { starts_on: day, value: old value }, other),
+    )
+  }
+
   entry = Entry { starts_on: day, value }
   match @entries.find_where(other => other.starts_on >= day) {
     none => @entries.push(entry)
@@ -22,6 +64,8 @@ pub fn History.set(edit self, day: Day, take value: T?) {
 }
 
 pub fn History.on(self, day: Day) -> read T? {
+  claim identical(result, @entry_on(day)?.value)
+
   at = try @entries.find_last_where(entry => entry.starts_on <= day)
   @entries[at].value
 }
@@ -62,3 +106,41 @@ pub fn Span.includes(self, day: Day) -> Bool {
 }
 
 pub fn History.days(self) -> List<Day> { @entries.map(entry => entry.starts_on) }
+
+// What's in force on `day` for one territory or account.
+pub spec fn entry_in<K: Key, T>(histories: Map<K, History<T>>, key: K, day: Day) -> Entry<T>? {
+  (try histories.get(key)).entry_on(day)
+}
+
+// Makes some changes that all start on `day`. Of two with one key, the later wins.
+pub fn record<K: Key + Copy + Owned, T: Owned, C>(
+  edit histories: Map<K, History<T>>,
+  day: Day,
+  changes: [C],
+  key_of: pure fn(C) -> K,
+  value_of: pure fn(C) -> T?,
+) {
+  claim every key: K, other: Day {
+    change = changes
+      .last_where(each => key_of(each) == key)
+      .map(last => Entry { starts_on: day, value: value_of(last) })
+    identical(
+      entry_in(histories, key, other),
+      after_change(entry_in(old histories, key, other), change, other),
+    )
+  }
+
+  for at, next in changes {
+    invariant every key: K, other: Day {
+      change = changes[..at]
+        .last_where(each => key_of(each) == key)
+        .map(last => Entry { starts_on: day, value: value_of(last) })
+      identical(
+        entry_in(histories, key, other),
+        after_change(entry_in(old histories, key, other), change, other),
+      )
+    }
+
+    histories.get_or_insert(key_of(next), History.empty()).set(day, value_of(next))
+  }
+}

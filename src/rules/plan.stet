@@ -3,7 +3,7 @@ import sql { Row }
 import ./calendar { Day, Period }
 import ./credit { Owner, Tenure, Timeline }
 import ./grace { Grace }
-import ./history { History }
+import ./history { History, after_change, entry_in, in_force, record }
 import ./redraw { Redraw }
 import ./scope { Label, Profile, Scope }
 import ./values { AccountId, Name, PersonId }
@@ -35,38 +35,94 @@ fn listings_of(scope: Scope) -> List<Listing> {
   [:anywhere]
 }
 
+// Whether, on every day, each fact is what the latest of these redraws to mention it says.
+pub spec fn Plan.follows(self, redraws: [Redraw]) -> Bool {
+  (every name: Name, day: Day {
+    identical(
+      entry_in(@scopes, name, day),
+      in_force(redraws.map(each => each.borders_of(name)), day),
+    )
+  })
+    and (every name: Name, day: Day {
+      entry_in(@holders, name, day) == in_force(redraws.map(each => each.holder_of(name)), day)
+    })
+    and (every id: AccountId, day: Day {
+      entry_in(@exceptions, id, day) == in_force(redraws.map(each => each.exception_for(id)), day)
+    })
+    and (every id: AccountId, day: Day {
+      entry_in(@profiles, id, day) == in_force(redraws.map(each => each.profile_of(id)), day)
+    })
+    and (every day: Day {
+      @graces.get(day) == redraws.last_where(each => each.starts_on == day)?.grace
+    })
+}
+
 // The redraws have to be in the order of publishing, since the later of two on one day wins.
 pub fn Plan.of(redraws: [Redraw]) -> Plan {
+  claim result.follows(redraws)
+
   var plan = Plan {}
-  for redraw in redraws { plan.apply(redraw) }
+  for at, redraw in redraws {
+    invariant plan.follows(redraws[..at])
+
+    plan.apply(redraw)
+  }
+
   plan
 }
 
 pub fn Plan.apply(edit self, redraw: Redraw) {
+  claim every name: Name, day: Day {
+    identical(
+      entry_in(@scopes, name, day),
+      after_change(entry_in(old @scopes, name, day), redraw.borders_of(name), day),
+    )
+  }
+
+  claim every name: Name, day: Day {
+    entry_in(@holders, name, day)
+      == after_change(entry_in(old @holders, name, day), redraw.holder_of(name), day)
+  }
+
+  claim every id: AccountId, day: Day {
+    entry_in(@exceptions, id, day)
+      == after_change(entry_in(old @exceptions, id, day), redraw.exception_for(id), day)
+  }
+
+  claim every id: AccountId, day: Day {
+    entry_in(@profiles, id, day)
+      == after_change(entry_in(old @profiles, id, day), redraw.profile_of(id), day)
+  }
+
+  claim every day: Day {
+    @graces.get(day) == if day == redraw.starts_on { redraw.grace } else { (old @graces).get(day) }
+  }
+
   day = redraw.starts_on
   @graces[day] = redraw.grace
+  record(edit @scopes, day, redraw.territories, drawn => drawn.name, drawn => drawn.covers)
+  record(edit @scopes, day, redraw.retired, name => name, _ => none)
+  record(edit @holders, day, redraw.retired, name => name, _ => none)
+  record(edit @holders, day, redraw.assignments, given => given.territory, given => given.person_id)
+  record(
+    edit @exceptions,
+    day,
+    redraw.exceptions,
+    named => named.account_id,
+    named => named.person_id,
+  )
+  record(
+    edit @profiles,
+    day,
+    redraw.reclassified,
+    moved => moved.account_id,
+    moved => moved.profile,
+  )
+
   for territory in redraw.territories {
-    @scopes.get_or_insert(territory.name, History.empty()).set(day, territory.covers)
     for listing in listings_of(territory.covers) {
       @index.get_or_insert(listing, []).push(territory.name)
     }
-  }
-
-  for name in redraw.retired {
-    @scopes.get_or_insert(name, History.empty()).set(day, none)
-    @holders.get_or_insert(name, History.empty()).set(day, none)
-  }
-
-  for assignment in redraw.assignments {
-    @holders.get_or_insert(assignment.territory, History.empty()).set(day, assignment.person_id)
-  }
-
-  for exception in redraw.exceptions {
-    @exceptions.get_or_insert(exception.account_id, History.empty()).set(day, exception.person_id)
-  }
-
-  for change in redraw.reclassified {
-    @profiles.get_or_insert(change.account_id, History.empty()).set(day, change.profile)
   }
 }
 

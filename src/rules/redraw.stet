@@ -4,6 +4,7 @@ import json { Json }
 import sql { Row }
 import ./calendar { Day }
 import ./grace { Grace }
+import ./history { Entry }
 import ./scope { Profile, Scope }
 import ./values { AccountId, Name, PersonId }
 
@@ -32,4 +33,32 @@ pub data Redraw is Json {
   assignments: List<Assignment> = [],
   exceptions: List<Exception> = [],
   reclassified: List<Reclassification> = [],
+}
+
+// ## What a redraw says of one territory or account
+// Each is none if the redraw doesn't mention it.
+
+pub spec fn Redraw.borders_of(self, name: Name) -> Entry<Scope>? {
+  if @retired.has(name) { return Entry<Scope> { starts_on: @starts_on, value: none } }
+
+  drawn = try @territories.last_where(territory => territory.name == name)
+  Entry<Scope> { starts_on: @starts_on, value: drawn.covers }
+}
+
+pub spec fn Redraw.holder_of(self, name: Name) -> Entry<PersonId>? {
+  if @assignments.last_where(assignment => assignment.territory == name) is some(given) {
+    return Entry<PersonId> { starts_on: @starts_on, value: given.person_id }
+  }
+
+  if @retired.has(name) { Entry<PersonId> { starts_on: @starts_on, value: none } } else { none }
+}
+
+pub spec fn Redraw.exception_for(self, id: AccountId) -> Entry<PersonId>? {
+  named = try @exceptions.last_where(exception => exception.account_id == id)
+  Entry<PersonId> { starts_on: @starts_on, value: named.person_id }
+}
+
+pub spec fn Redraw.profile_of(self, id: AccountId) -> Entry<Profile>? {
+  moved = try @reclassified.last_where(change => change.account_id == id)
+  Entry<Profile> { starts_on: @starts_on, value: moved.profile }
 }
