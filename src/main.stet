@@ -18,6 +18,7 @@ import ./deals
 import ./people
 import ./previews
 import ./redraws
+import ./rules/guarantees
 import ./statements
 import ./targets
 import ./territory_map

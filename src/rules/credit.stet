@@ -18,9 +18,8 @@ pub data Timeline { tenures: List<Tenure> }
     every j in 0..i { tenures[j].starts_on < tenures[i].starts_on }
   }
 
-// Whether `owner` has the account on `day`.
-spec fn Timeline.is_owned_by(self, owner: Owner?, day: Day) -> Bool {
-  owner == @tenures.last_where(tenure => tenure.starts_on <= day)?.owner
+pub spec fn owner_in(tenures: [Tenure], day: Day) -> Owner? {
+  tenures.last_where(tenure => tenure.starts_on <= day)?.owner
 }
 
 // Whether `former` lost the account on `day`, to someone else or to nobody, with this much grace.
@@ -127,7 +126,7 @@ pub fn Timeline.split(self, sale: Sale) -> Split {
   // In particular, the grace shares never come to more than the deal is worth.
   claim never panics
 
-  claim @is_owned_by(result.owner, sale.closed_on)
+  claim result.owner == owner_in(@tenures, sale.closed_on)
 
   // Each departing owner gets exactly what they're owed, once, and there are no other shares.
   claim every at in 1..@tenures.size {

@@ -105,7 +105,28 @@ pub fn Span.includes(self, day: Day) -> Bool {
   @starts_on <= day and (@ends_before is not some(end) or day < end)
 }
 
-pub fn History.days(self) -> List<Day> { @entries.map(entry => entry.starts_on) }
+pub fn History.days(self) -> List<Day> {
+  claim every day: Day {
+    if @entry_on(day) is some(entry) { result.has(entry.starts_on) }
+  }
+
+  @entries.map(entry => entry.starts_on)
+}
+
+// An entry is in force on every day from its first, up to any on which it's in force.
+pub proof fn holds_since_start<K: Key, T>(
+  histories: Map<K, History<T>>,
+  key: K,
+  earlier: Day,
+  later: Day,
+) {
+  require earlier <= later
+  claim if entry_in(histories, key, later) is some(entry) and entry.starts_on > earlier {
+    entry.starts_on <= later
+  } else {
+    identical(entry_in(histories, key, earlier), entry_in(histories, key, later))
+  }
+}
 
 // What's in force on `day` for one territory or account.
 pub spec fn entry_in<K: Key, T>(histories: Map<K, History<T>>, key: K, day: Day) -> Entry<T>? {

@@ -1,12 +1,14 @@
 // The map as it is on every day, past and future, once some redraws have been applied.
 import sql { Row }
 import ./calendar { Day, Period }
-import ./credit { Owner, Tenure, Timeline }
+import ./credit { Owner, Tenure, Timeline, owner_in }
 import ./grace { Grace }
 import ./history { History, after_change, entry_in, in_force, record }
-import ./redraw { Redraw }
+import ./redraw { Redraw, Territory }
 import ./scope { Label, Profile, Scope }
 import ./values { AccountId, Name, PersonId }
+
+part proofs/plan
 
 // The profile is the one that it was added with, which holds until it's reclassified.
 pub data Account is Row { id: AccountId, profile: Profile }
@@ -21,18 +23,62 @@ pub type Plan {
   // A preview looks up every account that has an open deal, so it can't try each territory in turn.
   index: Map<Listing, List<Name>> = Map(),
 }
+  // The index leaves out no territory that could cover an account.
+  claim every name: Name, day: Day, profile: Profile {
+    if entry_in(@scopes, name, day)?.value is some(scope) and scope.covers(profile) {
+      is_listed(@index, name, profile)
+    }
+  }
 
 // A territory is listed under each region that it has ever had. If it takes any region, it's listed
 // under its industries.
 type Listing = region(Label) | industry(Label) | anywhere
 
+spec fn is_under(index: Map<Listing, List<Name>>, name: Name, listing: Listing) -> Bool {
+  index.get(listing) is some(names) and names.has(name)
+}
+
+spec fn is_listed(index: Map<Listing, List<Name>>, name: Name, profile: Profile) -> Bool {
+  is_under(index, name, :region(profile.region))
+    or is_under(index, name, :industry(profile.industry))
+    or is_under(index, name, :anywhere)
+}
+
 fn listings_of(scope: Scope) -> List<Listing> {
+  claim every profile: Profile {
+    if scope.covers(profile) {
+      result.has(:region(profile.region))
+        or result.has(:industry(profile.industry))
+        or result.has(:anywhere)
+    }
+  }
+
   if not scope.regions.is_empty() { return scope.regions.map(label => Listing.region(label)) }
   if not scope.industries.is_empty() {
     return scope.industries.map(label => Listing.industry(label))
   }
 
   [:anywhere]
+}
+
+fn add_listings(edit index: Map<Listing, List<Name>>, territory: Territory) {
+  claim every profile: Profile {
+    if territory.covers.covers(profile) { is_listed(index, territory.name, profile) }
+  }
+
+  claim every name: Name, listing: Listing {
+    if is_under(old index, name, listing) { is_under(index, name, listing) }
+  }
+
+  listings = listings_of(territory.covers)
+  for at, listing in listings {
+    invariant every done in listings[..at] { is_under(index, territory.name, done) }
+    invariant every name: Name, other: Listing {
+      if is_under(old index, name, other) { is_under(index, name, other) }
+    }
+
+    index.get_or_insert(listing, []).push(territory.name)
+  }
 }
 
 // Whether, on every day, each fact is what the latest of these redraws to mention it says.
@@ -119,10 +165,18 @@ pub fn Plan.apply(edit self, redraw: Redraw) {
     moved => moved.profile,
   )
 
-  for territory in redraw.territories {
-    for listing in listings_of(territory.covers) {
-      @index.get_or_insert(listing, []).push(territory.name)
+  for at, territory in redraw.territories {
+    invariant every name: Name, listing: Listing {
+      if is_under(old @index, name, listing) { is_under(@index, name, listing) }
     }
+
+    invariant every done in redraw.territories[..at] {
+      every profile: Profile {
+        if done.covers.covers(profile) { is_listed(@index, done.name, profile) }
+      }
+    }
+
+    add_listings(edit @index, territory)
   }
 }
 
@@ -149,11 +203,43 @@ pub fn Plan.profile_on(self, account: Account, day: Day) -> read Profile {
 }
 
 fn Plan.covers_on(self, territory: Name, account: Account, day: Day) -> Bool {
+  claim result == @takes(territory, account, day)
+
   @scope_on(territory, day) is some(scope) and scope.covers(@profile_on(account, day))
 }
 
-// `territories` has to have every territory that ever covers the account.
+// Whether a territory has an account on a day, going by its borders and the account's profile then.
+pub spec fn Plan.takes(self, name: Name, account: Account, day: Day) -> Bool {
+  profile = entry_in(@profiles, account.id, day)?.value else account.profile
+  entry_in(@scopes, name, day)?.value is some(scope) and scope.covers(profile)
+}
+
+// Whether README.md's rule gives the account to `owner` on `day`.
+pub spec fn Plan.gives(self, account: Account, owner: Owner?, day: Day) -> Bool {
+  if entry_in(@exceptions, account.id, day)?.value is some(person_id) {
+    return owner == Owner { person_id, basis: :exception }
+  }
+
+  match owner {
+    some(Owner { basis: :exception, .. }) => false
+    some(Owner { person_id, basis: :territory(name) }) =>
+      @takes(name, account, day) and entry_in(@holders, name, day)?.value == person_id
+    none => (every name: Name { not @takes(name, account, day) })
+      or (any name: Name {
+        @takes(name, account, day) and entry_in(@holders, name, day)?.value is none
+      })
+  }
+}
+
+spec fn Plan.is_only_in(self, account: Account, territories: [Name]) -> Bool {
+  every name: Name, day: Day {
+    if @takes(name, account, day) { territories.has(name) }
+  }
+}
+
 fn Plan.owner_on(self, account: Account, territories: [Name], day: Day) -> Owner? {
+  proved require @is_only_in(account, territories)
+  claim @gives(account, result, day)
   claim if @named_on(account.id, day) is some(person_id) {
     result == Owner { person_id, basis: :exception }
   }
@@ -169,53 +255,117 @@ fn Plan.owner_on(self, account: Account, territories: [Name], day: Day) -> Owner
 }
 
 fn Plan.ever_covers(self, territory: Name, profile: Profile) -> Bool {
+  claim every day: Day {
+    if entry_in(@scopes, territory, day)?.value is some(scope) and scope.covers(profile) { result }
+  }
+
   @scopes.get(territory) is some(history)
     and history.entries.any(entry => entry.value is some(scope) and scope.covers(profile))
 }
 
 fn Plan.territories_ever_covering(self, account: Account) -> List<Name> {
+  claim @is_only_in(account, result)
+
   var profiles: List<Profile> = [account.profile]
   if @profiles.get(account.id) is some(history) {
     profiles.append(history.entries.filter_map(entry => entry.value))
   }
 
+  prove every day: Day {
+    profiles.has(entry_in(@profiles, account.id, day)?.value else account.profile)
+  }
+
   var names = List<Name>()
-  for profile in profiles {
-    for listing in [Listing.region(profile.region), :industry(profile.industry), :anywhere] {
-      candidates = @index.get(listing) else continue
-      for name in candidates {
-        if @ever_covers(name, profile) { names.push_unique(name) }
+  for at, profile in profiles {
+    invariant every done in profiles[..at] {
+      every name: Name {
+        if is_listed(@index, name, done) and @ever_covers(name, done) { names.has(name) }
       }
     }
+
+    @add_covering(edit names, profile, :region(profile.region))
+    @add_covering(edit names, profile, :industry(profile.industry))
+    @add_covering(edit names, profile, :anywhere)
   }
 
   names
 }
 
-// The days on which the account's owner may change, in order.
-fn Plan.turning_days(self, account: Account, territories: [Name]) -> List<Day> {
-  var days = List<Day>()
-  if @exceptions.get(account.id) is some(history) { days.append(history.days()) }
-  if @profiles.get(account.id) is some(history) { days.append(history.days()) }
-  for name in territories {
-    if @scopes.get(name) is some(history) { days.append(history.days()) }
-    if @holders.get(name) is some(history) { days.append(history.days()) }
+fn Plan.add_covering(self, edit names: List<Name>, profile: Profile, listing: Listing) {
+  claim every name: Name {
+    if (old names).has(name) or (is_under(@index, name, listing) and @ever_covers(name, profile)) {
+      names.has(name)
+    }
   }
 
+  candidates = @index.get(listing) else return
+  for at, candidate in candidates {
+    invariant every name: Name {
+      if (old names).has(name) or (candidates[..at].has(name) and @ever_covers(name, profile)) {
+        names.has(name)
+      }
+    }
+
+    if @ever_covers(candidate, profile) { names.push_unique(candidate) }
+  }
+}
+
+// The days on which the account's owner may change, in order.
+fn Plan.turning_days(self, account: Account, territories: [Name]) -> List<Day> {
+  claim @only_turns_on(account, territories, result)
+  claim every j in 0..result.size {
+    every i in 0..j { result[i] < result[j] }
+  }
+
+  var days = List<Day>()
+  add_days(edit days, @exceptions, account.id)
+  add_days(edit days, @profiles, account.id)
+  for at, name in territories {
+    invariant @only_turns_on(account, territories[..at], days)
+
+    add_days(edit days, @scopes, name)
+    add_days(edit days, @holders, name)
+  }
+
+  spec found = days
   days.sort()
   days.dedup()
+  prove every day in found { days.has(day) }
   days
 }
 
+fn add_days<K: Key, T>(edit days: List<Day>, histories: Map<K, History<T>>, key: K) {
+  claim only_changes_on(histories, key, days)
+  claim every day in old days { days.has(day) }
+
+  if histories.get(key) is some(history) { days.append(history.days()) }
+}
+
 pub fn Plan.timeline(self, account: Account) -> Timeline {
+  // It has the right owner for every day, and the terms of the redraw that made each handover.
+  claim every day: Day { @gives(account, owner_in(result.tenures, day), day) }
+  claim every tenure in result.tenures { @graces.get(tenure.starts_on) == tenure.grace }
+
   territories = @territories_ever_covering(account)
+  days = @turning_days(account, territories)
   var tenures = List<Tenure>()
-  for day in @turning_days(account, territories) {
+  for at, day in days {
+    invariant every tenure in tenures {
+      at > 0 and tenure.starts_on <= days[at - 1] and @graces.get(tenure.starts_on) == tenure.grace
+    }
+
+    invariant every i in 0..at { @gives(account, owner_in(tenures, days[i]), days[i]) }
+    invariant every tenure in tenures { days.has(tenure.starts_on) }
+
     owner = @owner_on(account, territories, day)
     if owner == tenures.last()?.owner { continue }
 
     grace = @graces.get(day) else panic("every change comes from a redraw")
     tenures.push(Tenure { starts_on: day, owner, grace })
+  }
+
+  prove every day: Day { @gives(account, owner_in(tenures, day), day) } by {
+    @is_right_between(account, territories, days, tenures, day)
   }
 
   Timeline { tenures }

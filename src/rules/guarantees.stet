@@ -1,0 +1,43 @@
+// Rules from NOTES.md, proved all the way from a list of redraws to a deal's split. Nothing calls
+// this code.
+import ./credit { Owner, Sale, Split }
+import ./history
+import ./plan { Account, Plan }
+import ./redraw { Exception, Redraw }
+import ./values { PersonId }
+
+// What a win or a forecast works out, once it has loaded the redraws.
+fn split_under(redraws: [Redraw], account: Account, sale: Sale) -> Split {
+  Plan.of(redraws).timeline(account).split(sale)
+}
+
+// If redraw `at` names an account for me, and nothing has changed that by the closing day, its deal
+// is mine and no territory takes a cent of it, whatever else the redraws say.
+pub proof fn exception_beats_any_territory(
+  redraws: [Redraw],
+  at: Int,
+  me: PersonId,
+  account: Account,
+  sale: Sale,
+) {
+  require 0 <= at < redraws.size and redraws[at].starts_on <= sale.closed_on
+  require redraws[at].exceptions.has(Exception { account_id: account.id, person_id: me })
+  require every other in 0..redraws.size {
+    every exception in redraws[other].exceptions {
+      exception.account_id != account.id
+        or exception.person_id == me
+        or redraws[other].starts_on > sale.closed_on
+        or redraws[other].starts_on < redraws[at].starts_on
+        or (redraws[other].starts_on == redraws[at].starts_on and other < at)
+    }
+  }
+
+  claim if split_under(redraws, account, sale) returns split {
+    split.owner == Owner { person_id: me, basis: :exception }
+      and every share in split.shares { share.former.basis is :exception }
+  }
+
+  prove redraws[at].exception_for(account.id) is not none
+  prove history.in_force(redraws.map(each => each.exception_for(account.id)), sale.closed_on)?.value
+    == me
+}
