@@ -9,7 +9,7 @@ import server/verbs { Verbs }
 import ./access { Admin, User }
 import ./api { Added, Paging }
 import ./rules/credit { Timeline }
-import ./rules/plan { Account }
+import ./rules/plan { Account, Plan }
 import ./rules/scope { Profile }
 import ./rules/values { AccountId, Name }
 import ./schedule
@@ -44,7 +44,17 @@ fn list_accounts(_: User, edit tx: Tx, paging: Paging) -> Page<ListedAccount> {
 
 // Who has owned the account, and who is going to. It fails with 404 if there's no such account.
 pub fn timeline(edit tx: Tx, id: AccountId) -> Timeline {
-  account = error.found(tx.find<Account>(access.accounts(), id))
+  claim if succeeds {
+    last find returned account
+      and last schedule.load returned loaded
+      and result == Plan.of(loaded.values()).timeline(account)
+  }
+
+  account = find(edit tx, id)
   wanted = schedule.owners_of(edit tx, id)
   schedule.load_plan(edit tx, wanted).timeline(account)
+}
+
+fn find(edit tx: Tx, id: AccountId) -> Account {
+  error.found(tx.find<Account>(access.accounts(), id))
 }

@@ -23,7 +23,17 @@ pub BasisView is Row
 // An account's owner, or the lack of one, as replies show it and as credits are saved.
 pub data OwnerView is Json, Row { basis: BasisView, person_id: PersonId?, territory: Text? }
 
+pub spec fn OwnerView.stands_for(self, owner: Owner?) -> Bool {
+  @person_id == owner?.person_id and match @basis {
+    :unassigned => owner is none and @territory is none
+    :exception => owner?.basis == :exception and @territory is none
+    :territory => owner?.basis is some(:territory(name)) and @territory == name
+  }
+}
+
 pub fn view_owner(owner: Owner?) -> OwnerView {
+  claim result.stands_for(owner)
+
   match owner {
     none => OwnerView { basis: :unassigned, person_id: none, territory: none }
     some(Owner { person_id, basis: :exception }) => OwnerView {

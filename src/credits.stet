@@ -25,7 +25,21 @@ pub fn add_routes(edit router: http.Router<Text>) {
 pub data Credit is Json, Row { owner: Flat<OwnerView>, handed_over_on: Day?, cents: Cents }
 
 // The grace shares come first, oldest first. The last line is the owner's, or is unassigned.
+spec fn are_lines_of(lines: [Credit], split: Split) -> Bool {
+  lines.size == split.shares.size + 1
+    and (every at, share in split.shares {
+      lines[at].owner.value.stands_for(share.former)
+        and lines[at].handed_over_on == share.handed_over_on
+        and lines[at].cents == share.cents
+    })
+    and lines.last() is some(last)
+    and last.owner.value.stands_for(split.owner)
+    and last.handed_over_on is none
+    and last.cents == split.rest
+}
+
 pub fn lines_of(split: Split) -> List<Credit> {
+  claim are_lines_of(result, split)
   claim result.sum(line => line.cents) == split.shares.sum(share => share.cents) + split.rest
 
   var lines = split.shares.map(share => Credit {
@@ -54,6 +68,17 @@ Credits is row_ids.Searchable {
 fn work_out(edit tx: Tx, deal: Deal, closed_on: Day) -> Credits {
   claim if succeeds { result.credits.sum(line => line.cents) == deal.value_cents }
 
+  // They're the split of this deal, among the owners of its own account.
+  claim if succeeds {
+    any accounts.timeline(_, id) returned owners {
+      id == deal.account_id and are_lines_of(result.credits, owners.split(Sale {
+        value: deal.value_cents,
+        opened_on: deal.opened_on,
+        closed_on,
+      }))
+    }
+  }
+
   sale = Sale { value: deal.value_cents, opened_on: deal.opened_on, closed_on }
   split = accounts.timeline(edit tx, deal.account_id).split(sale)
   Credits { value_cents: deal.value_cents, closed_on, credits: lines_of(split) }
@@ -64,13 +89,38 @@ fn closing_day(won: Deal) -> Day { won.closed_on else panic("a constraint requir
 data SavedCredit is Row { deal_id: Int, position: Int, credit: Credit }
 
 fn win(admin: Admin, edit tx: Tx, id: Int, closing: Closing) -> Credits {
+  // The deal is credited as it was saved, for the day on which it was won.
+  claim before work_out(_, credited, day) {
+    last deals.close returned won and credited == won and won.closed_on == day
+  }
+
+  // Each line that was worked out is saved once, in order and for this deal, and is in the reply.
+  claim before save_line(_, _, saved) {
+    last work_out returned worked
+      and saved.deal_id == id
+      and saved.position == save_line.calls.size
+      and worked.credits.get(saved.position) == saved.credit
+  }
+
+  claim if succeeds {
+    last work_out returned worked
+      and result == worked
+      and save_line.calls.size == worked.credits.size
+  }
+
   deal = deals.close(admin, edit tx, id, :won, closing)
   earned = work_out(edit tx, deal, closing_day(deal))
   for position, credit in earned.credits {
-    tx.insert(access.edit_credits(admin), SavedCredit { deal_id: id, position, credit })
+    invariant save_line.calls.size == position
+
+    save_line(admin, edit tx, SavedCredit { deal_id: id, position, credit })
   }
 
   earned
+}
+
+fn save_line(admin: Admin, edit tx: Tx, line: SavedCredit) {
+  tx.insert(access.edit_credits(admin), line)
 }
 
 fn show_credits(_: User, edit tx: Tx, id: Int) -> Credits {

@@ -23,6 +23,9 @@ import ./statements
 import ./targets
 import ./territory_map
 
+// Credits are only saved by a win.
+claim never uses access.edit_credits except [credits.win]
+
 fn add_routes(edit router: http.Router<Text>) {
   // Only an administrator may call a route that writes.
   claim before http.Router.adds(_, route, _) { route.entry is :staff or not route.writes }
