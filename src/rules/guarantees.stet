@@ -1,10 +1,12 @@
 // Rules from NOTES.md, proved all the way from a list of redraws to a deal's split. Nothing calls
 // this code.
+import ./calendar { Day }
 import ./credit { Owner, Sale, Split }
 import ./history
 import ./plan { Account, Plan }
 import ./redraw { Exception, Redraw }
-import ./values { PersonId }
+import ./values { Name, PersonId }
+import ./vetting
 
 // What a win or a forecast works out, once it has loaded the redraws.
 fn split_under(redraws: [Redraw], account: Account, sale: Sale) -> Split {
@@ -40,4 +42,25 @@ pub proof fn exception_beats_any_territory(
   prove redraws[at].exception_for(account.id) is not none
   prove history.in_force(redraws.map(each => each.exception_for(account.id)), sale.closed_on)?.value
     == me
+}
+
+// A withdrawal that passes `vetting.check_remaining` leaves no account in two territories.
+// `vetting.with_redraw` claims the same of publishing.
+pub proof fn withdrawing_leaves_no_overlap(redraws: [Redraw], at: Int, before: Plan, after: Plan) {
+  require 0 <= at < redraws.size, before.follows(redraws), after.follows(redraws.without(at))
+  require before.has_no_overlap(), vetting.is_clear_of_others(after, redraws[at])
+  claim after.has_no_overlap()
+
+  prove every name: Name, day: Day {
+    identical(history.entry_in(after.scopes, name, day), history.entry_in(before.scopes, name, day))
+      or history.entry_in(after.scopes, name, day) is none
+      or vetting.is_affected(after, redraws[at], name, day)
+  } by {
+    history.without_a_change(
+      redraws.map(each => each.borders_of(name)),
+      redraws.without(at).map(each => each.borders_of(name)),
+      at,
+      day,
+    )
+  }
 }

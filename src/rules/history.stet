@@ -88,8 +88,26 @@ pub fn History.same_through<T: Equal>(self, period: Period) -> Day {
 pub data Span<T> { value: T, starts_on: Day, ends_before: Day? }
 
 pub fn History.spans<T: Copy>(self) -> List<Span<T>> {
+  claim every day: Day {
+    if @entry_on(day) is some(entry) and entry.value is some(value) {
+      any span in result {
+        identical(span.value, value) and span.starts_on == entry.starts_on and span.includes(day)
+      }
+    }
+  }
+
   var spans = List<Span<T>>()
   for at, entry in @entries {
+    invariant every done in 0..at {
+      if @entries[done].value is some(had) {
+        any span in spans {
+          identical(span.value, had)
+            and span.starts_on == @entries[done].starts_on
+            and span.ends_before == @entries.get(done + 1)?.starts_on
+        }
+      }
+    }
+
     value = entry.value else continue
     spans.push(Span {
       value,
@@ -163,5 +181,22 @@ pub fn record<K: Key + Copy + Owned, T: Owned, C>(
     }
 
     histories.get_or_insert(key_of(next), History.empty()).set(day, value_of(next))
+  }
+}
+
+// Taking a change away only matters on the days that it was in force, and then brings back one that
+// started no later.
+pub proof fn without_a_change<T>(changes: [Entry<T>?], others: [Entry<T>?], at: Int, day: Day) {
+  require 0 <= at < changes.size, identical(others, changes.without(at))
+  claim identical(in_force(others, day), in_force(changes, day))
+    or (changes[at] is some(gone)
+      and gone.starts_on <= day
+      and identical(in_force(changes, day), changes[at])
+      and (in_force(others, day) is not some(back) or back.starts_on <= gone.starts_on))
+
+  if at < changes.size - 1 {
+    without_a_change(changes[..changes.size - 1], others[..others.size - 1], at, day)
+  } else {
+    prove identical(others, changes[..at])
   }
 }

@@ -210,8 +210,18 @@ fn Plan.covers_on(self, territory: Name, account: Account, day: Day) -> Bool {
 
 // Whether a territory has an account on a day, going by its borders and the account's profile then.
 pub spec fn Plan.takes(self, name: Name, account: Account, day: Day) -> Bool {
-  profile = entry_in(@profiles, account.id, day)?.value else account.profile
+  @would_take(name, entry_in(@profiles, account.id, day)?.value else account.profile, day)
+}
+
+pub spec fn Plan.would_take(self, name: Name, profile: Profile, day: Day) -> Bool {
   entry_in(@scopes, name, day)?.value is some(scope) and scope.covers(profile)
+}
+
+// No account is ever in two territories, and nor could a new one be.
+pub spec fn Plan.has_no_overlap(self) -> Bool {
+  every a: Name, b: Name, profile: Profile, day: Day {
+    if @would_take(a, profile, day) and @would_take(b, profile, day) { a == b }
+  }
 }
 
 // Whether README.md's rule gives the account to `owner` on `day`.

@@ -2,7 +2,7 @@
 // other redraws may be scheduled after this one.
 import ./calendar { Day }
 import ./grace { Grace }
-import ./history { Span }
+import ./history { Span, entry_in }
 import ./plan { Plan }
 import ./redraw { Redraw }
 import ./scope { Profile, Scope }
@@ -18,6 +18,8 @@ pub type Flaw =
 
 // Returns the plan that publishing `proposed` gives, or fails with a Flaw.
 pub fn with_redraw(current: Plan, proposed: Redraw) -> Plan {
+  claim if succeeds and current.has_no_overlap() { result.has_no_overlap() }
+
   check_alone(proposed)
 
   // An account's owner changes at most once a day, however many redraws have a part in that. So
@@ -38,6 +40,8 @@ pub fn with_redraw(current: Plan, proposed: Redraw) -> Plan {
 
 // Fails with a Flaw if the plan depends on the redraw that was taken out of it.
 pub fn check_remaining(remaining: Plan, withdrawn: Redraw) {
+  claim if succeeds { is_clear_of_others(remaining, withdrawn) }
+
   check_holders(remaining)
   check_overlaps(remaining, withdrawn)
 }
@@ -83,25 +87,133 @@ fn check_holders(plan: Plan) {
 // A territory's borders, for as long as they last.
 data Area { name: Name, span: Span<Scope> }
 
+// Whether the redraw mentions this territory, and on `day` it has the borders of the redraw's day.
+pub spec fn is_affected(plan: Plan, redraw: Redraw, name: Name, day: Day) -> Bool {
+  redraw.borders_of(name) is not none
+    and entry_in(plan.scopes, name, day) is some(entry)
+    and entry.starts_on <= redraw.starts_on <= day
+}
+
+pub spec fn is_clear_of_others(plan: Plan, redraw: Redraw) -> Bool {
+  every name: Name, other: Name, profile: Profile, day: Day {
+    if is_affected(plan, redraw, name, day)
+        and plan.would_take(name, profile, day)
+        and plan.would_take(other, profile, day) {
+      name == other
+    }
+  }
+}
+
 // The plan had no overlaps until this redraw was published or withdrawn. That only changed the
 // borders that its own territories have on its day, so a new overlap has to involve one of those.
 fn check_overlaps(plan: Plan, redraw: Redraw) {
-  day = redraw.starts_on
+  claim if succeeds { is_clear_of_others(plan, redraw) }
+
   touched = Set.of(redraw.territories.map(territory => territory.name) + redraw.retired)
-  var changed = List<Area>(), others = List<Area>()
+  prove every name: Name {
+    if redraw.borders_of(name) is not none { touched.has(name) }
+  }
+
+  var areas = Areas {}
   for name, history in plan.scopes {
-    for span in history.spans() {
-      if touched.has(name) and span.includes(day) {
-        changed.push(Area { name, span })
-      } else if span.ends_before is not some(end) or end > day {
-        others.push(Area { name, span })
+    invariant every done: Name, profile: Profile, day: Day {
+      if not _rest.has(done) and redraw.starts_on <= day and plan.would_take(done, profile, day) {
+        is_among(areas.changed, done, profile, day)
+          or (is_among(areas.others, done, profile, day)
+            and not is_affected(plan, redraw, done, day))
+      }
+    }
+
+    areas.add(name, history.spans(), touched.has(name), redraw.starts_on)
+  }
+
+  check_apart(areas)
+}
+
+// The borders that a redraw changes, and the others that last beyond its first day.
+data Areas { changed: List<Area> = [], others: List<Area> = [] }
+
+spec fn is_among(areas: [Area], name: Name, profile: Profile, day: Day) -> Bool {
+  any area in areas { area.name == name and area.has(profile, day) }
+}
+
+fn Areas.add(
+  edit self,
+  name: Name,
+  take spans: List<Span<Scope>>,
+  is_touched: Bool,
+  first_day: Day,
+) {
+  claim every known: Name, profile: Profile, day: Day {
+    (if is_among(old @changed, known, profile, day) { is_among(@changed, known, profile, day) })
+      and (if is_among(old @others, known, profile, day) { is_among(@others, known, profile, day) })
+  }
+
+  claim every span in old spans {
+    every profile: Profile, day: Day {
+      if first_day <= day and span.includes(day) and span.value.covers(profile) {
+        is_among(
+          if is_touched and span.starts_on <= first_day { @changed } else { @others },
+          name,
+          profile,
+          day,
+        )
       }
     }
   }
 
-  for area in take changed {
-    if area.find_overlap(others) is some(flaw) { fail flaw }
-    others.push(area)
+  for at, span in take spans {
+    invariant every known: Name, profile: Profile, day: Day {
+      (if is_among(old @changed, known, profile, day) { is_among(@changed, known, profile, day) })
+        and (if is_among(old @others, known, profile, day) {
+          is_among(@others, known, profile, day)
+        })
+    }
+
+    invariant every done in (old spans)[..at] {
+      every profile: Profile, day: Day {
+        if first_day <= day and done.includes(day) and done.value.covers(profile) {
+          is_among(
+            if is_touched and done.starts_on <= first_day { @changed } else { @others },
+            name,
+            profile,
+            day,
+          )
+        }
+      }
+    }
+
+    if is_touched and span.includes(first_day) {
+      @changed.push(Area { name, span })
+    } else if span.ends_before is not some(end) or end > first_day {
+      @others.push(Area { name, span })
+    }
+  }
+}
+
+fn check_apart(areas: Areas) {
+  claim if succeeds {
+    every name: Name, other: Name, profile: Profile, day: Day {
+      if is_among(areas.changed, name, profile, day)
+          and (is_among(areas.changed, other, profile, day)
+            or is_among(areas.others, other, profile, day)) {
+        name == other
+      }
+    }
+  }
+
+  for at, area in areas.changed {
+    invariant every name: Name, other: Name, profile: Profile, day: Day {
+      if is_among(areas.changed[..at], name, profile, day)
+          and (is_among(areas.changed[..at], other, profile, day)
+            or is_among(areas.others, other, profile, day)) {
+        name == other
+      }
+    }
+
+    if (area.find_overlap(areas.others) else area.find_overlap(areas.changed[..at])) is some(flaw) {
+      fail flaw
+    }
   }
 }
 
