@@ -32,6 +32,10 @@ spec fn Timeline.has_handover(self, former: Owner, day: Day, grace_days: Int) ->
   }
 }
 
+pub spec fn each_is_a_change(tenures: [Tenure]) -> Bool {
+  every at, tenure in tenures { tenure.owner != tenures.get(at - 1)?.owner }
+}
+
 pub data Sale { value: Cents, opened_on: Day, closed_on: Day }
 
 pub data GraceShare { former: Owner, handed_over_on: Day, cents: Cents }
@@ -145,6 +149,9 @@ pub fn Timeline.split(self, sale: Sale) -> Split {
     }
   }
 
+  // This is for lemmas that compare two splits.
+  claim result.shares == @shares_for(sale)
+
   // A share only goes to someone who handed the account over while the deal was open, and only
   // during that handover's grace period.
   claim every share in result.shares { sale.opened_on < share.handed_over_on <= sale.closed_on }
@@ -250,4 +257,31 @@ pub proof fn waiting_never_pays(timeline: Timeline, sale: Sale, later: Day) {
   } by {
     timeline.owed_only_shrinks(at, sale, later)
   }
+}
+
+// A split only depends on who owned the account up to the closing day, and on what terms.
+pub proof fn only_the_past_counts(a: Timeline, b: Timeline, sale: Sale) {
+  require agree_through(a, b, sale.closed_on)
+  claim a.split(sale) == b.split(sale)
+
+  count = a.count_begun_by(sale.closed_on)
+  begin_alike(a, b, sale.closed_on, count)
+  begin_alike(b, a, sale.closed_on, b.count_begun_by(sale.closed_on))
+  prove b.count_begun_by(sale.closed_on) == count
+  same_stakes(a, b, count, sale)
+}
+
+pub spec fn agree_through(a: Timeline, b: Timeline, last_day: Day) -> Bool {
+  each_is_a_change(a.tenures)
+    and each_is_a_change(b.tenures)
+    and (every day: Day {
+      if day <= last_day { owner_in(a.tenures, day) == owner_in(b.tenures, day) }
+    })
+    and every ours in a.tenures {
+      every theirs in b.tenures {
+        if ours.starts_on == theirs.starts_on and ours.starts_on <= last_day {
+          ours.grace == theirs.grace
+        }
+      }
+    }
 }

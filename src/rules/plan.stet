@@ -355,6 +355,7 @@ pub fn Plan.timeline(self, account: Account) -> Timeline {
   // It has the right owner for every day, and the terms of the redraw that made each handover.
   claim every day: Day { @gives(account, owner_in(result.tenures, day), day) }
   claim every tenure in result.tenures { @graces.get(tenure.starts_on) == tenure.grace }
+  claim credit.each_is_a_change(result.tenures)
 
   territories = @territories_ever_covering(account)
   days = @turning_days(account, territories)
@@ -366,6 +367,7 @@ pub fn Plan.timeline(self, account: Account) -> Timeline {
 
     invariant every i in 0..at { @gives(account, owner_in(tenures, days[i]), days[i]) }
     invariant every tenure in tenures { days.has(tenure.starts_on) }
+    invariant credit.each_is_a_change(tenures)
 
     owner = @owner_on(account, territories, day)
     if owner == tenures.last()?.owner { continue }

@@ -31,6 +31,12 @@ spec fn Timeline.stakes_until(self, until: Int, sale: Sale) -> [Stake] {
     .map(at => @stake_from(at, sale))
 }
 
+spec fn Timeline.shares_for(self, sale: Sale) -> [GraceShare] {
+  @stakes_until(@count_begun_by(sale.closed_on), sale)
+    .map(stake => stake.share_on(sale.closed_on))
+    .filter(share => share.cents > 0)
+}
+
 spec fn Timeline.is_funded_until(self, until: Int, sale: Sale) -> Bool {
   every at in 0..until {
     0 <= @left_at(at, at, sale.value, sale.opened_on) <= sale.value
@@ -182,4 +188,64 @@ proof fn Timeline.owed_only_shrinks(self, at: Int, sale: Sale, later: Day) {
   claim @owed(at, Sale { ..sale, closed_on: later }) <= @owed(at, sale)
 
   prove at < @count_begun_by(sale.closed_on) <= @count_begun_by(later)
+}
+
+proof fn Timeline.owner_at(self, at: Int, day: Day) {
+  require 0 <= at <= @tenures.size
+  require at == 0 or @tenures[at - 1].starts_on <= day
+  require at == @tenures.size or day < @tenures[at].starts_on
+  claim owner_in(@tenures, day) == @tenures.get(at - 1)?.owner
+}
+
+proof fn begin_alike(a: Timeline, b: Timeline, last_day: Day, count: Int) {
+  require agree_through(a, b, last_day), 0 <= count <= a.tenures.size
+  require count == 0 or a.tenures[count - 1].starts_on <= last_day
+  claim count <= b.tenures.size and every at in 0..count { a.tenures[at] == b.tenures[at] }
+
+  if count > 0 {
+    at = count - 1
+    begin_alike(a, b, last_day, at)
+    day = a.tenures[at].starts_on
+    a.owner_at(count, day)
+    if at == b.tenures.size or day < b.tenures[at].starts_on {
+      b.owner_at(at, day)
+    } else {
+      b.owner_at(count, b.tenures[at].starts_on)
+      if b.tenures[at].starts_on < day { a.owner_at(at, b.tenures[at].starts_on) }
+    }
+  }
+}
+
+spec fn share_first(a: Timeline, b: Timeline, count: Int) -> Bool {
+  0 <= count <= min(a.tenures.size, b.tenures.size)
+    and every at in 0..count { a.tenures[at] == b.tenures[at] }
+}
+
+proof fn same_left(a: Timeline, b: Timeline, at: Int, count: Int, sale: Sale) {
+  require share_first(a, b, at + 1), 0 <= count <= at
+  claim a.left_at(at, count, sale.value, sale.opened_on)
+    == b.left_at(at, count, sale.value, sale.opened_on)
+  decreases count
+
+  if count > 0 {
+    same_left(a, b, at, count - 1, sale)
+    same_left(a, b, count - 1, count - 1, sale)
+    prove a.leaves_share(count - 1, at, sale.opened_on)
+      == b.leaves_share(count - 1, at, sale.opened_on)
+  }
+}
+
+proof fn same_stakes(a: Timeline, b: Timeline, count: Int, sale: Sale) {
+  require share_first(a, b, count)
+  claim a.stakes_until(count, sale) == b.stakes_until(count, sale)
+
+  if count > 0 {
+    at = count - 1
+    same_stakes(a, b, at, sale)
+    same_left(a, b, at, at, sale)
+    prove a.stake_from(at, sale) == b.stake_from(at, sale)
+    prove a.new_stakes(at, sale) == b.new_stakes(at, sale)
+    a.next_stakes(at, sale)
+    b.next_stakes(at, sale)
+  }
 }
