@@ -135,5 +135,23 @@ pub Migrations is db.Schema {
         create index reclassification_by_account on reclassification (account_id)
         """,
     ),
+
+    // A won deal's credits came from the map up to its closing day, and from its account's profile.
+    db_rules.on_insert(
+      "redraw_follows_wins",
+      "redraw",
+      "not exists (select 1 from deal where status = 'won' and closed_on >= new.starts_on)",
+    ),
+    db_rules.on_delete(
+      "settled_redraw_is_kept",
+      "redraw",
+      "not exists (select 1 from deal where status = 'won' and closed_on >= old.starts_on)",
+    ),
+    db_rules.on_update("redraw_is_final", "redraw", "false"),
+    db_rules.on_update(
+      "first_profile_is_final",
+      "account",
+      "new.region = old.region and new.industry = old.industry and new.employees = old.employees",
+    ),
   ]
 }

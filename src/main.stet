@@ -19,12 +19,31 @@ import ./people
 import ./previews
 import ./redraws
 import ./rules/guarantees
+import ./rules/vetting
+import ./schedule
 import ./statements
 import ./targets
 import ./territory_map
 
 // Credits are only saved by a win.
 claim never uses access.edit_credits except [credits.win]
+
+// A redraw is only saved once it has been vetted, and checked against the won deals, in the same
+// transaction. Nothing else writes its changes, so they only go when the whole redraw does.
+claim before schedule.save(_, _, saved) inside db.change {
+  (any redraws.check_not_settled(_, day) returned _ { day == saved.starts_on })
+    and any vetting.with_redraw(_, vetted) returned _ { identical(vetted, saved) }
+}
+
+claim never uses access.edit_redraws except [schedule.save, redraws.withdraw]
+claim never uses access.edit_territories except [schedule.save]
+claim never uses access.edit_retirements except [schedule.save]
+claim never uses access.edit_assignments except [schedule.save]
+claim never uses access.edit_exceptions except [schedule.save]
+claim never uses access.edit_reclassifications except [schedule.save]
+
+// Those checks and a win's reads only stay true until the commit at this level.
+claim before db.open_from_settings(level, _) { identical(level, db.all_serializable()) }
 
 fn add_routes(edit router: http.Router<Text>) {
   // Only an administrator may call a route that writes.

@@ -31,6 +31,15 @@ fn publish(admin: Admin, edit tx: Tx, proposed: Redraw) -> Created<Added> {
 }
 
 fn withdraw(admin: Admin, edit tx: Tx, id: Int) {
+  // It only commits if the redraw starts after every won deal, and the map is sound without it.
+  claim if succeeds {
+    any find(_, found_id) returned found {
+      found_id == id
+        and (any check_not_settled(_, day) returned _ { day == found.starts_on })
+        and any vetting.check_remaining(_, checked) returned _ { identical(checked, found) }
+    }
+  }
+
   withdrawn = find(edit tx, id)
   check_not_settled(edit tx, withdrawn.starts_on)
   tx.must_change("delete from {access.edit_redraws(admin)} where id = {id}")

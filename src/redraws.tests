@@ -1,6 +1,8 @@
 import keys
 import tasks
+import server/db
 import server/scenarios
+import server/test_db
 import ./fixtures {
   add, add_deal, admin, ann, cy, draw_first_map, in_california, refusal_of, west_goes_to, win,
   with_server,
@@ -103,5 +105,34 @@ test "a redraw that a later one needs is kept" {
     _ = add("/redraws", west_goes_to(cy, "2027-02-01"))
     expect refusal_of(admin().delete("/redraws/1")) == "409 unknown_territory"
     expect admin().get("/redraws").int_at("items.size") == 2
+  })
+}
+
+test "the database refuses to change the map behind a won deal" {
+  with_server(() => {
+    draw_first_map()
+    (same_day, next_day) = (
+      add("/redraws", west_goes_to(cy, "2027-02-10")),
+      add("/redraws", west_goes_to(ann, "2027-02-11")),
+    )
+    expect win(add_deal(in_california, 100), "2027-02-10").status() == 200
+    expect admin().post("/deals/{add_deal(in_california, 100)}/lose", "\{}").status() == 204
+
+    with db.Pool = db.new_pool(), db.Db = test_db.of_scene() {
+      expect db.execute(
+        "insert into redraw (starts_on, days, percent) values ('2027-02-10', 0, 0)"
+      ) fails _
+      expect db.execute("delete from redraw where id = {same_day}") fails _
+      expect db.execute("update redraw set starts_on = '2027-02-09' where id = {next_day}") fails _
+      expect db.execute("update account set region = 'ny'") fails _
+      expect db.execute("update account set industry = 'retail'") fails _
+      expect db.execute("update account set employees = 1") fails _
+
+      expect db.execute(
+        "insert into redraw (starts_on, days, percent) values ('2027-02-11', 10, 50)"
+      ) == 1
+      expect db.execute("delete from redraw where id = {next_day}") == 1
+      expect db.execute("update account set name = 'Acme Inc' where id = {in_california}") == 1
+    }
   })
 }
