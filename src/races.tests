@@ -1,0 +1,57 @@
+// Races a win against a change to the map. A simulation only has time for a few orders, so this
+// slows the database down, and starts the change between each two of the win's statements in turn.
+import keys
+import tasks
+import server/scenarios { Reply, set_peer }
+import ./fixtures {
+  add, add_deal, admin, ann, cy, draw_first_map, in_california, refusal_of, west_goes_to, win,
+  with_server,
+}
+
+with scenarios
+with keys.Keys, keys.KeyChecks = fixtures.server_keys()
+
+const round_trip = 100ms
+const most_round_trips = 24
+
+data Timed { sent_at: Moment, answered_at: Moment, reply: Reply }
+
+fn send_after(time: Duration, send: fn() -> Reply) -> Timed {
+  _ = tasks.sleep(time)
+  sent_at = Clock.now()
+  reply = send()
+  Timed { sent_at, answered_at: Clock.now(), reply }
+}
+
+test "however a win overlaps a backdated redraw or withdrawal, the credits agree with the map" {
+  set_time_limit(120s)
+  (lead, is_withdrawal) = (each(0..=2 * most_round_trips), each(true, false))
+  with_server(() => {
+    draw_first_map()
+    deal = add_deal(in_california, 100, "2027-02-05")
+    handover = west_goes_to(cy, "2027-02-01")
+    published: Int? = if is_withdrawal { add("/redraws", handover) } else { none }
+
+    set_peer("sql", :slow(round_trip))
+    (won, change) = tasks.all(
+      () => send_after(round_trip * most_round_trips, () => win(deal, "2027-02-10")),
+      () => send_after(round_trip * lead + round_trip / 2, () => match published {
+        some(id) => admin().delete("/redraws/{id}")
+        none => admin().post("/redraws", handover)
+      }),
+    )
+    set_peer("sql", :ok)
+
+    is_changed = change.reply.status() == if is_withdrawal { 204 } else { 201 }
+    expect is_changed or refusal_of(change.reply) == "409 settled"
+
+    is_handed_over = is_changed != is_withdrawal
+    expect admin().get("/redraws").int_at("items.size") == if is_handed_over { 2 } else { 1 }
+    expect won.reply.int_at("credits.0.person_id") == if is_handed_over { cy } else { ann }
+    expect admin().get("/deals/{deal}/credits").body == won.reply.body
+
+    // The cases run from wholly before the win to wholly after it. If not, raise the constant.
+    if lead == 0 { expect is_changed and change.answered_at < won.sent_at }
+    if lead == 2 * most_round_trips { expect not is_changed and won.answered_at < change.sent_at }
+  })
+}
