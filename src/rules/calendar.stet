@@ -32,6 +32,10 @@ pub fn Period.days(self) -> Int { @last_day.days_since(@first_day) + 1 }
 
 pub fn Period.includes(self, day: Day) -> Bool { @first_day <= day <= @last_day }
 
+pub spec fn Period.is_within(self, other: Period) -> Bool {
+  other.first_day <= @first_day and @last_day <= other.last_day
+}
+
 pub fn Period.shared_with(self, other: Period) -> Period? {
   (first_day, last_day) = (max(@first_day, other.first_day), min(@last_day, other.last_day))
   if first_day > last_day { return none }

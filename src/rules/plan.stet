@@ -185,6 +185,8 @@ pub fn Plan.scope_on(self, territory: Name, day: Day) -> read Scope? {
 }
 
 pub fn Plan.holder_on(self, territory: Name, day: Day) -> PersonId? {
+  claim result == entry_in(@holders, territory, day)?.value
+
   (try @holders.get(territory)).on(day)
 }
 

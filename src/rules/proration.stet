@@ -34,6 +34,21 @@ pub fn Target.stints(self, plan: Plan, window: Period) -> List<Stint> {
     result.sum(stint => stint.cents) == @cents
   }
 
+  // Each of the target's days in the window is in one stint, and no other day is in any.
+  claim every day: Day {
+    if @period.includes(day) and window.includes(day) {
+      any stint in result { stint.period.includes(day) }
+    }
+  }
+
+  claim every stint in result {
+    stint.period.is_within(@period) and stint.period.is_within(window)
+  }
+
+  claim every j in 0..result.size {
+    every i in 0..j { result[i].period.last_day < result[j].period.first_day }
+  }
+
   claim every stint in result { stint.cents == @portion(stint.period) }
   claim every stint in result {
     every day: Day {
@@ -45,6 +60,25 @@ pub fn Target.stints(self, plan: Plan, window: Period) -> List<Stint> {
   wanted = @period.shared_with(window) else return stints
   var first_day = wanted.first_day
   loop {
+    invariant wanted.first_day <= first_day <= wanted.last_day
+    invariant every day: Day {
+      if wanted.first_day <= day < first_day {
+        any stint in stints { stint.period.includes(day) }
+      }
+    }
+
+    invariant every stint in stints {
+      wanted.first_day <= stint.period.first_day and stint.period.last_day < first_day
+    }
+
+    invariant every j in 0..stints.size {
+      every i in 0..j { stints[i].period.last_day < stints[j].period.first_day }
+    }
+
+    invariant stints.sum(stint => stint.cents)
+      == @accrued(first_day.days_since(@period.first_day))
+        - @accrued(wanted.first_day.days_since(@period.first_day))
+
     last_day = plan.same_holder_through(@territory, Period { ..wanted, first_day })
     period = Period { first_day, last_day }
     stints.push(Stint {
