@@ -45,6 +45,16 @@ claim never uses access.edit_reclassifications except [schedule.save]
 // Those checks and a win's reads only stay true until the commit at this level.
 claim before db.open_from_settings(level, _) { identical(level, db.all_serializable()) }
 
+// Targets are only read by the statements, and by handlers that take an administrator.
+claim never uses access.targets except [targets.list_targets, targets.during]
+claim never uses access.edit_targets except [targets.add_target, targets.remove_target]
+
+claim never uses targets.during except [
+  targets.add_target,
+  previews.preview,
+  statements.list_statements,
+]
+
 fn add_routes(edit router: http.Router<Text>) {
   // Only an administrator may call a route that writes.
   claim before http.Router.adds(_, route, _) { route.entry is :staff or not route.writes }

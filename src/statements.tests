@@ -1,5 +1,6 @@
 import keys
-import server/scenarios
+import server/scenarios { anonymous }
+import server/two_worlds
 import ./fixtures {
   add, add_deal, admin, ann, bo, cy, draw_first_map, in_california, in_texas, signed_in,
   target_body, west_goes_to, win, with_server,
@@ -56,4 +57,58 @@ test "the deals behind a statement can be listed" {
     expect admin().get("/deals?credited_to={ann}").int_at("items.size") == 2
     expect admin().get("/deals?credited_to={cy}").int_at("items.0.value_cents") == 1_000
   })
+}
+
+// Ann has West in January and Cy has it from then on, with a target for each. Bo has East.
+fn two_holders() {
+  draw_first_map()
+  _ = add("/redraws", west_goes_to(cy, "2027-02-01"))
+  _ = add("/targets", target_body("West", "2027-01-01", "2027-01-31", 3_100))
+  _ = add("/targets", target_body("East", "2027-01-01", "2027-03-31", 900))
+  expect win(add_deal(in_california, 1_000), "2027-02-03").status() == 200
+  _ = add_deal(in_california, 70)
+}
+
+fn set_cys_target(cents: Int) -> scenarios.Reply {
+  admin().post("/targets", target_body("West", "2027-02-01", "2027-03-31", cents))
+}
+
+// These are proved to need an administrator, and trying each as an outsider takes two more worlds.
+const admins_writes: List<Str> = [
+  "POST /people",
+  "POST /people/:id/token",
+  "DELETE /people/:id/token",
+  "POST /accounts",
+  "POST /redraws",
+  "DELETE /redraws/:id",
+  "POST /deals",
+  "PATCH /deals/:id",
+  "POST /deals/:id/lose",
+  "POST /deals/:id/win",
+]
+
+test "no route tells other representatives whether someone has a target, or how large it is" {
+  set_time_limit(120s)
+  is_size_secret = each(false, true)
+  two_worlds.run(with_server, worlds => {
+    two_holders()
+    (owner, outsiders) = (signed_in(cy), [signed_in(ann), signed_in(bo), anonymous()])
+    _ = if is_size_secret {
+      worlds.secretly_either(
+        owner,
+        outsiders,
+        () => set_cys_target(1),
+        () => set_cys_target(1_000_000_000_000),
+      )
+    } else {
+      worlds.secretly(owner, outsiders, () => set_cys_target(5_900))
+    }
+
+    worlds.also_get([whole_quarter, "/statements?first_day=2027-02-01&last_day=2027-02-01"])
+
+    // A preview has everyone's targets, and isn't a GET.
+    for outsider in outsiders {
+      _ = outsider.post("/previews", west_goes_to(ann, "2027-03-01"))
+    }
+  }, except: admins_writes)
 }
