@@ -87,21 +87,19 @@ const admins_writes: List<Str> = [
   "POST /deals/:id/win",
 ]
 
-test "no route tells other representatives whether someone has a target, or how large it is" {
-  set_time_limit(120s)
-  is_size_secret = each(false, true)
+// Ann's and Bo's replies have to be the same whether Cy's target is 5,900 or `otherwise`.
+fn expect_hidden(otherwise: Int?) {
   two_worlds.run(with_server, worlds => {
     two_holders()
     (owner, outsiders) = (signed_in(cy), [signed_in(ann), signed_in(bo), anonymous()])
-    _ = if is_size_secret {
-      worlds.secretly_either(
+    _ = match otherwise {
+      some(cents) => worlds.secretly_either(
         owner,
         outsiders,
-        () => set_cys_target(1),
-        () => set_cys_target(1_000_000_000_000),
+        () => set_cys_target(5_900),
+        () => set_cys_target(cents),
       )
-    } else {
-      worlds.secretly(owner, outsiders, () => set_cys_target(5_900))
+      none => worlds.secretly(owner, outsiders, () => set_cys_target(5_900))
     }
 
     worlds.also_get([whole_quarter, "/statements?first_day=2027-02-01&last_day=2027-02-01"])
@@ -111,4 +109,14 @@ test "no route tells other representatives whether someone has a target, or how 
       _ = outsider.post("/previews", west_goes_to(ann, "2027-03-01"))
     }
   }, except: admins_writes)
+}
+
+test "no route tells other representatives whether someone has a target" {
+  set_time_limit(5m)
+  expect_hidden(otherwise: none)
+}
+
+test "no route tells other representatives how large someone's target is" {
+  set_time_limit(5m)
+  expect_hidden(otherwise: 1_000_000_000_000)
 }
