@@ -46,6 +46,19 @@ test "a preview is refused for whatever would stop the redraw" {
   })
 }
 
+test "a preview refuses a name or a label that the database can't store" {
+  with_server(() => {
+    for territory in [
+      `{"name":"a\u0000b","covers":{}}`,
+      `{"name":"West","covers":{"regions":["a\u0000b"]}}`,
+    ] {
+      proposed = `{"starts_on":"2027-04-01","territories":[` + territory + "]}"
+      said = admin().post("/previews", proposed)
+      expect said.status() == 400 and said.body == admin().post("/redraws", proposed).body
+    }
+  })
+}
+
 test "a preview is for administrators, and doesn't look back" {
   with_server(() => {
     draw_first_map()

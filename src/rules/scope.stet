@@ -13,7 +13,7 @@ pub Label is Shown {
 }
 
 pub Label is FromText {
-  misfit = "must have 1 to 100 characters"
+  misfit = "must have 1 to 100 characters, and no NUL"
   fn read(text: Str) -> Label? { Label { key: try Name.of(unicode.name_key(text)) } }
 }
 
