@@ -111,8 +111,6 @@ fn win(admin: Admin, edit tx: Tx, id: Int, closing: Closing) -> Credits {
   deal = deals.close(admin, edit tx, id, :won, closing)
   earned = work_out(edit tx, deal, closing_day(deal))
   for position, credit in earned.credits {
-    invariant save_line.calls.size == position
-
     save_line(admin, edit tx, SavedCredit { deal_id: id, position, credit })
   }
 

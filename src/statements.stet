@@ -93,10 +93,6 @@ fn add_up(earned: [Earned], shares: [Carried]) -> Statements {
 
   var statements = Map<PersonId?, Statement>()
   for Earned { person_id, credited_cents, grace_cents } in earned {
-    invariant every _, statement in statements {
-      earned.any(row => row.person_id == statement.person_id)
-    }
-
     statements[person_id] = Statement { person_id, credited_cents, grace_cents }
   }
 

@@ -196,6 +196,8 @@ pub fn Timeline.split(self, sale: Sale) -> Split {
       stakes.push(Stake { former, handed_over_on: day, grace: tenure.grace, held })
     }
 
+    // Without this step, the invariant about `stakes` takes a long search.
+    prove stakes == @stakes_until(at, sale) + @new_stakes(at, sale)
     prove stakes.sum(stake => stake.worth(day)) <= sale.value
     if is_named(tenure.owner) { stakes.retain(stake => stake.former.basis is :exception) }
     owner = tenure.owner
@@ -267,7 +269,6 @@ pub proof fn only_the_past_counts(a: Timeline, b: Timeline, sale: Sale) {
   count = a.count_begun_by(sale.closed_on)
   begin_alike(a, b, sale.closed_on, count)
   begin_alike(b, a, sale.closed_on, b.count_begun_by(sale.closed_on))
-  prove b.count_begun_by(sale.closed_on) == count
   same_stakes(a, b, count, sale)
 }
 

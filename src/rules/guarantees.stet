@@ -41,7 +41,6 @@ pub proof fn exception_beats_any_territory(
       and every share in split.shares { share.former.basis is :exception }
   }
 
-  prove redraws[at].exception_for(account.id) is not none
   prove history.in_force(redraws.map(each => each.exception_for(account.id)), sale.closed_on)?.value
     == me
 }

@@ -196,7 +196,5 @@ pub proof fn without_a_change<T>(changes: [Entry<T>?], others: [Entry<T>?], at: 
 
   if at < changes.size - 1 {
     without_a_change(changes[..changes.size - 1], others[..others.size - 1], at, day)
-  } else {
-    prove identical(others, changes[..at])
   }
 }

@@ -368,8 +368,6 @@ pub fn Plan.timeline(self, account: Account) -> Timeline {
     }
 
     invariant every i in 0..at { @gives(account, owner_in(tenures, days[i]), days[i]) }
-    invariant every tenure in tenures { days.has(tenure.starts_on) }
-    invariant credit.each_is_a_change(tenures)
 
     owner = @owner_on(account, territories, day)
     if owner == tenures.last()?.owner { continue }

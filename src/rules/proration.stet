@@ -67,10 +67,6 @@ pub fn Target.stints(self, plan: Plan, window: Period) -> List<Stint> {
       }
     }
 
-    invariant every stint in stints {
-      wanted.first_day <= stint.period.first_day and stint.period.last_day < first_day
-    }
-
     invariant every j in 0..stints.size {
       every i in 0..j { stints[i].period.last_day < stints[j].period.first_day }
     }

@@ -162,27 +162,7 @@ fn Areas.add(
     }
   }
 
-  for at, span in take spans {
-    invariant every known: Name, profile: Profile, day: Day {
-      (if is_among(old @changed, known, profile, day) { is_among(@changed, known, profile, day) })
-        and (if is_among(old @others, known, profile, day) {
-          is_among(@others, known, profile, day)
-        })
-    }
-
-    invariant every done in (old spans)[..at] {
-      every profile: Profile, day: Day {
-        if first_day <= day and done.includes(day) and done.value.covers(profile) {
-          is_among(
-            if is_touched and done.starts_on <= first_day { @changed } else { @others },
-            name,
-            profile,
-            day,
-          )
-        }
-      }
-    }
-
+  for span in take spans {
     if is_touched and span.includes(first_day) {
       @changed.push(Area { name, span })
     } else if span.ends_before is not some(end) or end > first_day {
@@ -203,14 +183,6 @@ fn check_apart(areas: Areas) {
   }
 
   for at, area in areas.changed {
-    invariant every name: Name, other: Name, profile: Profile, day: Day {
-      if is_among(areas.changed[..at], name, profile, day)
-          and (is_among(areas.changed[..at], other, profile, day)
-            or is_among(areas.others, other, profile, day)) {
-        name == other
-      }
-    }
-
     if (area.find_overlap(areas.others) else area.find_overlap(areas.changed[..at])) is some(flaw) {
       fail flaw
     }

@@ -186,8 +186,6 @@ proof fn Timeline.owed_only_shrinks(self, at: Int, sale: Sale, later: Day) {
   require 1 <= at < @tenures.size, @tenures[at].starts_on <= sale.closed_on <= later
   require @owed(at, Sale { ..sale, closed_on: later }) > 0
   claim @owed(at, Sale { ..sale, closed_on: later }) <= @owed(at, sale)
-
-  prove at < @count_begun_by(sale.closed_on) <= @count_begun_by(later)
 }
 
 proof fn Timeline.owner_at(self, at: Int, day: Day) {
@@ -211,7 +209,6 @@ proof fn begin_alike(a: Timeline, b: Timeline, last_day: Day, count: Int) {
       b.owner_at(at, day)
     } else {
       b.owner_at(count, b.tenures[at].starts_on)
-      if b.tenures[at].starts_on < day { a.owner_at(at, b.tenures[at].starts_on) }
     }
   }
 }
@@ -243,8 +240,6 @@ proof fn same_stakes(a: Timeline, b: Timeline, count: Int, sale: Sale) {
     at = count - 1
     same_stakes(a, b, at, sale)
     same_left(a, b, at, at, sale)
-    prove a.stake_from(at, sale) == b.stake_from(at, sale)
-    prove a.new_stakes(at, sale) == b.new_stakes(at, sale)
     a.next_stakes(at, sale)
     b.next_stakes(at, sale)
   }

@@ -24,7 +24,6 @@ proof fn same_day(
   claim agree_on(with_it, without_it, id, day)
 
   others = redraws.without(at)
-  prove with_it.graces.get(day) == without_it.graces.get(day)
   without_a_change(
     redraws.map(each => each.exception_for(id)),
     others.map(each => each.exception_for(id)),

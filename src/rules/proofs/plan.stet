@@ -40,8 +40,6 @@ proof fn Plan.owner_stays(
 
   prove every name in territories {
     entry_in(@holders, name, earlier) == entry_in(@holders, name, later)
-  } by {
-    history.holds_since_start(@holders, name, earlier, later)
   }
 }
 
@@ -63,11 +61,8 @@ proof fn Plan.is_right_between(
   claim @gives(account, owner_in(tenures, day), day)
 
   if days.last_where(each => each <= day) is some(turn) {
-    prove every each in days { not (turn < each <= day) }
-    prove owner_in(tenures, day) == owner_in(tenures, turn)
     @owner_stays(account, territories, days, owner_in(tenures, turn), turn, day)
   } else {
-    prove owner_in(tenures, day) is none
     prove every name: Name { not @takes(name, account, day) }
   }
 }
