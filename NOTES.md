@@ -1,6 +1,7 @@
 # Notes
 
 ## Open questions
+- **Is it all right that two holders of one territory can estimate each other's target?** A target is spread evenly over its days, and the map is public. So someone who carried part of one knows its daily rate, and so about what the next holder carries of it. We assumed so, since only a separate target for each holder would hide that.
 - **Does an exception end a territory's grace shares?** The spec says both that an exception beats any territory and that a departing representative keeps a share. We took the first as the stronger: from the day an account is named, nobody earns on it through a territory, not even a grace share. Someone who loses an *exception* does keep a grace share.
 - **How large is the share, and how does it shrink?** The spec doesn't say. Each redraw sets its own terms, and the default is 50%, falling evenly to nothing over 90 days.
 - **Can several people hold one territory at once?** We assumed not. A person may hold several territories.
@@ -15,6 +16,7 @@
 5. Once a deal is won, its credits never change, and no later redraw contradicts them.
 6. I carry a territory's target only for the days that I held it, and the shares of a target add up to it to the cent.
 7. A preview changes nothing, and shows what publishing the same redraw would do.
+8. A representative learns nothing of a target, unless they held its territory on one of its days.
 
 ## Other rules
 - Today is the day in UTC. A deal can't be opened or closed after it, or closed before it was opened.
@@ -26,7 +28,7 @@
 - Someone who loses an account to nobody still keeps a grace share, and the rest is unassigned. When a vacancy is filled, the new holder gets what would have been unassigned.
 - A grace share is rounded down, and one of no cents isn't listed. The odd cents go with the main credit.
 - Retiring a territory ends its assignment, so it's vacant if it's drawn again.
-- Regions and industries are compared and shown in lower case, without outer spaces. A territory's name has to match exactly.
+- Regions and industries are compared and shown in lower case, without outer spaces. A territory's name has to match exactly. No name, region or industry can have a NUL character.
 - A territory's targets can't overlap in time. Redrawing its borders doesn't change them, and an exception moves no target.
 - A statement counts a deal on the day that it was won. Someone with no credit and no target in the period has no statement.
 - A preview's closing day can't be in the past.

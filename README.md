@@ -78,20 +78,37 @@ Each needs a bearer token, apart from `GET /healthz`. Money is in whole cents, u
 | `GET /statements?first_day=&last_day=` | Credits and prorated targets by person. A representative gets only their own |
 
 ## What's proved, and what's tested
-**Proved,** for every input:
-- A deal's credits add up to its value to the cent, and none is negative, however many handovers there were.
-- Given the list of an account's owners, the main credit goes to the owner on the closing day. A grace share goes only to someone who handed the account over after the deal was opened, and only within that grace period. If the account is named for someone on the closing day, nothing is earned through a territory.
-- On any one day, an exception decides the owner ahead of every territory. Building the list of owners from the redraws is only tested.
-- The formula for a grace share never exceeds its percentage, and never grows from one day to the next. That this holds across several handovers is only tested.
-- When two territories are compared, any account that both could cover on one day is noticed. Which accounts a territory covers, and which territories to compare, are only tested.
-- A target's shares add up to it to the cent. Each is for a run of days on which that person held the territory, and is within a cent of exact. Finding each day's holder in the redraws, and adding shares up for a statement, are only tested.
+### Proved
+These hold for every input. A proof says nothing of a call that panics or runs out of memory or time, and it can't see what a SQL statement does.
+
+**A deal's split** (src/rules/credit.stet)
+- The credits add up to the deal's value to the cent, and none is negative, however many handovers there were. The main credit goes to the owner on the closing day.
+- Everyone who handed the account over while the deal was open gets exactly the share that's described above, once, unless it's under a cent or an exception has ended it. Nobody else gets one.
+- Closing a deal later never makes a grace share larger.
+
+**From the redraws to the split** (src/rules/plan.stet and guarantees.stet). These start from a list of redraws. Loading that list is only tested, and so is whether a territory's regions, industries and sizes cover an account.
+- On every day, an account's list of owners has the person that it's named for, or else the holder of its territory, or else nobody, going by the latest redraw to mention each. A handover has the grace terms of its day's redraw.
+- If an account is named for me on the closing day, its deal is mine and nobody earns on it through a territory.
+- If no two territories could cover one account on the same day, that's still so after a redraw or a withdrawal that passes vetting. That a sound one passes is only tested.
+- On such a map, a deal is split in the same way with or without a redraw that starts after it closed.
+
+**What the routes save** (src/credits.stet, redraws.stet and main.stet)
+- A win works out the split of that deal among its account's owners. Each line has the person, the basis and the cents that the split chose, and the same lines go to the database and into the reply. Nothing else saves a credit. Storing them and reading them back are only tested.
+- A redraw is only saved or withdrawn in a transaction that vets it and looks for won deals from its day on. The query that finds those, and the map that it's vetted against, are only tested. Transactions are serializable, and nothing else writes a redraw's changes.
 - Only an administrator can call a route that writes.
 
-**Checked by the database** at every commit: a won deal's saved credits add up to its value, a closed deal is never edited, and a saved credit is never edited or removed.
+**Targets** (src/rules/proration.stet and src/statements.stet)
+- Each of a target's days in a period is in exactly one share, which goes to whoever held the territory that day, and is within a cent of exact. The shares of a whole target add up to it to the cent. Adding them up by person is only tested.
+- A representative gets no statement but their own. If they held a territory on none of a target's days in the period, that target makes no difference to their reply. This says nothing of timing, or of the request's limits on time and memory. Someone who held it on some of those days can estimate the rest from their own share.
+- The only other handlers that read targets are those that add, list and remove them, and the preview. That those need an administrator is tested.
 
-**Only tested:**
-- Owners, the size of each share, targets by person and the refusal of a redraw agree with a plain day-by-day model, on generated histories.
+### Checked by the database at every commit
+- A won deal's saved credits add up to its value. A closed deal is never edited, and a saved credit is never edited or removed.
+- No redraw is added or removed if it starts on or before the day of a won deal. A redraw's day and grace terms are never edited, and nor is the profile that an account was added with. The database doesn't guard the rows of a redraw's changes against other programs.
+
+### Only tested
+- The rules agree with a plain day-by-day model, on generated histories with four accounts, two industries and up to five changes to a redraw. So does the whole server, through its SQL: refusals, withdrawals, wins, forecasts, previews and statements. Won deals are compared with the map again after later changes.
 - Publishing does what the preview said, and a preview saves nothing.
-- A redraw can't contradict a won deal, even if the two race. A deal is credited once, despite races, retries and crashes.
-- Who may read what, the SQL that loads the map, and that each reply and saved credit names the right person.
+- When a win races a backdated redraw or withdrawal, the credits agree with the map. One test starts the change at each round trip of the win in turn. A deal is credited once, despite races, retries and crashes.
+- Who may read what. Other representatives get the same replies from every GET, and from the routes for targets and previews, whether or not someone has a target, and whatever its size.
 - test/large_company.py runs the built program with a map of the largest size, which takes about 3 seconds to publish. In a trial by hand with ten such maps and 200,000 open deals, a win took 0.1 seconds, and a preview took 6 seconds and 800 MB.
