@@ -196,9 +196,10 @@ pub fn Timeline.split(self, sale: Sale) -> Split {
       stakes.push(Stake { former, handed_over_on: day, grace: tenure.grace, held })
     }
 
-    // Without this step, the invariant about `stakes` takes a long search.
+    // Without these steps, the invariants about `stakes` take a long search.
     prove stakes == @stakes_until(at, sale) + @new_stakes(at, sale)
     prove stakes.sum(stake => stake.worth(day)) <= sale.value
+    proof territory_stakes_only_add(stakes, day)
     if is_named(tenure.owner) { stakes.retain(stake => stake.former.basis is :exception) }
     owner = tenure.owner
   }

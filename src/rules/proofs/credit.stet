@@ -6,6 +6,11 @@ proof fn stakes_only_shrink(stakes: [Stake], earlier: Day, later: Day) {
   claim stakes.sum(stake => stake.worth(later)) <= stakes.sum(stake => stake.worth(earlier))
 }
 
+proof fn territory_stakes_only_add(stakes: [Stake], day: Day) {
+  claim stakes.filter(stake => stake.former.basis is :exception).sum(stake => stake.worth(day))
+    <= stakes.sum(stake => stake.worth(day))
+}
+
 // The stake that tenure `at` leaves, if it leaves one. Otherwise this means nothing.
 spec fn Timeline.stake_from(self, at: Int, sale: Sale) -> Stake {
   opaque
