@@ -1,39 +1,11 @@
 #!/usr/bin/env python3
 """Runs the built server with a map of the largest size, and wins deals while the map changes."""
-import http.client
-import json
-import os
-import subprocess
-import time
 from concurrent.futures import ThreadPoolExecutor
 
+from served import call, running, send, timed
+
 TERRITORIES, REGIONS_EACH, PEOPLE, DEALS = 2000, 100, 50, 1000
-TOKEN = "a token for this test alone"
 MOST_CENTS = 10**12
-
-
-def send(method, path, body=None):
-    connection = http.client.HTTPConnection("127.0.0.1", int(os.environ["PORT"]), timeout=60)
-    headers = {"Authorization": f"Bearer {TOKEN}", "Content-Type": "application/json"}
-    text = None if body is None else json.dumps(body, separators=(",", ":"))
-    connection.request(method, path, text, headers)
-    reply = connection.getresponse()
-    content = reply.read()
-    connection.close()
-    return reply.status, json.loads(content) if content.startswith(b"{") else None
-
-
-def call(method, path, body=None):
-    status, content = send(method, path, body)
-    assert status < 300, (method, path, status, content)
-    return content
-
-
-def timed(method, path, body=None):
-    start = time.time()
-    content = call(method, path, body)
-    print(f"{method} {path}: {time.time() - start:.2f} s", flush=True)
-    return content
 
 
 def region(territory, index):
@@ -92,21 +64,5 @@ def check():
     assert sum(s["target_cents"] for s in statements) == MOST_CENTS
 
 
-def wait_until_up():
-    for _ in range(300):
-        try:
-            if send("GET", "/healthz")[0] == 200:
-                return
-        except OSError:
-            pass
-        time.sleep(0.1)
-    raise SystemExit("the server didn't start")
-
-
-server = subprocess.Popen([os.environ["PROGRAM"]], env={**os.environ, "ADMIN_TOKEN": TOKEN})
-try:
-    wait_until_up()
+with running():
     check()
-finally:
-    server.terminate()
-    server.wait()
