@@ -1,0 +1,123 @@
+#!/usr/bin/env python3
+"""Checks that a request doesn't read the parts of the map's history that have no bearing on it.
+
+The history only grows, so a request that did would one day run out of memory, and fail from then
+on. This counts the bytes that the database sends, which don't depend on the machine's speed.
+"""
+import itertools
+import os
+import socket
+import threading
+from functools import partial
+from urllib.parse import urlsplit
+
+from served import call, running
+
+MANY = 500  # changes of one kind, which come to at least 15,000 bytes
+SLACK = 4000  # bytes, for the redraws' days and terms and for statements that are prepared again
+database = urlsplit(os.environ["DATABASE_URL"])
+sizes = []  # of each piece that the database has sent
+
+
+def pass_on(source, sink, counted):
+    try:
+        while piece := source.recv(65536):
+            counted.append(len(piece))
+            sink.sendall(piece)
+    except OSError:
+        pass
+    sink.close()
+
+
+def relay(listener):
+    while True:
+        server, _ = listener.accept()
+        postgres = socket.create_connection((database.hostname, database.port))
+        for ends in [(server, postgres, []), (postgres, server, sizes)]:
+            ends[1].setsockopt(socket.IPPROTO_TCP, socket.TCP_NODELAY, 1)
+            threading.Thread(target=pass_on, args=ends, daemon=True).start()
+
+
+def start_relay():
+    """Returns the URL at which the database's replies are counted."""
+    listener = socket.create_server(("127.0.0.1", 0))
+    threading.Thread(target=relay, args=[listener], daemon=True).start()
+    login = database.netloc.rpartition("@")[0]
+    return database._replace(netloc=f"{login}@127.0.0.1:{listener.getsockname()[1]}").geturl()
+
+
+def bytes_read(request):
+    """The least of a few tries, since a new connection reads more."""
+    def once():
+        start = len(sizes)
+        request()
+        return sum(sizes[start:])
+
+    return min(once() for _ in range(3))
+
+
+def find_growth(requests, additions):
+    """Makes each addition to the history, and returns the requests that then read more."""
+    found = []
+    for what, add in additions.items():
+        before = {name: bytes_read(request) for name, request in requests.items()}
+        add()
+        for name, request in requests.items():
+            if (after := bytes_read(request)) > before[name] + SLACK:
+                found.append(f"{name} read {before[name]} bytes, and {after} after {what}")
+    return found
+
+
+def publish(starts_on, **changes):
+    return call("POST", "/redraws", {"starts_on": starts_on, **changes})["id"]
+
+
+def add_account(employees):
+    profile = {"region": "ca", "industry": "tech", "employees": employees}
+    return call("POST", "/accounts", {"name": "Acme", "profile": profile})["id"]
+
+
+def open_deal(account, opened_on):
+    deal = {"account_id": account, "name": "Deal", "value_cents": 100, "opened_on": opened_on}
+    return call("POST", "/deals", deal)["id"]
+
+
+def other_territories():
+    """Territories that miss an account, in each way that they can, add nothing to its requests."""
+    account = add_account(employees=MANY)
+    forecast = open_deal(account, "2001-01-01")
+    closing = {"closed_on": "2001-01-01"}
+    requests = {
+        "a win": lambda: call("POST", f"/deals/{open_deal(account, '2001-01-01')}/win", closing),
+        "a forecast": lambda: call("GET", f"/deals/{forecast}/forecast"),
+        "a list of owners": lambda: call("GET", f"/accounts/{account}/owners"),
+    }
+    misses = {
+        "region": lambda n: {"regions": [f"r{n}"]},
+        "industry": lambda n: {"industries": [f"i{n}"]},
+        "smaller size": lambda n: {"min_employees": n, "max_employees": n},
+        "larger size": lambda n: {"min_employees": MANY + 1 + n, "max_employees": MANY + 1 + n},
+    }
+    matches = {"any": {}, "the account's": {"regions": ["ca"], "industries": ["tech"]}}
+    years = itertools.count(2002)
+
+    def draw(miss, match):
+        year = next(years)
+        names = [f"{year}/{n}" for n in range(MANY)]
+        publish(
+            f"{year}-01-01",
+            territories=[{"name": name, "covers": match | miss(n)} for n, name in enumerate(names)],
+            assignments=[{"territory": name, "person_id": 1} for name in names],
+        )
+        publish(f"{year}-06-01", retired=names)
+
+    return find_growth(requests, {
+        f"territories by {by}, with {rest} other labels": partial(draw, miss, match)
+        for by, miss in misses.items()
+        for rest, match in matches.items()
+    })
+
+
+with running(DATABASE_URL=start_relay()):
+    growth = other_territories()
+    assert not growth, "\n".join(["", *growth])
