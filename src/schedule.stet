@@ -77,13 +77,18 @@ fn Wanted.accounts(self) -> sql.Fragment<AccountFilter> {
   }
 }
 
-// Only a territory that has ever taken one of the account's regions can bear on who owns it.
+// Only a territory that has ever covered one of the account's profiles can bear on who owns it. So
+// this has to find every one that `Scope.covers` would.
 pub fn owners_of(edit tx: Tx, id: AccountId) -> Wanted {
   :owners_of(id, tx.all<Text>("""
-    select distinct name from {access.territories()}
-    where cardinality(regions) = 0 or regions && array(
-      select region from {access.accounts()} where id = {id}
-      union select region from {access.reclassifications()} where account_id = {id})
+    select distinct name from {access.territories()}, (
+      select region, industry, employees from {access.accounts()} where id = {id}
+      union
+      select region, industry, employees from {access.reclassifications()} where account_id = {id}
+    ) profile
+    where employees between min_employees and coalesce(max_employees, employees)
+      and (cardinality(regions) = 0 or region = any(regions))
+      and (cardinality(industries) = 0 or industry = any(industries))
     """))
 }
 
