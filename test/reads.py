@@ -85,7 +85,7 @@ def open_deal(account, opened_on):
 def other_territories():
     """Territories that miss an account, in each way that they can, add nothing to its requests."""
     account = add_account(employees=MANY)
-    forecast = open_deal(account, "2001-01-01")
+    forecast = open_deal(account, "2020-01-01")
     closing = {"closed_on": "2001-01-01"}
     requests = {
         "a win": lambda: call("POST", f"/deals/{open_deal(account, '2001-01-01')}/win", closing),
@@ -118,6 +118,47 @@ def other_territories():
     })
 
 
+def replaced_changes():
+    """Changes of any kind that were replaced before a request's days add nothing to it."""
+    accounts = [add_account(employees=0) for _ in range(MANY)]
+    open_deal(accounts[0], "2020-01-01")
+    proposed = {"starts_on": "2021-01-01"}
+    requests = {
+        "publishing and withdrawing": lambda: call("DELETE", f"/redraws/{publish(**proposed)}"),
+        "a preview": lambda: call("POST", "/previews", proposed),
+        "the map": lambda: call("GET", "/map"),
+        "a statement": lambda: call("GET", "/statements?first_day=2020-01-01&last_day=2020-12-31"),
+        "a list of accounts": lambda: call("GET", "/accounts"),
+    }
+
+    def drawn(names):
+        return [{"name": name, "covers": {"regions": [name]}} for name in names]
+
+    def held(names):
+        return [{"territory": name, "person_id": 1} for name in names]
+
+    names, old_names = [f"T{n}" for n in range(MANY)], [f"Old {n}" for n in range(MANY)]
+    profile = {"region": "ny", "industry": "tech", "employees": 1}
+    changes = {
+        "territories": drawn(names),
+        "assignments": held(names),
+        "exceptions": [{"account_id": account, "person_id": 1} for account in accounts],
+        "reclassified": [{"account_id": account, "profile": profile} for account in accounts],
+    }
+    publish("2010-01-01", **changes)
+
+    def draw_and_retire():
+        publish("2012-01-01", territories=drawn(old_names), assignments=held(old_names))
+        publish("2013-01-01", retired=old_names)
+
+    additions = {
+        f"newer {kind}": partial(publish, "2011-01-01", **{kind: made})
+        for kind, made in changes.items()
+    }
+    return find_growth(requests, additions | {"retired territories": draw_and_retire})
+
+
 with running(DATABASE_URL=start_relay()):
     growth = other_territories()
+    growth += replaced_changes()
     assert not growth, "\n".join(["", *growth])
