@@ -8,6 +8,7 @@ import server/row
 import server/verbs { Verbs }
 import ./access { Admin, User }
 import ./api { Added, Paging }
+import ./rules/calendar
 import ./rules/credit { Timeline }
 import ./rules/plan { Account, Plan }
 import ./rules/scope { Profile }
@@ -33,8 +34,9 @@ fn add_account(admin: Admin, edit tx: Tx, new: NewAccount) -> Created<Added> {
 // Each is shown with the profile that it has today.
 fn list_accounts(_: User, edit tx: Tx, paging: Paging) -> Page<ListedAccount> {
   var page = tx.page<ListedAccount>(access.accounts(), "id", paging.page())
-  plan = schedule.load_plan(edit tx, :profiles_of(page.items.map(listed => listed.id)))
   today = api.today()
+  ids = page.items.map(listed => listed.id)
+  plan = schedule.load_plan(edit tx, :profiles_of(ids), today.alone())
   for edit listed in page.items {
     listed.profile = plan.profile_on(Account { id: listed.id, profile: listed.profile }, today)
   }
@@ -52,7 +54,7 @@ pub fn timeline(edit tx: Tx, id: AccountId) -> Timeline {
 
   account = find(edit tx, id)
   wanted = schedule.owners_of(edit tx, id)
-  schedule.load_plan(edit tx, wanted).timeline(account)
+  schedule.load_plan(edit tx, wanted, calendar.all_time).timeline(account)
 }
 
 fn find(edit tx: Tx, id: AccountId) -> Account {

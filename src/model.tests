@@ -5,6 +5,7 @@ import keys
 import random { Rng }
 import server/scenarios
 import ./fixtures { add, add_deal, add_representative, admin, refusal_of, target_body, with_server }
+import ./rules/scope { Scope }
 import ./rules/world {
   Line, Order, Step, World, area_names, credits_of, date_of, id_of, last_day, worlds_of,
 }
@@ -212,7 +213,37 @@ fn Company.compare_statements(self, first: Int, last: Int) {
   expect listed == expected
 }
 
-fn Company.new(edit rng: Rng) -> Company {
+data Held is Json { name: Text, covers: Scope, person_id: Int? }
+data Named is Json { account_id: Int, person_id: Int? }
+data MapView is Json { territories: List<Held>, exceptions: List<Named> }
+
+fn Company.compare_map(self, day: Int) {
+  that_day = worlds_of(@steps)[day]
+  var expected = MapView { territories: [], exceptions: [] }
+  for area, name in area_names {
+    covers = json.decode<Scope>(world.scope_of(that_day.zones[area] else continue))
+    expected.territories.push(Held { name, covers, person_id: id_of(that_day.holders[area]) })
+  }
+
+  for customer, person in that_day.named {
+    if person != 0 {
+      expected.exceptions.push(Named { account_id: customer + 1, person_id: id_of(person) })
+    }
+  }
+
+  expected.territories.sort_by(held => held.name[..])
+  expect json.decode<MapView>(admin().get("/map?on={date_of(day)}").body) == expected
+}
+
+fn Company.add_goal(edit self, goal: Goal) {
+  Goal { area, first_day, last_day: last, daily_cents } = goal
+  cents = daily_cents * (last - first_day + 1)
+  _ = add("/targets", target_body(area_names[area], date_of(first_day), date_of(last), cents))
+  @goals.push(goal)
+}
+
+// It has the first map, and no targets or deals.
+fn Company.founded() -> Company {
   for name in ["Ann", "Bo", "Cy"] { _ = add_representative(name) }
   for cell in world.first_cells {
     _ = add("/accounts", "\{\"name\":\"Acme\",\"profile\":{world.profile_of(cell)}}")
@@ -220,11 +251,14 @@ fn Company.new(edit rng: Rng) -> Company {
 
   var company = Company {}
   company.publish(world.first_step(), today)
+  company
+}
+
+fn Company.new(edit rng: Rng) -> Company {
+  var company = Company.founded()
   for (area, first, last) in [(0, 0, 6), (0, 7, 16), (1, 3, 12), (2, 0, 16)] {
-    goal = Goal { area, first_day: first, last_day: last, daily_cents: rng.between(1, 1000) }
-    cents = goal.daily_cents * (last - first + 1)
-    _ = add("/targets", target_body(area_names[area], date_of(first), date_of(last), cents))
-    company.goals.push(goal)
+    daily_cents = rng.between(1, 1000)
+    company.add_goal(Goal { area, first_day: first, last_day: last, daily_cents })
   }
 
   for number in 0..2 * world.customer_count {
@@ -261,6 +295,32 @@ test "the server agrees with a day-by-day model" (seed: Int) {
         first = rng.below(day)
         company.compare_statements(first, rng.between(first, last_day))
       }
+    }
+  })
+}
+
+// Here much of the history is older than every deal and target, so the server leaves some of it
+// out.
+test "it agrees when the deals and targets are recent, and redraws land on any day" (seed: Int) {
+  set_time_limit(120s)
+  with_server(() => {
+    var rng = random.new(seed), company = Company.founded()
+    for customer in 0..world.customer_count {
+      company.open(Order { customer, value: 100_000, opened: rng.between(7, today) })
+    }
+
+    company.add_goal(Goal {
+      area: rng.below(3),
+      first_day: rng.between(5, 12),
+      last_day,
+      daily_cents: 1,
+    })
+
+    for _ in 0..12 {
+      starts = rng.between(1, 12)
+      step = world.any_step(edit rng, company.steps, starts)
+      company.publish(step, rng.between(today, last_day))
+      company.compare_map(rng.below(last_day))
     }
   })
 }

@@ -8,7 +8,7 @@ import server/verbs { Verbs }
 import ./access { Admin }
 import ./credits { IfClosed }
 import ./redraws
-import ./rules/calendar { Day, Period }
+import ./rules/calendar { Day }
 import ./rules/impact { Effect, Impact, OpenDeal }
 import ./rules/plan { Plan }
 import ./rules/proration { Target }
@@ -24,7 +24,8 @@ pub fn add_routes(edit router: http.Router<Text>) {
 data PersonImpact is Json { impact: Flat<Impact>, effect: Effect }
 data Preview is Json { closed_on: Day, people: List<PersonImpact>, changed_deal_ids: List<Int> }
 
-data Inputs { plan: Plan, deals: List<OpenDeal>, targets: List<Target> }
+// `map` is what publishing would vet the redraw against, and `plan` is what the comparison needs.
+data Inputs { map: Plan, plan: Plan, deals: List<OpenDeal>, targets: List<Target> }
 
 fn preview(_: Admin, request: http.Request, asked: IfClosed, proposed: Redraw) -> Preview {
   today = api.today()
@@ -34,7 +35,9 @@ fn preview(_: Admin, request: http.Request, asked: IfClosed, proposed: Redraw) -
   // The comparison can be long, so it comes after the snapshot has given its connection back.
   inputs = db.snapshot(tx => read_inputs(edit tx, proposed))
   comparison = request.compute(() => {
-    next = redraws.vetted(inputs.plan, proposed)
+    redraws.vet(inputs.map, proposed)
+    var next = copy inputs.plan
+    next.apply(proposed)
     impact.compare(inputs.plan, next, inputs.deals, inputs.targets, closed_on)
   })
 
@@ -50,12 +53,17 @@ fn read_inputs(edit tx: Tx, proposed: Redraw) -> Inputs {
     from {access.deals()} join {access.accounts()} on account.id = deal.account_id
     where status = 'open' order by account.id
     """)
+  affected = targets.during(edit tx, proposed.starts_on.onward())
+
+  // The plan has to be right from the first day of each deal and target, and of the redraw itself.
+  var first_day = proposed.starts_on
+  for deal in deals { first_day = min(first_day, deal.opened_on) }
+  for target in affected { first_day = min(first_day, target.period.first_day) }
+
   Inputs {
-    plan: schedule.load_plan(edit tx, :everything),
+    map: redraws.map_from(edit tx, proposed.starts_on),
+    plan: schedule.load_plan(edit tx, :everything, first_day.onward()),
     deals,
-    targets: targets.during(edit tx, Period {
-      first_day: proposed.starts_on,
-      last_day: calendar.end_of_time,
-    }),
+    targets: affected,
   }
 }

@@ -26,7 +26,7 @@ pub fn add_routes(edit router: http.Router<Text>) {
 
 fn publish(admin: Admin, edit tx: Tx, proposed: Redraw) -> Created<Added> {
   check_against_rows(edit tx, proposed)
-  _ = vetted(schedule.load_plan(edit tx, :territories), proposed)
+  vet(map_from(edit tx, proposed.starts_on), proposed)
   Created(Added { id: schedule.save(admin, edit tx, proposed) })
 }
 
@@ -44,7 +44,7 @@ fn withdraw(admin: Admin, edit tx: Tx, id: Int) {
   check_not_settled(edit tx, withdrawn.starts_on)
   tx.must_change("delete from {access.edit_redraws(admin)} where id = {id}")
 
-  remaining = schedule.load_plan(edit tx, :territories)
+  remaining = map_from(edit tx, withdrawn.starts_on)
   vetting.check_remaining(remaining, withdrawn) catch flaw { fail refusal(flaw) }
 }
 
@@ -55,7 +55,7 @@ fn list_redraws(_: User, paging: Paging) -> Page<Heading> {
 fn show_redraw(_: User, edit tx: Tx, id: Int) -> Redraw { find(edit tx, id) }
 
 fn find(edit tx: Tx, id: Int) -> Redraw {
-  error.found(schedule.load(edit tx, :redraw(id)).swap_remove(id))
+  error.found(schedule.load(edit tx, :redraw(id), calendar.all_time).swap_remove(id))
 }
 
 // The map is settled up to the day of the latest won deal, so that saved credits always agree with
@@ -95,9 +95,14 @@ pub fn check_against_rows(edit tx: Tx, proposed: Redraw) {
   }
 }
 
-// Returns the plan that publishing `proposed` gives, or refuses the request.
-pub fn vetted(current: Plan, proposed: Redraw) -> Plan {
-  vetting.with_redraw(current, proposed) catch flaw { fail refusal(flaw) }
+// All that vetting needs, for a redraw that starts on `day`.
+pub fn map_from(edit tx: Tx, day: Day) -> Plan {
+  schedule.load_plan(edit tx, :territories, day.onward())
+}
+
+// Refuses a redraw that doesn't fit the map.
+pub fn vet(current: Plan, proposed: Redraw) {
+  _ = vetting.with_redraw(current, proposed) catch flaw { fail refusal(flaw) }
 }
 
 fn refusal(flaw: Flaw) -> error.Error {

@@ -4,7 +4,7 @@ import sql { Row }
 import server/db { Tx }
 import server/row
 import ./access { Admin }
-import ./rules/calendar { Day }
+import ./rules/calendar { Day, Period }
 import ./rules/grace { Grace }
 import ./rules/plan { Plan }
 import ./rules/redraw { Assignment, Exception, Reclassification, Redraw, Territory }
@@ -92,38 +92,83 @@ pub fn owners_of(edit tx: Tx, id: AccountId) -> Wanted {
     """))
 }
 
-// Returns the redraws by their ids, in the order of publishing. Each has only the wanted changes.
-pub fn load(edit tx: Tx, wanted: Wanted) -> Map<Int, Redraw> {
+// Returns the redraws by their ids, in the order of publishing. Each has only the wanted changes
+// that are in force on some of `days`, so they say nothing reliable of any other day.
+pub fn load(edit tx: Tx, wanted: Wanted, days: Period) -> Map<Int, Redraw> {
   var redraws = Map<Int, Redraw>()
   for heading in tx.all<Heading>("select * from {access.redraws()} order by id") {
     redraws[heading.id] = Redraw { starts_on: heading.starts_on, grace: heading.grace }
   }
 
-  territories = tx.all<Change<Territory>>(
-    "select * from {access.territories()} where {wanted.borders()} order by name"
-  )
+  // A retirement replaces both a territory's borders and its holder.
+  borders: sql.Rows<Mention<Text>> = """
+    select redraw_id, name as subject from {access.territories()} where {wanted.borders()}
+    union all select redraw_id, territory from {access.retirements()} where {wanted.holdings()}
+    """
+  territories = tx.all<Change<Territory>>("""
+    select * from {access.territories()}
+    where (redraw_id, name) in (select * from {in_force(borders, days)} kept) order by name
+    """)
   attach(edit redraws, territories, (redraw, change) => redraw.territories.push(change))
 
-  retired = tx.all<Change<Retirement>>(
-    "select * from {access.retirements()} where {wanted.holdings()} order by territory"
-  )
-  attach(edit redraws, retired, (redraw, change) => redraw.retired.push(change.territory))
-
-  assigned = tx.all<Change<Assignment>>(
-    "select * from {access.assignments()} where {wanted.holdings()} order by territory"
-  )
+  holders: sql.Rows<Mention<Text>> = """
+    select redraw_id, territory as subject from {access.assignments()} where {wanted.holdings()}
+    union all select redraw_id, territory from {access.retirements()} where {wanted.holdings()}
+    """
+  assigned = tx.all<Change<Assignment>>("""
+    select * from {access.assignments()}
+    where (redraw_id, territory) in (select * from {in_force(holders, days)} kept)
+    order by territory
+    """)
   attach(edit redraws, assigned, (redraw, change) => redraw.assignments.push(change))
 
-  exceptions = tx.all<Change<Exception>>(
-    "select * from {access.exceptions()} where {wanted.accounts()} order by account_id"
-  )
+  // What an earlier retirement ended has been left out, so it has nothing to end.
+  retired = tx.all<Change<Retirement>>("""
+    select redraw_id, territory
+    from {access.retirements()} join {access.redraws()} on id = redraw_id
+    where {wanted.holdings()} and starts_on between {days.first_day} and {days.last_day}
+    order by territory
+    """)
+  attach(edit redraws, retired, (redraw, change) => redraw.retired.push(change.territory))
+
+  named: sql.Rows<Mention<Int>> =
+    "select redraw_id, account_id as subject from {access.exceptions()} where {wanted.accounts()}"
+  exceptions = tx.all<Change<Exception>>("""
+    select * from {access.exceptions()}
+    where (redraw_id, account_id) in (select * from {in_force(named, days)} kept)
+    order by account_id
+    """)
   attach(edit redraws, exceptions, (redraw, change) => redraw.exceptions.push(change))
 
-  reclassified = tx.all<Change<Reclassification>>(
-    "select * from {access.reclassifications()} where {wanted.accounts()} order by account_id"
-  )
+  moved: sql.Rows<Mention<Int>> = """
+    select redraw_id, account_id as subject from {access.reclassifications()}
+    where {wanted.accounts()}
+    """
+  reclassified = tx.all<Change<Reclassification>>("""
+    select * from {access.reclassifications()}
+    where (redraw_id, account_id) in (select * from {in_force(moved, days)} kept)
+    order by account_id
+    """)
   attach(edit redraws, reclassified, (redraw, change) => redraw.reclassified.push(change))
   redraws
+}
+
+// A redraw's change to one territory or account.
+data Mention<K> { redraw_id: Int, subject: K }
+Mention<K: Row> is Row
+
+data InForce<K> { redraw_id: Int, subject: K }
+InForce<K: Row> is Row
+
+// Keeps each subject's last change up to the first of `days`, and the last on each later one.
+fn in_force<K: Row>(mentions: sql.Rows<Mention<K>>, days: Period) -> sql.Rows<InForce<K>> {
+  """
+    select distinct on (subject, counts_from) redraw_id, subject from (
+      select redraw_id, subject, starts_on, greatest(starts_on, {days.first_day}) as counts_from
+      from {mentions} mention join {access.redraws()} on id = redraw_id
+      where starts_on <= {days.last_day}) dated
+    order by subject, counts_from, starts_on desc, redraw_id desc
+    """
 }
 
 fn attach<T>(
@@ -137,4 +182,6 @@ fn attach<T>(
   }
 }
 
-pub fn load_plan(edit tx: Tx, wanted: Wanted) -> Plan { Plan.of(load(edit tx, wanted).values()) }
+pub fn load_plan(edit tx: Tx, wanted: Wanted, days: Period) -> Plan {
+  Plan.of(load(edit tx, wanted, days).values())
+}

@@ -43,7 +43,7 @@ fn list_statements(viewer: Viewer, edit tx: Tx, window: Window) -> Statements {
   error.check(window.first_day <= window.last_day, "the period can't end before it starts")
   period = Period { first_day: window.first_day, last_day: window.last_day }
   earned = earned_during(edit tx, period)
-  plan = schedule.load_plan(edit tx, :holders)
+  plan = schedule.load_plan(edit tx, :holders, period)
   seen_by(viewer, earned, plan, targets.during(edit tx, period), period)
 }
 

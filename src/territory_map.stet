@@ -27,7 +27,7 @@ data MapView is Json { on: Day, territories: List<HeldTerritory>, exceptions: Li
 
 fn show_map(_: User, edit tx: Tx, asked: WhichDay) -> MapView {
   on = asked.on else api.today()
-  plan = schedule.load_plan(edit tx, :everything)
+  plan = schedule.load_plan(edit tx, :everything, on.alone())
   territories = plan.scopes.keys().sorted().filter_map(name => HeldTerritory {
     name,
     covers: try plan.scope_on(name, on),

@@ -20,13 +20,19 @@ pub Day is FromText {
   }
 }
 
-pub const end_of_time = Day { number: 2_932_896 }
+const end_of_time = Day { number: 2_932_896 }
 
 pub fn Day.days_since(self, earlier: Day) -> Int { @number - earlier.number }
 
 // Both days are included.
 pub data Period is Json, Row { first_day: Day, last_day: Day }
   where first_day <= last_day, "can't end before it starts"
+
+pub const all_time = Period { first_day: Day { number: -719_162 }, last_day: end_of_time }
+
+pub fn Day.alone(self) -> Period { Period { first_day: self, last_day: self } }
+
+pub fn Day.onward(self) -> Period { Period { first_day: self, last_day: end_of_time } }
 
 pub fn Period.days(self) -> Int { @last_day.days_since(@first_day) + 1 }
 

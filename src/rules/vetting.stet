@@ -1,5 +1,5 @@
 // Decides whether a redraw may be published or withdrawn. It looks at every later day too, since
-// other redraws may be scheduled after this one.
+// other redraws may be scheduled after this one. It needs no earlier day, so a plan may lack those.
 import ./calendar { Day }
 import ./grace { Grace }
 import ./history { Span, entry_in }
@@ -33,7 +33,7 @@ pub fn with_redraw(current: Plan, proposed: Redraw) -> Plan {
   next.apply(proposed)
   for name in proposed.retired { check_exists(current, name, day) }
   for assignment in proposed.assignments { check_exists(next, assignment.territory, day) }
-  check_holders(next)
+  check_holders(next, day)
   check_overlaps(next, proposed)
   next
 }
@@ -42,7 +42,7 @@ pub fn with_redraw(current: Plan, proposed: Redraw) -> Plan {
 pub fn check_remaining(remaining: Plan, withdrawn: Redraw) {
   claim if succeeds { is_clear_of_others(remaining, withdrawn) }
 
-  check_holders(remaining)
+  check_holders(remaining, withdrawn.starts_on)
   check_overlaps(remaining, withdrawn)
 }
 
@@ -77,10 +77,14 @@ fn check_exists(plan: Plan, territory: Name, day: Day) {
   if plan.scope_on(territory, day) is none { fail Flaw.unknown_territory(territory, day) }
 }
 
-// Retiring a territory leaves it vacant, so it's enough to look at each holder's first day.
-fn check_holders(plan: Plan) {
+// Retiring a territory leaves it vacant, so it's enough to look at each holder's first day from
+// `day` on.
+fn check_holders(plan: Plan, day: Day) {
   for name, history in plan.holders {
-    for span in history.spans() { check_exists(plan, name, span.starts_on) }
+    for span in history.spans() {
+      first_day = max(span.starts_on, day)
+      if span.includes(first_day) { check_exists(plan, name, first_day) }
+    }
   }
 }
 

@@ -249,7 +249,7 @@ fn picked(names: [Text], choices: [Bool]) -> Text {
   )
 }
 
-fn scope_of(zone: Zone) -> Text {
+pub fn scope_of(zone: Zone) -> Text {
   sizes = match zone.is_large {
     none => ""
     some(true) => `,"min_employees":100`
