@@ -1,4 +1,5 @@
-import ./samples { account_in, first_map, plan_of }
+import ./redraw { Assignment }
+import ./samples { account_in, first_map, plan_of, redraw_of }
 
 fn owners(redraws: [Str], account: Account) -> List<Text> {
   plan_of(redraws).timeline(account).tenures.map(tenure => match tenure.owner {
@@ -52,4 +53,17 @@ test "a territory may go by industry alone" {
      "assignments":[{"territory":"Shops","person_id":1},{"territory":"Tech","person_id":2}]}
     `
   expect owners([by_industry], account_in("tx")) == ["2027-01-01 2 in Tech"]
+}
+
+// A preview lists the owners of every account that has an open deal. If that took time in the
+// square of a territory's changes, this would run for minutes.
+test "an account's owners are found quickly, however often its territory has changed hands" {
+  count = 300_000
+  handovers = List.filled_by(count, n => Redraw {
+    starts_on: Day { number: 21_000 + n },
+    assignments: [Assignment { territory: "West", person_id: PersonId(2 + n % 2) }],
+  })
+
+  plan = Plan.of([redraw_of(first_map)] + handovers)
+  expect plan.timeline(account_in("ca")).tenures.size == 1 + count
 }
