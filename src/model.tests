@@ -299,8 +299,7 @@ test "the server agrees with a day-by-day model" (seed: Int) {
   })
 }
 
-// Here much of the history is older than every deal and target, so the server leaves some of it
-// out.
+// Much of this history is older than every deal and target, so the server leaves some of it out.
 test "it agrees when the deals and targets are recent, and redraws land on any day" (seed: Int) {
   set_time_limit(120s)
   with_server(() => {

@@ -13,10 +13,20 @@ pub data Owner { person_id: PersonId, basis: Basis }
 pub data Tenure { starts_on: Day, owner: Owner?, grace: Grace }
 
 // Before its first tenure, an account has no owner.
-pub data Timeline { tenures: List<Tenure> }
-  where every i in 0..tenures.size {
+pub type Timeline { pub readonly tenures: List<Tenure> }
+  claim are_in_order(@tenures)
+
+pub spec fn are_in_order(tenures: [Tenure]) -> Bool {
+  every i in 0..tenures.size {
     every j in 0..i { tenures[j].starts_on < tenures[i].starts_on }
   }
+}
+
+pub fn Timeline.new(take tenures: List<Tenure>) -> Timeline {
+  proved require are_in_order(tenures)
+
+  Timeline { tenures }
+}
 
 pub spec fn owner_in(tenures: [Tenure], day: Day) -> Owner? {
   tenures.last_where(tenure => tenure.starts_on <= day)?.owner
@@ -208,7 +218,7 @@ pub fn Timeline.split(self, sale: Sale) -> Split {
   prove stakes == @stakes_until(@count_begun_by(sale.closed_on), sale)
   shares = stakes.map(stake => stake.share_on(sale.closed_on)).filter(share => share.cents > 0)
   proof @shares_are_owed(sale, stakes, shares)
-  prove shares.map(share => share.cents).sum() <= sale.value
+  proof shares_add_up(stakes, sale.closed_on, shares)
   Split { rest: left_after(sale.value, shares.map(share => share.cents)), shares, owner }
 }
 

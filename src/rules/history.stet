@@ -56,18 +56,27 @@ pub fn History.set(edit self, day: Day, take value: T?) {
   }
 
   entry = Entry { starts_on: day, value }
-  match @entries.find_where(other => other.starts_on >= day) {
-    none => @entries.push(entry)
-    some(at) if @entries[at].starts_on == day => @entries[at] = entry
-    some(at) => @entries.insert(at, entry)
+  count = @count_begun_by(day)
+  if count > 0 and @entries[count - 1].starts_on == day {
+    @entries[count - 1] = entry
+  } else {
+    @entries.insert(count, entry)
   }
+}
+
+fn History.count_begun_by(self, day: Day) -> Int {
+  claim 0 <= result <= @entries.size
+  claim every at, entry in @entries { (at < result) == (entry.starts_on <= day) }
+
+  @entries.partition_point(entry => entry.starts_on <= day)
 }
 
 pub fn History.on(self, day: Day) -> read T? {
   claim identical(result, @entry_on(day)?.value)
 
-  at = try @entries.find_last_where(entry => entry.starts_on <= day)
-  @entries[at].value
+  count = @count_begun_by(day)
+  if count == 0 { return none }
+  @entries[count - 1].value
 }
 
 // The last day of `period` up to which the value stays as it is on the first.

@@ -380,5 +380,5 @@ pub fn Plan.timeline(self, account: Account) -> Timeline {
     @is_right_between(account, territories, days, tenures, day)
   }
 
-  Timeline { tenures }
+  Timeline(tenures)
 }

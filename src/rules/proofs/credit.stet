@@ -11,6 +11,11 @@ proof fn territory_stakes_only_add(stakes: [Stake], day: Day) {
     <= stakes.sum(stake => stake.worth(day))
 }
 
+proof fn shares_add_up(stakes: [Stake], day: Day, shares: [GraceShare]) {
+  require shares == stakes.map(stake => stake.share_on(day)).filter(share => share.cents > 0)
+  claim shares.map(share => share.cents).sum() == stakes.sum(stake => stake.worth(day))
+}
+
 // The stake that tenure `at` leaves, if it leaves one. Otherwise this means nothing.
 spec fn Timeline.stake_from(self, at: Int, sale: Sale) -> Stake {
   opaque
