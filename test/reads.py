@@ -5,45 +5,14 @@ The history only grows, so a request that did would one day run out of memory, a
 on. This counts the bytes that the database sends, which don't depend on the machine's speed.
 """
 import itertools
-import os
-import socket
-import threading
 from functools import partial
-from urllib.parse import urlsplit
 
+import relay
 from served import call, running
 
 MANY = 500  # changes of one kind, which come to at least 15,000 bytes
 SLACK = 4000  # bytes, for the redraws' days and terms and for statements that are prepared again
-database = urlsplit(os.environ["DATABASE_URL"])
 sizes = []  # of each piece that the database has sent
-
-
-def pass_on(source, sink, counted):
-    try:
-        while piece := source.recv(65536):
-            counted.append(len(piece))
-            sink.sendall(piece)
-    except OSError:
-        pass
-    sink.close()
-
-
-def relay(listener):
-    while True:
-        server, _ = listener.accept()
-        postgres = socket.create_connection((database.hostname, database.port))
-        for ends in [(server, postgres, []), (postgres, server, sizes)]:
-            ends[1].setsockopt(socket.IPPROTO_TCP, socket.TCP_NODELAY, 1)
-            threading.Thread(target=pass_on, args=ends, daemon=True).start()
-
-
-def start_relay():
-    """Returns the URL at which the database's replies are counted."""
-    listener = socket.create_server(("127.0.0.1", 0))
-    threading.Thread(target=relay, args=[listener], daemon=True).start()
-    login = database.netloc.rpartition("@")[0]
-    return database._replace(netloc=f"{login}@127.0.0.1:{listener.getsockname()[1]}").geturl()
 
 
 def bytes_read(request):
@@ -158,7 +127,7 @@ def replaced_changes():
     return find_growth(requests, additions | {"retired territories": draw_and_retire})
 
 
-with running(DATABASE_URL=start_relay()):
+with running(DATABASE_URL=relay.start(on_reply=lambda piece: sizes.append(len(piece)))):
     growth = other_territories()
     growth += replaced_changes()
     assert not growth, "\n".join(["", *growth])
