@@ -90,6 +90,10 @@ pub fn main() {
   // handler has checked is still true when it commits.
   var opened = db.open_from_settings(db.all_serializable())
   opened.idle_transaction_timeout = 15s  // A redraw is vetted inside its transaction.
+
+  // Any win can make a redraw start over. After a few tries, other writes wait for it, but only if
+  // a try takes less time than this.
+  opened.max_write_pause = 10s
   opened.migrate<database.Migrations>()
 
   // Up to four cores serve requests. They share what's created above, and the database's
