@@ -1,4 +1,4 @@
-// Races a win against a change to the map. A simulation only has time for a few orders, so this
+// Races a win against other changes. A simulation only has time for a few orders, so this
 // slows the database down, and starts the change between each two of the win's statements in turn.
 import keys
 import tasks
@@ -53,5 +53,44 @@ test "however a win overlaps a backdated redraw or withdrawal, the credits agree
     // The cases run from wholly before the win to wholly after it. If not, raise the constant.
     if lead == 0 { expect is_changed and change.answered_at < won.sent_at }
     if lead == 2 * most_round_trips { expect not is_changed and won.answered_at < change.sent_at }
+  })
+}
+
+test "however a win overlaps another win, a loss or a revaluation, the deal is credited once" {
+  set_time_limit(120s)
+  (lead, rival) = (each(0..=2 * most_round_trips), each("win", "lose", "revalue"))
+  with_server(() => {
+    draw_first_map()
+    deal = add_deal(in_california, 100)
+
+    set_peer("sql", :slow(round_trip))
+    (won, other) = tasks.all(
+      () => send_after(round_trip * most_round_trips, () => win(deal, "2027-02-10")),
+      () => send_after(round_trip * lead + round_trip / 2, () => if rival == "revalue" {
+        admin().patch("/deals/{deal}", `{"value_cents":7}`)
+      } else {
+        admin().post("/deals/{deal}/{rival}", `{"closed_on":"2027-02-11"}`)
+      }),
+    )
+    set_peer("sql", :ok)
+
+    is_first = other.reply.status() == if rival == "win" { 200 } else { 204 }
+    expect is_first or refusal_of(other.reply) == "409 closed"
+
+    saved = admin().get("/deals/{deal}/credits")
+    if is_first and rival != "revalue" {
+      expect refusal_of(won.reply) == "409 closed"
+      expect if rival == "win" {
+        saved.body == other.reply.body
+      } else {
+        refusal_of(saved) == "409 not_won"
+      }
+    } else {
+      expect saved.body == won.reply.body and saved.int_at("credits.size") == 1
+      expect saved.int_at("credits.0.cents") == if is_first { 7 } else { 100 }
+    }
+
+    if lead == 0 { expect is_first and other.answered_at < won.sent_at }
+    if lead == 2 * most_round_trips { expect not is_first and won.answered_at < other.sent_at }
   })
 }
