@@ -52,7 +52,7 @@ A redraw is refused if two territories could cover one account, then or on any l
 
 **A target belongs to a territory,** and each holder carries it for the days that they held that. Vacant days are unassigned.
 
-**A preview** gives each affected person's totals before and after. `credit_cents` is what they'd earn if every open deal closed on `closed_on`, which is by default the later of today and the redraw's day. `pipeline_cents` is the whole value of the open deals that they'd then own. `target_cents` is their part of the targets that end on or after the redraw's day. Their `effect` is `helped`, `hurt`, `mixed` or `neither`, going by the first two.
+**A preview** gives each affected person's totals before and after. `credit_cents` is what they'd earn if every open deal closed on `closed_on`, which is by default the later of today and the redraw's day. `pipeline_cents` is the whole value of the open deals that they'd then own. `target_cents` is their part of the targets that end on or after the redraw's day. Their `effect` is `helped`, `hurt`, `mixed` or `neither`, going by the first two. `changed_deal_ids` has the open deals whose credit lines would have other people or amounts, even if each person's total stays the same.
 
 ## Routes
 Each needs a bearer token, apart from `GET /healthz`. Money is in whole cents, up to 10^12. Lists take `limit` and `after`, and a write may have an `Idempotency-Key`.
@@ -86,7 +86,7 @@ These hold for every input. A proof says nothing of a call that panics or runs o
 - Everyone who handed the account over while the deal was open gets exactly the share that's described above, once, unless it's under a cent or an exception has ended it. Nobody else gets one.
 - Closing a deal later never makes a grace share larger.
 
-**From the redraws to the split** (src/rules/plan.stet and guarantees.stet). These start from a list of redraws. Loading that list is only tested, and so is whether a territory's regions, industries and sizes cover an account.
+**From the redraws to the split** (src/rules/plan.stet and guarantees.stet). These start from a list of redraws. Loading that list, which leaves out the changes that don't bear on the request, is only tested. So is whether a territory's regions, industries and sizes cover an account.
 - On every day, an account's list of owners has the person that it's named for, or else the holder of its territory, or else nobody, going by the latest redraw to mention each. A handover has the grace terms of its day's redraw.
 - If an account is named for me on the closing day, its deal is mine and nobody earns on it through a territory.
 - If no two territories could cover one account on the same day, that's still so after a redraw or a withdrawal that passes vetting. That a sound one passes is only tested.
@@ -95,7 +95,7 @@ These hold for every input. A proof says nothing of a call that panics or runs o
 **What the routes save** (src/credits.stet, redraws.stet and main.stet)
 - A win works out the split of that deal among its account's owners. Each line has the person, the basis and the cents that the split chose, and the same lines go to the database and into the reply. Nothing else saves a credit. Storing them and reading them back are only tested.
 - A redraw is only saved or withdrawn in a transaction that vets it and looks for won deals from its day on. The query that finds those, and the map that it's vetted against, are only tested. Transactions are serializable, and nothing else writes a redraw's changes.
-- Only an administrator can call a route that writes.
+- Every route that writes asks for an administrator. Telling who is one is only tested.
 
 **Targets** (src/rules/proration.stet and src/statements.stet)
 - Each of a target's days in a period is in exactly one share, which goes to whoever held the territory that day, and is within a cent of exact. The shares of a whole target add up to it to the cent. Adding them up by person is only tested.
@@ -107,8 +107,10 @@ These hold for every input. A proof says nothing of a call that panics or runs o
 - No redraw is added or removed if it starts on or before the day of a won deal. A redraw's day and grace terms are never edited, and nor is the profile that an account was added with. The database doesn't guard the rows of a redraw's changes against other programs.
 
 ### Only tested
-- The rules agree with a plain day-by-day model, on generated histories with four accounts, two industries and up to five changes to a redraw. So does the whole server, through its SQL: refusals, withdrawals, wins, forecasts, previews and statements. Won deals are compared with the map again after later changes.
+- The rules agree with a plain day-by-day model, on generated histories with four accounts, two industries and up to five changes to a redraw. So does the whole server, through its SQL: refusals, withdrawals, wins, forecasts, previews, statements and the map. Won deals are compared with the map again after later changes.
 - Publishing does what the preview said, and a preview saves nothing.
-- When a win races a backdated redraw or withdrawal, the credits agree with the map. One test starts the change at each round trip of the win in turn. A deal is credited once, despite races, retries and crashes.
+- When a win races a backdated redraw or withdrawal, the credits agree with the map. A deal is credited once, despite retries, crashes and a race with another win, a loss or a revaluation. Each of those races is started at every round trip of the win in turn.
+- A redraw that takes some seconds gets through while deals keep being won (test/busy_day.py).
+- A win reads nothing of territories that never covered its account, and the other routes read no changes that were replaced before the days that they need (test/reads.py). So a map of the largest size can be redrawn thirty times, with a win under each (test/long_history.py).
 - Who may read what. Other representatives get the same replies from every GET, and from the routes for targets and previews, whether or not someone has a target, and whatever its size.
-- test/large_company.py runs the built program with a map of the largest size, which takes about 3 seconds to publish. In a trial by hand with ten such maps and 200,000 open deals, a win took 0.1 seconds, and a preview took 6 seconds and 800 MB.
+- test/large_company.py runs the built program with a map of the largest size, which takes 1 to 3 seconds to publish. In a trial by hand with ten such maps and 200,000 deals that were open through them all, a forecast took 0.1 seconds, and a preview took 4 seconds and 900 MB.

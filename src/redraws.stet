@@ -31,7 +31,7 @@ fn publish(admin: Admin, edit tx: Tx, proposed: Redraw) -> Created<Added> {
 }
 
 fn withdraw(admin: Admin, edit tx: Tx, id: Int) {
-  // It only commits if the redraw starts after every won deal, and the map is sound without it.
+  // It only commits once this redraw has passed both checks. What they read is only tested.
   claim if succeeds {
     any find(_, found_id) returned found {
       found_id == id

@@ -250,8 +250,8 @@ pub proof fn one_handover_pays_its_terms(timeline: Timeline, sale: Sale, at: Int
   prove timeline.split(sale).shares.size <= 1
 }
 
-// Nobody gains by holding a deal back: closing it later never makes a grace share larger, whatever
-// other handovers there are.
+// Closing a deal later never makes a grace share larger, whatever other handovers there are. The
+// new owner does gain by waiting.
 pub proof fn waiting_never_pays(timeline: Timeline, sale: Sale, later: Day) {
   require sale.closed_on <= later
   claim every share in timeline.split(Sale { ..sale, closed_on: later }).shares {
