@@ -214,7 +214,6 @@ proof fn begin_alike(a: Timeline, b: Timeline, last_day: Day, count: Int) {
     at = count - 1
     begin_alike(a, b, last_day, at)
     day = a.tenures[at].starts_on
-    a.owner_at(count, day)
     if at == b.tenures.size or day < b.tenures[at].starts_on {
       b.owner_at(at, day)
     } else {
