@@ -111,6 +111,6 @@ These hold for every input. A proof says nothing of a call that panics or runs o
 - Publishing does what the preview said, and a preview saves nothing.
 - When a win races a backdated redraw or withdrawal, the credits agree with the map. A deal is credited once, despite retries, crashes and a race with another win, a loss or a revaluation. Each of those races is started at every round trip of the win in turn.
 - A redraw that takes some seconds gets through while deals keep being won (test/busy_day.py).
-- A win reads nothing of territories that never covered its account, and the other routes read no changes that were replaced before the days that they need (test/reads.py). So a map of the largest size can be redrawn thirty times, with a win under each (test/long_history.py).
+- A win or a forecast reads nothing of territories that never covered its account. Redraws, previews, statements and the map read no changes that were replaced before the days that they need (test/reads.py). So a map of the largest size can be redrawn thirty times, with a win under each (test/long_history.py).
 - Who may read what. Other representatives get the same replies from every GET, and from the routes for targets and previews, whether or not someone has a target, and whatever its size.
 - test/large_company.py runs the built program with a map of the largest size, which takes 1 to 3 seconds to publish. In a trial by hand with ten such maps and 200,000 deals that were open through them all, a forecast took 0.1 seconds, and a preview took 4 seconds and 900 MB.
