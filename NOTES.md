@@ -1,29 +1,30 @@
 # Notes
 
 ## Open questions
-- **Is it all right that two holders of one territory can estimate each other's target?** A target is spread evenly over its days, and the map is public. So someone who carried part of one knows its daily rate, and so about what the next holder carries of it. We assumed so, since only a separate target for each holder would hide that.
-- **Will any other program write to this database?** We assumed not. One that did could edit a settled redraw's territories, assignments, exceptions or reclassifications, and the map would then contradict the saved credits, which wouldn't change. The alternative is a database rule on each of those rows, which would slow large redraws.
-- **Are these limits on size acceptable?** A preview reads the map's history back to the oldest open deal, and gets 507 if that has more than 16 maps of the largest size. Closing the stale deal cures it. A large redraw can get 503 during a bulk import of wins, or if one try takes over about 7 seconds on a day with many, and then has to be sent again. Lifting these means previewing in batches, and vetting outside the transaction.
-- **Does an exception end a territory's grace shares?** The spec says both that an exception beats any territory and that a departing representative keeps a share. We took the first as the stronger: from the day an account is named, nobody earns on it through a territory, not even a grace share. Someone who loses an *exception* does keep a grace share.
-- **How large is the share, and how does it shrink?** The spec doesn't say. Each redraw sets its own terms, and the default is 50%, falling evenly to nothing over 90 days.
-- **Can several people hold one territory at once?** We assumed not. A person may hold several territories.
-- **Can a deal that was closed by mistake be reopened?** We assumed not, since commission may have been paid on it. There are no refunds or corrections yet.
-- **Who may see a deal's credits?** Everyone who's signed in, so that an argument can be settled by looking. Targets are private to their holder and the administrators.
+None.
 
 ## Rules that must always hold
 1. A deal's credits add up to its value to the cent, and what nobody owns is shown as unassigned.
 2. If an account is named for me, no territory takes any of its deals from me.
 3. The previous representative only gets a share of deals that were opened before the handover. That share never grows, and it ends with the grace period.
 4. No account is in two territories on the same day.
-5. Once a deal is won, its credits never change, and no later redraw contradicts them.
-6. I carry a territory's target only for the days that I held it, and the shares of a target add up to it to the cent.
-7. A preview changes nothing, and shows what publishing the same redraw would do.
-8. A representative learns nothing of a target, unless they held its territory on one of its days.
+5. A won deal's first credits plus its adjustments add up to its present value, and give everyone exactly what the map now would, even when wins, corrections and redraws arrive at once.
+6. Nothing booked is ever edited or removed, so an adjustment changes nobody's credit for the days before it's booked.
+7. I carry a territory's target only for the days that I held it, and the shares of a target add up to it to the cent.
+8. A preview changes nothing, and shows what publishing the same redraw would do, including exactly what restating would then book.
+9. A representative learns nothing of a target, unless they held its territory on one of its days.
 
 ## Other rules
 - Today is the day in UTC. A deal can't be opened or closed after it, or closed before it was opened.
-- A redraw can't be published or withdrawn if it starts on or before the day of the latest won deal, for any account. So load the map's history before the old deals.
+- A closed deal is never reopened. A won deal's value can be corrected, and one that's corrected to zero stays won.
+- An adjustment is booked today unless it says otherwise. It can't be booked in the future, or before its deal's closing day or latest adjustment. A deal that needs no adjusting doesn't make a day too early.
+- A redraw or a withdrawal that would change a won deal's credit lines is refused as `settled`, unless it asks to restate them. Then every such deal is adjusted, or nothing changes. Any other refusal comes first.
+- `settled` has the number of `deals` in its details, as text like every detail. Its `through` is the day of the latest win.
+- `restate=true` needs a reason and a day that has come, even if no deal needs adjusting. Without it, a `reason` or a `booked_on` has no effect.
+- A line of no cents is never adjusted. So until a deal has an adjustment, it may list no cents for an owner that the map has since replaced.
 - A redraw can't be withdrawn if that would leave an overlap, or someone holding a territory that doesn't exist.
+- One person holds a territory at a time, and may hold several.
+- From the day an account is named, nobody earns on it through a territory, not even a grace share. Someone who loses an exception does keep a grace share.
 - Of two redraws for one day, the later one wins where they differ. They have to have the same grace terms.
 - A redraw's day is the new owner's first, so a deal that's opened on it is all theirs.
 - It isn't a handover if the same person keeps an account, even through another territory or an exception.
@@ -33,8 +34,12 @@
 - An assignment or an exception that leaves out `person_id` is the same as one with null, so it vacates or lifts.
 - Regions and industries are compared and shown in lower case, without outer spaces, and with letters such as ß spelled out as ss. A territory's name has to match exactly. No name, region or industry can have a NUL character.
 - A territory's targets can't overlap in time. Redrawing its borders doesn't change them, and an exception moves no target. Once it's retired, the rest of its target is unassigned, even if another territory takes its place.
-- A statement counts a deal on the day that it was won. Someone with no credit and no target in the period has no statement.
+- Targets follow the map as it now is, so a late redraw moves them for past days too.
+- A statement counts a win as it was first credited, on its closing day, and each adjustment on the day that it's booked. Someone with no line and no target in the period has no statement. Lines that cancel out still give them one.
+- Everyone who's signed in may see any deal's credits, and the whole ledger. Targets are private to their holders and the administrators, though two holders of one territory can estimate each other's.
 - A preview's closing day can't be in the past.
-- Other writes may wait up to 10 seconds for a large redraw.
+- A preview reads the map's history back to the oldest open deal, and gets 507 if that has more than 16 maps of the largest size.
+- Other writes may wait up to 10 seconds for a large redraw. It can get 503 during a bulk import of wins, or if one try takes over about 7 seconds on a day with many, and then has to be sent again.
+- No other program writes to the database.
 - Person 1 is the first administrator. ADMIN_TOKEN always signs them in, and is only revoked by changing that setting.
 - Revoking someone's token doesn't take their territories or exceptions. That takes a redraw.
