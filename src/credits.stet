@@ -1,6 +1,5 @@
 // Credits a deal when it's won, and forecasts the credits of one that's still open.
 import error
-import format { Flat }
 import json { Json }
 import sql { Row }
 import server/db { Tx }
@@ -9,52 +8,17 @@ import server/row_ids
 import server/verbs { Verbs }
 import ./access { Admin, User }
 import ./accounts
-import ./api { OwnerView }
+import ./api
 import ./deals { Closing, Deal }
 import ./rules/calendar { Day }
-import ./rules/credit { Sale, Split }
+import ./rules/credit { Sale }
+import ./rules/credit_lines { Credit, are_lines_of, lines_of }
 import ./rules/values { Cents }
 
 pub fn add_routes(edit router: http.Router<Text>) {
   router.change("POST /deals/:id/win", win)
   router.query("GET /deals/:id/credits", show_credits)
   router.query("GET /deals/:id/forecast", forecast)
-}
-
-// Only a grace share has `handed_over_on`.
-pub data Credit is Json, Row { owner: Flat<OwnerView>, handed_over_on: Day?, cents: Cents }
-
-// The grace shares come first, oldest first. The last line is the owner's, or is unassigned.
-spec fn are_lines_of(lines: [Credit], split: Split) -> Bool {
-  lines.size == split.shares.size + 1
-    and (every at, share in split.shares {
-      lines[at].owner.value.stands_for(share.former)
-        and lines[at].handed_over_on == share.handed_over_on
-        and lines[at].cents == share.cents
-    })
-    and lines.last() is some(last)
-    and last.owner.value.stands_for(split.owner)
-    and last.handed_over_on is none
-    and last.cents == split.rest
-}
-
-pub fn lines_of(split: Split) -> List<Credit> {
-  claim are_lines_of(result, split)
-  claim result.sum(line => line.cents) == split.shares.sum(share => share.cents) + split.rest
-
-  var lines = split.shares.map(share => Credit {
-    owner: Flat(api.view_owner(share.former)),
-    handed_over_on: share.handed_over_on,
-    cents: share.cents,
-  })
-
-  lines.push(Credit {
-    owner: Flat(api.view_owner(split.owner)),
-    handed_over_on: none,
-    cents: split.rest,
-  })
-
-  lines
 }
 
 data Credits is Json { value_cents: Cents, closed_on: Day, credits: List<Credit> }

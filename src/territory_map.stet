@@ -6,9 +6,10 @@ import server/http
 import server/verbs { Verbs }
 import ./access { User }
 import ./accounts
-import ./api { OwnerView }
+import ./api
 import ./redraws
 import ./rules/calendar { Day }
+import ./rules/credit_lines { OwnerView, view_owner }
 import ./rules/redraw { Exception }
 import ./rules/scope { Scope }
 import ./rules/values { AccountId, PersonId }
@@ -48,7 +49,7 @@ data Owners is Json { owners: List<TenureView> }
 fn list_owners(_: User, edit tx: Tx, id: AccountId) -> Owners {
   owners = accounts.timeline(edit tx, id).tenures.map(tenure => TenureView {
     starts_on: tenure.starts_on,
-    owner: format.Flat(api.view_owner(tenure.owner)),
+    owner: format.Flat(view_owner(tenure.owner)),
   })
 
   Owners { owners }
