@@ -32,7 +32,7 @@ test "a representative can't change anything" {
     representative = signed_in(ann)
     for path in [
       "/people", "/people/1/token", "/accounts", "/redraws", "/targets", "/deals", "/deals/1/win",
-      "/deals/1/lose",
+      "/deals/1/lose", "/deals/1/corrections",
     ] {
       expect representative.post(path, "\{}").status() == 403
     }

@@ -1,5 +1,5 @@
-// Credits a deal when it's won, and forecasts the credits of one that's still open.
-import error
+// Credits a deal when it's won, corrects its value afterward, and forecasts the credits of one
+// that's still open.
 import json { Json }
 import sql { Row }
 import server/db { Tx }
@@ -8,25 +8,36 @@ import server/row_ids
 import server/verbs { Verbs }
 import ./access { Admin, User }
 import ./accounts
+import ./adjustments
 import ./api
 import ./deals { Closing, Deal }
+import ./rules/adjustment { BookedLine }
 import ./rules/calendar { Day }
 import ./rules/credit { Sale }
 import ./rules/credit_lines { Credit, are_lines_of, lines_of }
-import ./rules/values { Cents }
+import ./rules/values { Cents, Name }
 
 pub fn add_routes(edit router: http.Router<Text>) {
   router.change("POST /deals/:id/win", win)
+  router.change("POST /deals/:id/corrections", correct)
   router.query("GET /deals/:id/credits", show_credits)
   router.query("GET /deals/:id/forecast", forecast)
 }
 
-data Credits is Json { value_cents: Cents, closed_on: Day, credits: List<Credit> }
+data Adjustment is Json { booked_on: Day, reason: Text, lines: List<Credit> }
 
-// Credits are never changed or deleted, so a repeat can always be sent them.
+data Credits is Json {
+  value_cents: Cents,
+  closed_on: Day,
+  credits: List<Credit>,
+  adjustments: List<Adjustment>? = none,  // A forecast leaves these out.
+}
+
+// What's booked is never changed or deleted, so a repeat can always be sent it.
 Credits is row_ids.Searchable {
   skip credits
   skip closed_on
+  skip adjustments
 }
 
 fn work_out(edit tx: Tx, deal: Deal, closed_on: Day) -> Credits {
@@ -68,7 +79,9 @@ fn win(admin: Admin, edit tx: Tx, id: Int, closing: Closing) -> Credits {
 
   claim if succeeds {
     last work_out returned worked
-      and result == worked
+      and result.value_cents == worked.value_cents
+      and result.closed_on == worked.closed_on
+      and result.credits == worked.credits
       and save_line.calls.size == worked.credits.size
   }
 
@@ -78,22 +91,74 @@ fn win(admin: Admin, edit tx: Tx, id: Int, closing: Closing) -> Credits {
     save_line(admin, edit tx, SavedCredit { deal_id: id, position, credit })
   }
 
-  earned
+  Credits { ..earned, adjustments: List<Adjustment>() }
 }
 
 fn save_line(admin: Admin, edit tx: Tx, line: SavedCredit) {
   tx.insert(access.edit_credits(admin), line)
 }
 
-fn show_credits(_: User, edit tx: Tx, id: Int) -> Credits {
-  deal = error.found(tx.find<Deal>(access.deals(), id))
-  if deal.status is not :won {
-    fail error.conflict("the deal is {deal.status}", code: "not_won")
+data Correction is Json { value_cents: Cents, reason: Name, booked_on: Day? }
+
+fn correct(admin: Admin, edit tx: Tx, id: Int, asked: Correction) -> Credits {
+  // The right credits are those of the deal as it was saved, for the day on which it was won.
+  claim before work_out(_, credited, day) {
+    last deals.set_value returned saved
+      and credited == saved
+      and saved.value_cents == asked.value_cents
+      and saved.closed_on == day
   }
 
-  credits =
-    tx.all<Credit>("select * from {access.credits()} where deal_id = {id} order by position")
-  Credits { value_cents: deal.value_cents, closed_on: closing_day(deal), credits }
+  // What's booked takes this deal's lines to those credits. If they're right already, nothing is.
+  claim before adjustments.book(_, _, dues, _) {
+    last work_out returned right
+      and last adjustments.load_book returned book
+      and book.deal_id == id
+      and dues.size == 1
+      and dues[0].deal_id == id
+      and book.comes_to(dues[0].lines, right.credits)
+  }
+
+  claim if succeeds {
+    adjustments.book returned _
+      or (last work_out returned right and any adjustments.load_book(_, loaded, _) returned book {
+        loaded == id and book.comes_to([], right.credits)
+      })
+  }
+
+  won = deals.find_won(edit tx, id)
+  terms = adjustments.booking(asked.reason, asked.booked_on)
+  deal = deals.set_value(admin, edit tx, won, asked.value_cents)
+  right = work_out(edit tx, deal, closing_day(deal))
+  if adjustments.load_book(edit tx, id, right.closed_on).due(right.credits) is some(due) {
+    adjustments.book(admin, edit tx, [due], terms)
+  }
+
+  saved_credits(edit tx, deal)
+}
+
+fn show_credits(_: User, edit tx: Tx, id: Int) -> Credits {
+  deal = deals.find_won(edit tx, id)
+  saved_credits(edit tx, deal)
+}
+
+fn saved_credits(edit tx: Tx, deal: Deal) -> Credits {
+  book = adjustments.load_book(edit tx, deal.id, closing_day(deal))
+  later = book.lines.filter(line => line.adjustment > 0)
+  Credits {
+    value_cents: deal.value_cents,
+    closed_on: book.closed_on,
+    credits: book.present_credits(),
+    adjustments: later.chunks_by(line => line.adjustment).map(lines => view_adjustment(lines)),
+  }
+}
+
+fn view_adjustment(lines: [BookedLine]) -> Adjustment {
+  Adjustment {
+    booked_on: lines[0].booked_on else panic("a constraint requires the day"),
+    reason: lines[0].reason else panic("a constraint requires the reason"),
+    lines: lines.map(line => line.credit),
+  }
 }
 
 pub data IfClosed is http.Query { closed_on: Day? = none }

@@ -153,5 +153,40 @@ pub Migrations is db.Schema {
       "account",
       "new.region = old.region and new.industry = old.industry and new.employees = old.employees",
     ),
+
+    // An adjustment's lines follow the win's, so the rules about credits cover them too. An older
+    // build would count them on the closing day.
+    db.step(
+      "add_adjustments",
+      """
+        alter table credit
+          add column adjustment integer not null default 0,
+          add column booked_on date,
+          add column reason text,
+          drop constraint credit_cents_check,
+          add constraint win_or_adjustment check (
+            (adjustment = 0 and cents >= 0 and booked_on is null and reason is null)
+            or (adjustment > 0 and cents <> 0 and booked_on is not null and reason is not null)
+          ) not valid
+        """,
+    ).block_rollback(),
+    db.step("validate_adjustments", "alter table credit validate constraint win_or_adjustment"),
+    db.step(
+      "index_adjustments",
+      """
+        create index concurrently if not exists adjustment_by_day
+        on credit (booked_on, deal_id, position) where adjustment > 0
+        """,
+    ),
+    db_rules.on_update(
+      "only_won_value_changes",
+      "deal",
+      """
+        old.status = 'open' or (old.status = 'won' and new.status = 'won'
+          and new.id = old.id and new.account_id = old.account_id and new.name = old.name
+          and new.opened_on = old.opened_on and new.closed_on = old.closed_on)
+        """,
+    ),
+    db_rules.drop("closed_deal_is_final"),
   ]
 }

@@ -1,4 +1,5 @@
-// A deal is opened, may change in value, and is then won or lost for good.
+// A deal is opened, may change in value, and is then won or lost for good. credits.stet corrects
+// the value of one that's won.
 import error
 import json { Json }
 import sql { Row }
@@ -78,11 +79,27 @@ pub fn find_open(edit tx: Tx, id: Int) -> Deal {
   deal
 }
 
+pub fn find_won(edit tx: Tx, id: Int) -> Deal {
+  deal = error.found(tx.find<Deal>(access.deals(), id))
+  if deal.status is not :won {
+    fail error.conflict("the deal is {deal.status}", code: "not_won")
+  }
+
+  deal
+}
+
 data NewValue is Json { value_cents: Cents }
 
 fn revalue(admin: Admin, edit tx: Tx, id: Int, new: NewValue) {
   deal = find_open(edit tx, id)
-  tx.save(access.edit_deals(admin), deal, Deal { ..deal, value_cents: new.value_cents })
+  _ = set_value(admin, edit tx, deal, new.value_cents)
+}
+
+// Returns the deal as it then is.
+pub fn set_value(admin: Admin, edit tx: Tx, deal: Deal, value_cents: Cents) -> Deal {
+  revalued = Deal { ..deal, value_cents }
+  tx.save(access.edit_deals(admin), deal, revalued)
+  revalued
 }
 
 pub data Closing is Json { closed_on: Day? }

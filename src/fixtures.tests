@@ -101,6 +101,12 @@ pub fn win(deal_id: Int, closed_on: Str) -> Reply {
   admin().post("/deals/{deal_id}/win", json.object().put("closed_on", closed_on).finish())
 }
 
+pub fn correct(deal_id: Int, value_cents: Int, booked_on: Str) -> Reply {
+  body =
+    json.object().put("value_cents", value_cents).put("reason", "Typo").put("booked_on", booked_on)
+  admin().post("/deals/{deal_id}/corrections", body.finish())
+}
+
 pub fn target_body(territory: Str, first_day: Str, last_day: Str, cents: Int) -> Text {
   period = json.object().put("first_day", first_day).put("last_day", last_day)
   json.object().put("territory", territory).object("period", period).put("cents", cents).finish()

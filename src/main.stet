@@ -11,6 +11,7 @@ import server/db { Db }
 import server/http
 import ./access { Role }
 import ./accounts
+import ./adjustments
 import ./api
 import ./credits
 import ./database
@@ -25,8 +26,9 @@ import ./statements
 import ./targets
 import ./territory_map
 
-// Credits are only saved by a win.
-claim never uses access.edit_credits except [credits.win]
+// Credits are only saved by a win or an adjustment.
+claim never uses access.edit_credits except [credits.win, adjustments.book]
+claim never uses adjustments.book except [credits.correct]
 
 // A redraw is only saved once it has been vetted, and checked against the won deals, in the same
 // transaction. Nothing else writes its changes, so they only go when the whole redraw does.

@@ -6,6 +6,7 @@ import server/db { Tx }
 import server/http
 import server/verbs { Verbs }
 import ./access { Viewer }
+import ./ledger
 import ./rules/calendar { Day, Period }
 import ./rules/plan { Plan }
 import ./rules/proration { Target }
@@ -25,7 +26,8 @@ data TargetShare is Json { territory: Text, period: Period, days: Int, cents: Ce
 data Statement {
   person_id: PersonId?,
   credited_cents: Int = 0,
-  grace_cents: Int = 0,  // the part of `credited_cents` that came from grace shares
+  grace_cents: Int = 0,     // the part of `credited_cents` that came from grace shares
+  adjusted_cents: Int = 0,  // the part of it that came from adjustments
   target_cents: Int = 0,
   targets: List<TargetShare> = [],
 }
@@ -33,7 +35,12 @@ data Statement {
 Statement is Json { writes_null = true }
 data Statements is Json { statements: List<Statement> }
 
-data Earned is Row { person_id: PersonId?, credited_cents: Int, grace_cents: Int }
+data Earned is Row {
+  person_id: PersonId?,
+  credited_cents: Int,
+  grace_cents: Int,
+  adjusted_cents: Int,
+}
 
 fn list_statements(viewer: Viewer, edit tx: Tx, window: Window) -> Statements {
   // The reply is what `seen_by` gives this caller, so what's proved of that is true of the route.
@@ -92,8 +99,8 @@ fn add_up(earned: [Earned], shares: [Carried]) -> Statements {
   }
 
   var statements = Map<PersonId?, Statement>()
-  for Earned { person_id, credited_cents, grace_cents } in earned {
-    statements[person_id] = Statement { person_id, credited_cents, grace_cents }
+  for Earned { person_id, credited_cents, grace_cents, adjusted_cents } in earned {
+    statements[person_id] = Statement { person_id, credited_cents, grace_cents, adjusted_cents }
   }
 
   for Carried { person_id, share } in shares {
@@ -118,9 +125,9 @@ fn earned_during(edit tx: Tx, period: Period) -> List<Earned> {
     select
       person_id,
       sum(cents)::bigint as credited_cents,
-      coalesce(sum(cents) filter (where handed_over_on is not null), 0)::bigint as grace_cents
-    from {access.credits()} join {access.deals()} on deal.id = credit.deal_id
-    where status = 'won' and closed_on between {period.first_day} and {period.last_day}
+      coalesce(sum(cents) filter (where handed_over_on is not null), 0)::bigint as grace_cents,
+      coalesce(sum(cents) filter (where reason is not null), 0)::bigint as adjusted_cents
+    from {ledger.during(period)} entry
     group by person_id
     """)
 }

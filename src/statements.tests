@@ -85,6 +85,7 @@ const admins_writes: List<Str> = [
   "PATCH /deals/:id",
   "POST /deals/:id/lose",
   "POST /deals/:id/win",
+  "POST /deals/:id/corrections",
 ]
 
 // Ann's and Bo's replies have to be the same whether Cy's target is 5,900 or `otherwise`.

@@ -1,0 +1,172 @@
+import json
+import keys
+import server/db { Schema }
+import server/scenarios { Reply }
+import server/test_db
+import ./database
+import ./main
+import ./fixtures {
+  add, add_account, add_deal, add_representative, admin, ann, correct, refusal_of, win, with_server,
+}
+
+with scenarios
+with keys.Keys, keys.KeyChecks = fixtures.server_keys()
+
+// Ann has West and Cy has East, and Bo takes West on July 1 by redraw 2. Deal 1 is won on July 31,
+// so Ann has a grace share of 300,000 and Bo has 600,000.
+fn with_won_deal(scene: fn()) {
+  with_server(() => {
+    for name in ["Ann", "Bo", "Cy"] { _ = add_representative(name) }
+    _ = add(
+      "/redraws",
+      `
+        {"starts_on":"2026-01-01",
+         "territories":[{"name":"West","covers":{"regions":["CA"]}},
+                        {"name":"East","covers":{"regions":["NY"]}}],
+         "assignments":[{"territory":"West","person_id":2},{"territory":"East","person_id":4}]}
+        `,
+    )
+    _ = add("/redraws", handover("West", 3, "2026-07-01"))
+    expect win(add_deal(add_account("CA"), 900_000, "2026-05-10"), "2026-07-31").status() == 200
+    scene()
+  })
+}
+
+fn handover(territory: Str, person_id: Int, starts_on: Str) -> Text {
+  given = json.object().put("territory", territory).put("person_id", person_id).finish()
+  "\{\"starts_on\":\"{starts_on}\",\"assignments\":[{given}]}"
+}
+
+const names: List<Text> = ["nobody", "admin", "Ann", "Bo", "Cy"]
+
+// Spells each line as in "Ann -5 West since 2026-07-01".
+fn spelled(reply: Reply, path: Str) -> List<Text> {
+  lines = json.parse(reply.json_at(path))
+  lines.root().items().map(line => {
+    through = line.at("territory").opt_text() else line.at("basis").text()
+    since = line.at("handed_over_on").opt_text().map(day => " since {day}") else ""
+    "{names[line.at("person_id").opt_int() else 0]} {line.at("cents").int()} {through}{since}"
+  })
+}
+
+fn credits() -> Reply { admin().get("/deals/1/credits") }
+
+// Each person's credited, grace and adjusted cents, in a month of 31 days.
+fn statements(month: Str) -> List<Text> {
+  reply = admin().get("/statements?first_day=2026-{month}-01&last_day=2026-{month}-31")
+  List.filled_by(reply.int_at("statements.size"), at => {
+    cents =
+      ["credited", "grace", "adjusted"].map(part => reply.json_at("statements.{at}.{part}_cents"))
+    "{names[reply.int_at("statements.{at}.person_id")]} {cents.join(" ")}"
+  })
+}
+
+// ## Corrections
+
+test "a correction is booked on its own day, and leaves the paid month alone" {
+  with_won_deal(() => {
+    expect credits().json_at("adjustments") == "[]"
+
+    reply = correct(1, 90_001, "2026-08-05")
+    expect reply.status() == 200 and reply.body == credits().body
+    expect spelled(reply, "adjustments.0.lines")
+      == ["Ann -270000 West since 2026-07-01", "Bo -539999 West"]
+    expect reply.text_at("adjustments.0.booked_on") == "2026-08-05"
+    expect reply.text_at("adjustments.0.reason") == "Typo"
+    expect spelled(reply, "credits") == ["Ann 30000 West since 2026-07-01", "Bo 60001 West"]
+    expect reply.int_at("value_cents") == 90_001
+    expect admin().get("/deals/1").int_at("value_cents") == 90_001
+    expect statements("07") == ["Ann 300000 300000 0", "Bo 600000 0 0"]
+    expect statements("08") == ["Ann -270000 -270000 -270000", "Bo -539999 0 -539999"]
+
+    // The same again books nothing, so no day is too early for it.
+    for day in ["2026-08-05", "2026-01-01"] { expect correct(1, 90_001, day).body == reply.body }
+  })
+}
+
+test "a canceled deal stays won, and can be corrected again on its own terms" {
+  with_won_deal(() => {
+    canceled = correct(1, 0, "2026-08-05")
+    expect spelled(canceled, "adjustments.0.lines")
+      == ["Ann -300000 West since 2026-07-01", "Bo -600000 West"]
+    expect canceled.json_at("credits") == "[]"
+      and admin().get("/deals/1").text_at("status") == "won"
+    expect admin().get("/deals?credited_to={ann}").int_at("items.size") == 1
+
+    restored = correct(1, 900_000, "2026-12-01")
+    expect spelled(restored, "adjustments.1.lines")
+      == ["Ann 300000 West since 2026-07-01", "Bo 600000 West"]
+    expect refusal_of(correct(1, 800_000, "2026-11-30")) == "409 too_early"
+    expect credits().body == restored.body
+    expect correct(1, 800_000, "2026-12-01").int_at("adjustments.size") == 3
+  })
+}
+
+test "a correction needs a won deal, a reason, and a day between the win and today" {
+  with_won_deal(() => {
+    (open, lost) = (add_deal(1, 5), add_deal(1, 5))
+    expect admin().post("/deals/{lost}/lose", "\{}").status() == 204
+    expect not admin().get("/deals/{open}/forecast").contains("adjustments")
+
+    rows = test_db.read_rows()
+    for body in [
+      `{"value_cents":1}`,
+      `{"value_cents":1,"reason":" "}`,
+      `{"value_cents":1,"reason":"` + "a".repeat(101) + `"}`,
+      `{"value_cents":-1,"reason":"Typo"}`,
+    ] {
+      expect admin().post("/deals/1/corrections", body).status() == 400
+    }
+
+    for id in [open, lost] {
+      expect refusal_of(correct(id, 1, "2027-03-01")) == "409 not_won"
+    }
+
+    expect correct(99, 1, "2027-03-01").status() == 404
+    expect refusal_of(correct(1, 1, "2027-03-02")) == "400 future_date"
+    expect refusal_of(correct(1, 1, "2026-07-30")) == "409 too_early"
+    expect test_db.read_rows() == rows
+
+    expect correct(1, 1, "2026-07-31").status() == 200
+    reply = admin().post("/deals/1/corrections", `{"value_cents":2,"reason":"Typo"}`)
+    expect reply.text_at("adjustments.1.booked_on") == "2027-03-01"
+  })
+}
+
+test "the database keeps what's booked, and a won deal's value in step with it" {
+  with_won_deal(() => {
+    expect correct(1, 5, "2026-08-05").status() == 200
+    expect admin().post("/deals/{add_deal(1, 5)}/lose", "\{}").status() == 204
+
+    with db.Pool = db.new_pool(), db.Db = test_db.of_scene() {
+      expect db.execute("update deal set value_cents = 6 where id = 1") fails _
+      expect db.execute("update deal set name = 'Other' where id = 1") fails _
+      expect db.execute("update deal set opened_on = closed_on where id = 1") fails _
+      expect db.execute("update deal set value_cents = 6 where id = 2") fails _
+      expect db.execute("update credit set booked_on = '2026-08-06' where adjustment = 1") fails _
+      expect db.execute("delete from credit where adjustment = 1") fails _
+    }
+  })
+}
+
+test "a database from before adjustments still opens, and its deals can be corrected" {
+  old_steps = database.Migrations.steps[..17]
+  test_db.run(
+    main.main,
+    old_steps,
+    inserts: [
+      """
+        insert into account (name, region, industry, employees) values ('Acme', 'ca', 'tech', 5);
+        with won as (
+          insert into deal (account_id, name, value_cents, status, opened_on, closed_on)
+          values (1, 'Renewal', 70, 'won', '2026-05-10', '2026-07-31') returning id)
+        insert into credit (deal_id, position, basis, cents) select id, 0, 'unassigned', 70 from won
+        """,
+    ],
+    () => {
+      expect spelled(credits(), "credits") == ["nobody 70 unassigned"]
+      expect spelled(correct(1, 7, "2026-08-05"), "adjustments.0.lines")
+        == ["nobody -63 unassigned"]
+    },
+  )
+}

@@ -1,0 +1,85 @@
+// Puts a won deal right by adding lines to those that it has, which never change.
+import sql { Row }
+import ./calendar { Day }
+import ./credit_lines { Credit, amount_in, difference, total }
+import ./values { Name }
+
+// A win's lines have adjustment 0, and no day or reason of their own. Adjustments count from 1.
+pub data BookedLine is Row {
+  deal_id: Int,
+  position: Int,
+  adjustment: Int,
+  booked_on: Day?,
+  reason: Text?,
+  credit: Credit,
+}
+
+// All that has been booked for a won deal, in order.
+pub data Book { deal_id: Int, closed_on: Day, lines: List<BookedLine> }
+
+pub fn Book.booked(self) -> List<Credit> { @lines.map(line => line.credit) }
+
+pub fn Book.present_credits(self) -> List<Credit> {
+  claim every like: Credit { amount_in(result, like) == amount_in(@booked(), like) }
+  claim total(result) == total(@booked())
+
+  if @lines.all(line => line.adjustment == 0) { @booked() } else { credit_lines.net(@booked()) }
+}
+
+// An adjustment that a deal needs, and where it would go in the deal's book.
+pub data Due {
+  deal_id: Int,
+  lines: List<Credit>,
+  number: Int,
+  first_position: Int,
+  earliest: Day,  // on which it may be booked
+}
+
+// Whether these lines give everyone just what `right` does, once `added` is booked too.
+pub spec fn Book.comes_to(self, added: [Credit], right: [Credit]) -> Bool {
+  total(@booked()) + total(added) == total(right) and every like: Credit {
+    amount_in(@booked(), like) + amount_in(added, like) == amount_in(right, like)
+  }
+}
+
+pub fn Book.due(self, right: [Credit]) -> Due? {
+  claim match result {
+    none => @comes_to([], right)
+    some(due) => due.deal_id == @deal_id and @comes_to(due.lines, right)
+  }
+
+  // A deal that's already right is left alone.
+  claim if result is some(due) {
+    any line in due.lines { amount_in(@booked(), line) != amount_in(right, line) }
+  }
+
+  lines = difference(@booked(), right)
+  if lines.is_empty() { return none }
+
+  latest = @lines.last() else panic("a win books at least one line")
+  Due {
+    deal_id: @deal_id,
+    lines,
+    number: latest.adjustment + 1,
+    first_position: latest.position + 1,
+    earliest: latest.booked_on else @closed_on,
+  }
+}
+
+pub data Booking { booked_on: Day, reason: Name }
+
+pub fn Due.rows(self, booking: Booking) -> List<BookedLine> {
+  claim result.size == @lines.size
+  claim every at, row in result {
+    row.credit == @lines[at] and row.deal_id == @deal_id and row.booked_on == booking.booked_on
+  }
+
+  List.filled_by(@lines.size, at => BookedLine {
+    deal_id: @deal_id,
+    position: @first_position + at,
+    adjustment: @number,
+    booked_on: booking.booked_on,
+    reason: booking.reason,
+    credit: @lines[at],
+  })
+}
