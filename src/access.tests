@@ -9,6 +9,7 @@ const shared_reads: List<Text> = [
   "/people", "/accounts", "/accounts/1/owners", "/map", "/redraws", "/redraws/1", "/deals",
   "/deals/1", "/deals/1/credits", "/deals/2/forecast",
   "/statements?first_day=2027-01-01&last_day=2027-01-01",
+  "/ledger?first_day=2027-01-01&last_day=2027-12-31",
 ]
 
 test "a representative can read, and a stranger can't" {

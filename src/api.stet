@@ -4,13 +4,20 @@ import json { Json }
 import sql { Row }
 import server/http
 import server/owned
-import ./rules/calendar { Day }
+import ./rules/calendar { Day, Period }
 
 // The reply to a request that adds a row.
 pub data Added is Json, Row { id: Int }
 
 // Reads a list's `after` and `limit` from the query string.
 pub type Paging = owned.Wanted<100>
+
+pub data Window is http.Query { first_day: Day, last_day: Day }
+
+pub fn Window.period(self) -> Period {
+  error.check(@first_day <= @last_day, "the period can't end before it starts")
+  Period { first_day: @first_day, last_day: @last_day }
+}
 
 pub fn today() -> Day { calendar.day_of(Clock.now()) }
 

@@ -16,6 +16,7 @@ import ./api
 import ./credits
 import ./database
 import ./deals
+import ./ledger
 import ./people
 import ./previews
 import ./redraws
@@ -69,6 +70,7 @@ fn add_routes(edit router: http.Router<Text>) {
   credits.add_routes(edit router)
   targets.add_routes(edit router)
   statements.add_routes(edit router)
+  ledger.add_routes(edit router)
   previews.add_routes(edit router)
   router.health("/healthz", () => true)
 }

@@ -1,11 +1,11 @@
 // What each person earned in a period, beside the target that they carried.
-import error
 import json { Json }
 import sql { Row }
 import server/db { Tx }
 import server/http
 import server/verbs { Verbs }
 import ./access { Viewer }
+import ./api { Window }
 import ./ledger
 import ./rules/calendar { Day, Period }
 import ./rules/plan { Plan }
@@ -17,8 +17,6 @@ import ./targets
 pub fn add_routes(edit router: http.Router<Text>) {
   router.query("GET /statements", list_statements)
 }
-
-data Window is http.Query { first_day: Day, last_day: Day }
 
 data TargetShare is Json { territory: Text, period: Period, days: Int, cents: Cents }
 
@@ -47,8 +45,7 @@ fn list_statements(viewer: Viewer, edit tx: Tx, window: Window) -> Statements {
   claim before seen_by(reader, _, _, _, _) { identical(reader, viewer) }
   claim if succeeds { last seen_by returned seen and result == seen }
 
-  error.check(window.first_day <= window.last_day, "the period can't end before it starts")
-  period = Period { first_day: window.first_day, last_day: window.last_day }
+  period = window.period()
   earned = earned_during(edit tx, period)
   plan = schedule.load_plan(edit tx, :holders, period)
   seen_by(viewer, earned, plan, targets.during(edit tx, period), period)

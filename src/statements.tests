@@ -104,6 +104,7 @@ fn expect_hidden(otherwise: Int?) {
     }
 
     worlds.also_get([whole_quarter, "/statements?first_day=2027-02-01&last_day=2027-02-01"])
+    worlds.also_get(["/ledger?first_day=2027-01-01&last_day=2027-03-31"])
 
     // A preview has everyone's targets, and isn't a GET.
     for outsider in outsiders {
