@@ -170,3 +170,115 @@ test "a database from before adjustments still opens, and its deals can be corre
     },
   )
 }
+
+// ## Late redraws
+
+const restating: Str = "restate=true&reason=Signed%20in%20July&booked_on=2026-08-05"
+
+test "a late redraw or withdrawal that changes no won deal goes through, and books nothing" {
+  with_won_deal(() => {
+    id = add("/redraws", handover("East", 3, "2026-07-10"))
+    expect admin().delete("/redraws/{id}").status() == 204
+    _ = add(
+      "/redraws?restate=true&reason=Early&booked_on=2026-01-01",
+      handover("East", 3, "2026-07-10"),
+    )
+    expect credits().json_at("adjustments") == "[]"
+  })
+}
+
+test "a late handover is refused until it restates the deal, on a day that isn't too early" {
+  with_won_deal(() => {
+    (late, map) = (handover("West", 4, "2026-07-16"), admin().get("/map").body)
+    for query in ["", "restate=false&reason=Late", "reason=Late"] {
+      refused = admin().post("/redraws?{query}", late)
+      expect refusal_of(refused) == "409 settled" and refused.text_at("details.deals") == "1"
+    }
+
+    expect refusal_of(admin().post("/redraws?restate=true&reason=Late&booked_on=2026-07-30", late))
+      == "409 too_early"
+    expect admin().get("/map").body == map and credits().json_at("adjustments") == "[]"
+
+    _ = add("/redraws?{restating}", late)
+    expect spelled(credits(), "adjustments.0.lines")
+      == ["Bo -600000 West", "Bo 218750 West since 2026-07-16", "Cy 381250 West"]
+  })
+}
+
+test "withdrawing a handover gives the deal back" {
+  with_won_deal(() => {
+    expect refusal_of(admin().delete("/redraws/2")) == "409 settled"
+    expect admin().delete("/redraws/2?{restating}").status() == 204
+    expect spelled(credits(), "adjustments.0.lines")
+      == ["Ann -300000 West since 2026-07-01", "Bo -600000 West", "Ann 900000 West"]
+    expect statements("08") == ["Ann 600000 -300000 600000", "Bo -600000 0 -600000"]
+  })
+}
+
+test "a late exception is in the ledger with its reason" {
+  with_won_deal(() => {
+    _ = add(
+      "/redraws?{restating}",
+      `{"starts_on":"2026-07-20","exceptions":[{"account_id":1,"person_id":4}]}`,
+    )
+    path = "/ledger?first_day=2026-07-01&last_day=2026-08-31"
+    listed = admin().get(path)
+    expect spelled(listed, "items") == [
+      "Ann 300000 West since 2026-07-01",
+      "Bo 600000 West",
+      "Ann -300000 West since 2026-07-01",
+      "Bo -600000 West",
+      "Cy 900000 exception",
+    ]
+
+    for at in 0..5 {
+      expect listed.text_at("items.{at}.booked_on")
+        == if at < 2 { "2026-07-31" } else { "2026-08-05" }
+      expect listed.json_at("items.{at}").contains(`"reason":"Signed in July"`) == (at >= 2)
+    }
+
+    first = admin().get("{path}&limit=2")
+    second = admin().get("{path}&limit=2&after={first.text_at("next")}")
+    third = admin().get("{path}&limit=2&after={second.text_at("next")}")
+    expect [first, second, third].flat_map(page => spelled(page, "items"))
+      == spelled(listed, "items")
+    expect admin().get("{path}&person_id=3").int_at("items.size") == 2
+    expect admin().get("/deals?credited_to=4").int_at("items.size") == 1
+  })
+}
+
+test "another territory is another line, though nobody's total changes" {
+  with_won_deal(() => {
+    renamed = `
+      {"starts_on":"2026-07-01","retired":["West"],
+       "territories":[{"name":"Pacific","covers":{"regions":["CA"]}}],
+       "assignments":[{"territory":"Pacific","person_id":3}]}
+      `
+    expect refusal_of(admin().post("/redraws", renamed)) == "409 settled"
+    _ = add("/redraws?{restating}", renamed)
+    expect spelled(credits(), "adjustments.0.lines") == ["Bo -600000 West", "Bo 600000 Pacific"]
+    expect statements("08") == ["Bo 0 0 0"]
+  })
+}
+
+test "other refusals come before settled, and one deal that's too early stops them all" {
+  with_won_deal(() => {
+    expect win(add_deal(1, 5, "2026-05-10"), "2026-08-06").status() == 200
+    (late, rows) = (handover("West", 4, "2026-07-16"), test_db.read_rows())
+    north =
+      `{"starts_on":"2026-07-10","territories":[{"name":"North","covers":{"regions":["CA"]}}]}`
+    for query in ["", restating] {
+      expect refusal_of(admin().post("/redraws?{query}", north)) == "409 overlap"
+      expect refusal_of(admin().delete("/redraws/1?{query}")) == "409 unknown_territory"
+    }
+
+    for query in ["", "&reason=", "&reason=%20", "&reason=a%00", "&reason=a&booked_on=2027-03-02"] {
+      expect admin().post("/redraws?restate=true{query}", late).status() == 400
+      expect admin().delete("/redraws/2?restate=true{query}").status() == 400
+    }
+
+    expect admin().post("/redraws", late).text_at("details.deals") == "2"
+    expect refusal_of(admin().post("/redraws?{restating}", late)) == "409 too_early"
+    expect test_db.read_rows() == rows
+  })
+}

@@ -188,5 +188,9 @@ pub Migrations is db.Schema {
         """,
     ),
     db_rules.drop("closed_deal_is_final"),
+
+    // A late redraw now adjusts the deals that it changes, and only the server can tell which.
+    db_rules.drop("redraw_follows_wins"),
+    db_rules.drop("settled_redraw_is_kept"),
   ]
 }

@@ -29,15 +29,16 @@ import ./territory_map
 
 // Credits are only saved by a win or an adjustment.
 claim never uses access.edit_credits except [credits.win, adjustments.book]
-claim never uses adjustments.book except [credits.correct]
+claim never uses adjustments.book except [credits.correct, redraws.settle]
 
-// A redraw is only saved once it has been vetted, and checked against the won deals, in the same
-// transaction. Nothing else writes its changes, so they only go when the whole redraw does.
+// A redraw is only saved once it has been vetted in the same transaction, and only by the handler
+// that goes on to settle the won deals. Nothing else writes its changes, so they only go when the
+// whole redraw does.
 claim before schedule.save(_, _, saved) inside db.change {
-  (any redraws.check_not_settled(_, day) returned _ { day == saved.starts_on })
-    and any vetting.with_redraw(_, vetted) returned _ { identical(vetted, saved) }
+  any vetting.with_redraw(_, vetted) returned _ { identical(vetted, saved) }
 }
 
+claim never uses schedule.save except [redraws.publish]
 claim never uses access.edit_redraws except [schedule.save, redraws.withdraw]
 claim never uses access.edit_territories except [schedule.save]
 claim never uses access.edit_retirements except [schedule.save]

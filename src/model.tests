@@ -15,8 +15,11 @@ with keys.Keys, keys.KeyChecks = fixtures.server_keys()
 
 const today = 10
 
-// Ids count from 1. A deal's `won` has its day, and the credits that it got then.
+// Ids count from 1. A deal's `won` has its day, and the credits that it has now.
 data Deal { order: Order, won: (Int, List<Line>)? = none }
+
+// The lines of a win or of an adjustment.
+data Booked { deal_id: Int, day: Int, is_adjustment: Bool, lines: List<Line> }
 data Goal { area: Int, first_day: Int, last_day: Int, daily_cents: Int }
 
 data Company {
@@ -24,10 +27,59 @@ data Company {
   redraw_ids: List<Int> = [],
   deals: List<Deal> = [],
   goals: List<Goal> = [],
+  ledger: List<Booked> = [],
 }
 
-fn Company.is_settled(self, day: Int) -> Bool {
-  @deals.any(deal => deal.won is some((closed, _)) and closed >= day)
+fn cents_like(like: Line, lines: [Line]) -> Int {
+  lines
+    .filter(line => line.holder == like.holder and line.handed_over_on == like.handed_over_on)
+    .sum(line => line.cents)
+}
+
+// Reductions in their old order, and then increases in their new order.
+fn changes(present: [Line], right: [Line]) -> List<Line> {
+  reductions = present.map(line => Line { ..line, cents: cents_like(line, right) - line.cents })
+  increases = right.map(line => Line { ..line, cents: line.cents - cents_like(line, present) })
+  reductions.filter(line => line.cents < 0) + increases.filter(line => line.cents > 0)
+}
+
+// What has to be booked, if these become the redraws.
+fn Company.needed(self, steps: [Step], day: Int) -> List<Booked> {
+  worlds = worlds_of(steps)
+  var needed = List<Booked>()
+  for at, deal in @deals {
+    (closed, present) = deal.won else continue
+    lines = changes(present, credits_of(worlds, deal.order, closed))
+    if not lines.is_empty() {
+      needed.push(Booked { deal_id: at + 1, day, is_adjustment: true, lines })
+    }
+  }
+
+  needed
+}
+
+// With no day, the request doesn't ask to restate.
+fn Company.refusal(self, steps: [Step], booked_on: Int?) -> Text? {
+  needed = @needed(steps, today)
+  if needed.is_empty() { return none }
+
+  day = booked_on else return "409 settled"
+  is_early = @ledger.any(old => old.day > day and needed.any(new => new.deal_id == old.deal_id))
+  if is_early { "409 too_early" } else { none }
+}
+
+fn Company.restate(edit self, day: Int) {
+  worlds = worlds_of(@steps)
+  for booked in @needed(@steps, day) {
+    edit deal = @deals[booked.deal_id - 1]
+    (closed, _) = deal.won else panic("only a won deal is adjusted")
+    deal.won = (closed, credits_of(worlds, deal.order, closed).filter(line => line.cents != 0))
+    @ledger.push(booked)
+  }
+}
+
+fn query_for(booked_on: Int?) -> Text {
+  booked_on.map(day => "?restate=true&reason=Late&booked_on={date_of(day)}") else ""
 }
 
 // What a person carries of these targets, from one day through another.
@@ -72,8 +124,8 @@ fn spelled(lines: [Line]) -> Text {
   }))
 }
 
-fn expect_credits(reply: scenarios.Reply, lines: [Line]) {
-  expect json.encode(json.decode_strict<List<Credit>>(reply.json_at("credits"))) == spelled(lines)
+fn expect_credits(reply: scenarios.Reply, lines: [Line], path: Str = "credits") {
+  expect json.encode(json.decode_strict<List<Credit>>(reply.json_at(path))) == spelled(lines)
 }
 
 data Totals is Json { credit_cents: Int = 0, pipeline_cents: Int = 0, target_cents: Int }
@@ -118,17 +170,13 @@ data Statement is Json {
   person_id: Int?,
   credited_cents: Int = 0,
   grace_cents: Int = 0,
+  adjusted_cents: Int = 0,
   target_cents: Int,
 }
 
 fn Company.statement(self, person: Int, first: Int, last: Int) -> Statement? {
-  lines = @deals.flat_map(
-    deal => if deal.won is some((closed, credits)) and first <= closed <= last {
-      copy credits
-    } else {
-      []
-    }
-  )
+  counted = @ledger.filter(booked => first <= booked.day <= last)
+  lines = counted.flat_map(booked => copy booked.lines)
   target_cents = carried(worlds_of(@steps), @goals, person, first, last)
   if target_cents == 0 and not lines.any(line => line.holder.person == person) { return none }
 
@@ -136,39 +184,64 @@ fn Company.statement(self, person: Int, first: Int, last: Int) -> Statement? {
     person_id: id_of(person),
     credited_cents: paid_to(person, lines),
     grace_cents: paid_to(person, lines.filter(line => line.handed_over_on is not none)),
+    adjusted_cents: counted
+      .filter(each => each.is_adjustment)
+      .sum(each => paid_to(person, each.lines)),
     target_cents,
   }
 }
 
 // ## Actions, each on both the server and the model
 
-fn Company.publish(edit self, step: Step, closed: Int) {
+fn Company.publish(edit self, step: Step, closed: Int, booked_on: Int? = none) {
   said = admin().post("/previews?closed_on={date_of(closed)}", step.body())
-  reply = admin().post("/redraws", step.body())
-  if @is_settled(step.day) {
-    expect refusal_of(reply) == "409 settled" and said.body == reply.body
-  } else if not world.may_publish(@steps, step) {
+  reply = admin().post("/redraws{query_for(booked_on)}", step.body())
+  if not world.may_publish(@steps, step) {
     expect reply.text_at("code") is "overlap" | "unknown_territory" | "repeated_territory"
       | "repeated_account"
     expect said.body == reply.body
+    return
+  }
+
+  expect json.decode<Preview>(said.body) == @preview(step, closed)
+  if @refusal(copy @steps + [step], booked_on) is some(refusal) {
+    expect refusal_of(reply) == refusal
   } else {
-    expect reply.status() == 201 and json.decode<Preview>(said.body) == @preview(step, closed)
+    expect reply.status() == 201
     @steps.push(step)
     @redraw_ids.push(reply.int_at("id"))
+    @restate(booked_on else today)
   }
 }
 
-fn Company.withdraw(edit self, at: Int) {
-  reply = admin().delete("/redraws/{@redraw_ids[at]}")
+fn Company.withdraw(edit self, at: Int, booked_on: Int?) {
+  reply = admin().delete("/redraws/{@redraw_ids[at]}{query_for(booked_on)}")
   var others = copy @steps
-  if @is_settled(others.remove(at).day) {
-    expect refusal_of(reply) == "409 settled"
-  } else if not world.is_always_sound(others) {
+  _ = others.remove(at)
+  if not world.is_always_sound(others) {
     expect refusal_of(reply) is "409 overlap" | "409 unknown_territory"
+  } else if @refusal(others, booked_on) is some(refusal) {
+    expect refusal_of(reply) == refusal
   } else {
     expect reply.status() == 204
     @steps = others
     _ = @redraw_ids.remove(at)
+    @restate(booked_on else today)
+  }
+}
+
+fn Company.correct(edit self, at: Int, value: Int, day: Int) {
+  reply = fixtures.correct(at + 1, value, date_of(day))
+  var next = copy self
+  next.deals[at].order.value = value
+  if @deals[at].won is none {
+    expect refusal_of(reply) == "409 not_won"
+  } else if next.refusal(@steps, day) is some(refusal) {
+    expect refusal_of(reply) == refusal
+  } else {
+    expect reply.int_at("value_cents") == value
+    @deals[at].order.value = value
+    @restate(day)
   }
 }
 
@@ -187,6 +260,7 @@ fn Company.win(edit self, at: Int, closed: Int) {
   } else {
     lines = credits_of(worlds_of(@steps), order, closed)
     expect_credits(reply, lines)
+    @ledger.push(Booked { deal_id: at + 1, day: closed, is_adjustment: false, lines })
     @deals[at].won = (closed, lines)
   }
 }
@@ -196,8 +270,17 @@ fn Company.compare_deals(self, edit rng: Rng) {
   worlds = worlds_of(@steps)
   for at, Deal { order, won } in @deals {
     if won is some((closed, lines)) {
-      expect credits_of(worlds, order, closed) == lines
-      expect_credits(admin().get("/deals/{at + 1}/credits"), lines)
+      expect credits_of(worlds, order, closed).filter(line => line.cents != 0)
+        == lines.filter(line => line.cents != 0)
+      saved = admin().get("/deals/{at + 1}/credits")
+      expect_credits(saved, lines)
+
+      adjusted = @ledger.filter(booked => booked.deal_id == at + 1 and booked.is_adjustment)
+      expect saved.int_at("adjustments.size") == adjusted.size
+      for number, booked in adjusted {
+        expect saved.text_at("adjustments.{number}.booked_on") == date_of(booked.day)
+        expect_credits(saved, booked.lines, "adjustments.{number}.lines")
+      }
     } else {
       closed = rng.between(order.opened, last_day)
       reply = admin().get("/deals/{at + 1}/forecast?closed_on={date_of(closed)}")
@@ -283,7 +366,7 @@ test "the server agrees with a day-by-day model" (seed: Int) {
       }
 
       if rng.chance(0.5) and not company.steps.is_empty() {
-        company.withdraw(rng.below(company.steps.size))
+        company.withdraw(rng.below(company.steps.size), none)
       }
 
       if rng.chance(0.6) {
@@ -321,5 +404,36 @@ test "it agrees when the deals and targets are recent, and redraws land on any d
       company.publish(step, rng.between(today, last_day))
       company.compare_map(rng.below(last_day))
     }
+  })
+}
+
+test "it agrees when won deals are corrected and restated" (seed: Int) {
+  set_time_limit(120s)
+  with_server(() => {
+    var rng = random.new(seed), company = Company.founded()
+    company.add_goal(Goal { area: rng.below(3), first_day: rng.below(8), last_day, daily_cents: 1 })
+    for customer in [0, 1, 2, 3, 0] {
+      opened = rng.between(2, 6)
+      company.open(Order { customer, value: [0, 3, 100_001][rng.below(3)], opened })
+      if rng.chance(0.9) { company.win(company.deals.size - 1, rng.between(opened, 8)) }
+    }
+
+    // The booking days drift forward, so some are too early.
+    for round in 0..8 {
+      day = min(today, rng.between(6, 8) + round / 2)
+      booked_on: Int? = if rng.chance(0.8) { day } else { none }
+      starts = rng.between(1, 8)
+      company.publish(world.any_step(edit rng, company.steps, starts), today, booked_on)
+      if rng.chance(0.3) and not company.steps.is_empty() {
+        company.withdraw(rng.below(company.steps.size), booked_on)
+      }
+
+      if rng.chance(0.5) {
+        company.correct(rng.below(5), [0, 3, 77_777][rng.below(3)], day)
+      }
+    }
+
+    company.compare_deals(edit rng)
+    for day in 7..=today { company.compare_statements(day - rng.below(3), day) }
   })
 }

@@ -34,13 +34,13 @@ test "a preview says who gains and who loses, and saves nothing" {
   })
 }
 
-test "a preview is refused for whatever would stop the redraw" {
+test "a preview is refused for whatever else would stop the redraw, but never as settled" {
   with_server(() => {
     draw_first_map()
     expect win(add_deal(in_california, 7), "2027-02-01").status() == 200
     overlapping = `{"starts_on":"2027-04-01","territories":[{"name":"All","covers":{}}]}`
     expect refusal_of(admin().post("/previews", overlapping)) == "409 overlap"
-    expect refusal_of(admin().post("/previews", west_goes_to(cy, "2027-02-01"))) == "409 settled"
+    expect admin().post("/previews", west_goes_to(cy, "2027-02-01")).status() == 200
     expect refusal_of(admin().post("/previews", west_goes_to(99, "2027-04-01")))
       == "409 unknown_person"
   })

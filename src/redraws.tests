@@ -58,7 +58,7 @@ test "when two administrators draw over the same region at once, only one gets i
   })
 }
 
-test "a redraw can't reach back to the day of a won deal" {
+test "a redraw can't change a won deal unasked, even on its closing day" {
   with_server(() => {
     draw_first_map()
     expect win(add_deal(in_california, 100), "2027-02-10").status() == 200
@@ -108,21 +108,14 @@ test "a redraw that a later one needs is kept" {
   })
 }
 
-test "the database refuses to change the map behind a won deal" {
+test "the database refuses to edit a redraw's day, or an account's first profile" {
   with_server(() => {
     draw_first_map()
-    (same_day, next_day) = (
-      add("/redraws", west_goes_to(cy, "2027-02-10")),
-      add("/redraws", west_goes_to(ann, "2027-02-11")),
-    )
+    next_day = add("/redraws", west_goes_to(ann, "2027-02-11"))
     expect win(add_deal(in_california, 100), "2027-02-10").status() == 200
     expect admin().post("/deals/{add_deal(in_california, 100)}/lose", "\{}").status() == 204
 
     with db.Pool = db.new_pool(), db.Db = test_db.of_scene() {
-      expect db.execute(
-        "insert into redraw (starts_on, days, percent) values ('2027-02-10', 0, 0)"
-      ) fails _
-      expect db.execute("delete from redraw where id = {same_day}") fails _
       expect db.execute("update redraw set starts_on = '2027-02-09' where id = {next_day}") fails _
       expect db.execute("update account set region = 'ny'") fails _
       expect db.execute("update account set industry = 'retail'") fails _

@@ -1,8 +1,10 @@
 // Puts a won deal right by adding lines to those that it has, which never change.
 import sql { Row }
 import ./calendar { Day }
-import ./credit_lines { Credit, amount_in, difference, total }
-import ./values { Name }
+import ./credit { Sale }
+import ./credit_lines { Credit, amount_in, difference, lines_of, total }
+import ./plan { Account, Plan }
+import ./values { Cents, Name }
 
 // A win's lines have adjustment 0, and no day or reason of their own. Adjustments count from 1.
 pub data BookedLine is Row {
@@ -64,6 +66,24 @@ pub fn Book.due(self, right: [Credit]) -> Due? {
     first_position: latest.position + 1,
     earliest: latest.booked_on else @closed_on,
   }
+}
+
+pub data WonDeal { account: Account, value_cents: Cents, opened_on: Day, book: Book }
+
+fn WonDeal.sale(self) -> Sale {
+  Sale { value: @value_cents, opened_on: @opened_on, closed_on: @book.closed_on }
+}
+
+// The adjustments that these deals need, to agree with the plan. Keep an account's deals together,
+// so that its owners are only worked out once.
+pub fn dues_under(plan: Plan, deals: [WonDeal]) -> List<Due> {
+  var dues = List<Due>()
+  for group in deals.chunks_by(deal => deal.account.id) {
+    owners = plan.timeline(group[0].account)
+    dues.append(group.filter_map(deal => deal.book.due(lines_of(owners.split(deal.sale())))))
+  }
+
+  dues
 }
 
 pub data Booking { booked_on: Day, reason: Name }
