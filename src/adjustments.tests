@@ -205,6 +205,23 @@ test "a late handover is refused until it restates the deal, on a day that isn't
   })
 }
 
+test "a preview shows what restating would book, and books nothing" {
+  with_won_deal(() => {
+    rows = test_db.read_rows()
+    said = admin().post("/previews", handover("West", 4, "2026-07-16"))
+    expect said.json_at("restated_deal_ids") == "[1]" and said.json_at("changed_deal_ids") == "[]"
+
+    people = List.filled_by(said.int_at("people.size"), at => {
+      ["person_id", "adjusted_cents", "effect"]
+        .map(field => said.json_at("people.{at}.{field}"))
+        .join(" ")
+    })
+
+    expect people == [`3 -381250 "hurt"`, `4 381250 "helped"`]
+    expect test_db.read_rows() == rows
+  })
+}
+
 test "withdrawing a handover gives the deal back" {
   with_won_deal(() => {
     expect refusal_of(admin().delete("/redraws/2")) == "409 settled"

@@ -129,8 +129,13 @@ fn expect_credits(reply: scenarios.Reply, lines: [Line], path: Str = "credits") 
 }
 
 data Totals is Json { credit_cents: Int = 0, pipeline_cents: Int = 0, target_cents: Int }
-data Impact is Json { person_id: Int?, before: Totals, after: Totals }
-data Preview is Json { people: List<Impact>, changed_deal_ids: List<Int> }
+data Impact is Json { person_id: Int?, before: Totals, after: Totals, adjusted_cents: Int }
+
+data Preview is Json {
+  people: List<Impact>,
+  changed_deal_ids: List<Int>,
+  restated_deal_ids: List<Int>,
+}
 
 fn Company.totals(self, worlds: [World], person: Int, starts: Int, closed: Int) -> Totals {
   goals = @goals.filter(goal => goal.last_day >= starts)
@@ -149,10 +154,12 @@ fn payees(lines: [Line]) -> List<(Int, Int)> { lines.map(line => (line.holder.pe
 
 fn Company.preview(self, step: Step, closed: Int) -> Preview {
   (before, after) = (worlds_of(@steps), worlds_of(copy @steps + [step]))
+  needed = @needed(copy @steps + [step], today)
   people = List.filled_by(4, person => Impact {
     person_id: id_of(person),
     before: @totals(before, person, step.day, closed),
     after: @totals(after, person, step.day, closed),
+    adjusted_cents: needed.sum(booked => paid_to(person, booked.lines)),
   })
 
   var changed_deal_ids = List<Int>()
@@ -163,7 +170,11 @@ fn Company.preview(self, step: Step, closed: Int) -> Preview {
     }
   }
 
-  Preview { people: people.filter(impact => impact.before != impact.after), changed_deal_ids }
+  Preview {
+    people: people.filter(impact => impact.before != impact.after or impact.adjusted_cents != 0),
+    changed_deal_ids,
+    restated_deal_ids: needed.map(booked => booked.deal_id),
+  }
 }
 
 data Statement is Json {

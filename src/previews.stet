@@ -6,8 +6,10 @@ import server/db { Tx }
 import server/http
 import server/verbs { Verbs }
 import ./access { Admin }
+import ./adjustments
 import ./credits { IfClosed }
 import ./redraws
+import ./rules/adjustment { WonDeal }
 import ./rules/calendar { Day }
 import ./rules/impact { Effect, Impact, OpenDeal }
 import ./rules/plan { Plan }
@@ -22,10 +24,22 @@ pub fn add_routes(edit router: http.Router<Text>) {
 }
 
 data PersonImpact is Json { impact: Flat<Impact>, effect: Effect }
-data Preview is Json { closed_on: Day, people: List<PersonImpact>, changed_deal_ids: List<Int> }
+
+data Preview is Json {
+  closed_on: Day,
+  people: List<PersonImpact>,
+  changed_deal_ids: List<Int>,
+  restated_deal_ids: List<Int>,
+}
 
 // `map` is what publishing would vet the redraw against, and `plan` is what the comparison needs.
-data Inputs { map: Plan, plan: Plan, deals: List<OpenDeal>, targets: List<Target> }
+data Inputs {
+  map: Plan,
+  plan: Plan,
+  deals: List<OpenDeal>,
+  won: List<WonDeal>,
+  targets: List<Target>,
+}
 
 fn preview(_: Admin, request: http.Request, asked: IfClosed, proposed: Redraw) -> Preview {
   today = api.today()
@@ -38,12 +52,18 @@ fn preview(_: Admin, request: http.Request, asked: IfClosed, proposed: Redraw) -
     redraws.vet(inputs.map, proposed)
     var next = copy inputs.plan
     next.apply(proposed)
-    impact.compare(inputs.plan, next, inputs.deals, inputs.targets, closed_on)
+    dues = adjustment.dues_under(next, inputs.won)
+    impact.compare(inputs.plan, next, inputs.deals, inputs.targets, closed_on, dues)
   })
 
   people =
     comparison.people.map(person => PersonImpact { impact: Flat(person), effect: person.effect() })
-  Preview { closed_on, people, changed_deal_ids: comparison.changed_deal_ids }
+  Preview {
+    closed_on,
+    people,
+    changed_deal_ids: comparison.changed_deal_ids,
+    restated_deal_ids: comparison.restated_deal_ids,
+  }
 }
 
 fn read_inputs(edit tx: Tx, proposed: Redraw) -> Inputs {
@@ -53,17 +73,20 @@ fn read_inputs(edit tx: Tx, proposed: Redraw) -> Inputs {
     from {access.deals()} join {access.accounts()} on account.id = deal.account_id
     where status = 'open' order by account.id
     """)
+  won = adjustments.won_since(edit tx, proposed.starts_on)
   affected = targets.during(edit tx, proposed.starts_on.onward())
 
   // The plan has to be right from the first day of each deal and target, and of the redraw itself.
   var first_day = proposed.starts_on
   for deal in deals { first_day = min(first_day, deal.opened_on) }
+  for deal in won { first_day = min(first_day, deal.opened_on) }
   for target in affected { first_day = min(first_day, target.period.first_day) }
 
   Inputs {
     map: redraws.map_from(edit tx, proposed.starts_on),
     plan: schedule.load_plan(edit tx, :everything, first_day.onward()),
     deals,
+    won,
     targets: affected,
   }
 }

@@ -1,6 +1,7 @@
 // Compares two plans, to show whom a proposed redraw would help or hurt.
 import json { Json }
 import sql { Row }
+import ./adjustment { Due }
 import ./calendar { Day }
 import ./credit { Sale, Split }
 import ./plan { Account, Plan }
@@ -19,7 +20,13 @@ pub type Effect = helped | hurt | mixed | neither
 pub Effect is Json
 
 // With no person, this is about what's unassigned.
-pub data Impact { person_id: PersonId?, before: Totals = Totals {}, after: Totals = Totals {} }
+pub data Impact {
+  person_id: PersonId?,
+  before: Totals = Totals {},
+  after: Totals = Totals {},
+  adjusted_cents: Int = 0,  // the net that restating the won deals would book to them
+}
+
 pub Impact is Json { writes_null = true }
 
 // Credit is what they'd earn now, and pipeline is what they'd earn once grace has run out. A target
@@ -27,7 +34,8 @@ pub Impact is Json { writes_null = true }
 pub fn Impact.effect(self) -> Effect {
   credit = @after.credit_cents - @before.credit_cents
   pipeline = @after.pipeline_cents - @before.pipeline_cents
-  effect_of(gains: credit > 0 or pipeline > 0, loses: credit < 0 or pipeline < 0)
+  changes = [credit, pipeline, @adjusted_cents]
+  effect_of(gains: changes.any(cents => cents > 0), loses: changes.any(cents => cents < 0))
 }
 
 table effect_of(gains: Bool, loses: Bool) -> Effect {
@@ -38,8 +46,9 @@ table effect_of(gains: Bool, loses: Bool) -> Effect {
 }
 
 pub data Comparison {
-  people: List<Impact>,  // only those whose totals differ
+  people: List<Impact>,  // only those whose totals differ, or who would be adjusted
   changed_deal_ids: List<Int>,
+  restated_deal_ids: List<Int> = [],
 }
 
 type Tally { totals: Map<PersonId?, Totals> = Map() }
@@ -71,13 +80,15 @@ fn payees(split: Split) -> List<(PersonId?, Cents)> {
   lines
 }
 
-// Keep an account's deals together in `deals`, so that its owners are only worked out once.
+// Keep an account's deals together in `deals`, so that its owners are only worked out once. `dues`
+// are what the won deals need under the proposed plan.
 pub fn compare(
   current: Plan,
   proposed: Plan,
   deals: [OpenDeal],
   targets: [Target],
   closed_on: Day,
+  dues: [Due],
 ) -> Comparison {
   var before = Tally {}, after = Tally {}, changed_deal_ids = List<Int>()
   for group in deals.chunks_by(deal => deal.account.id) {
@@ -94,10 +105,14 @@ pub fn compare(
 
   before.add_targets(current, targets)
   after.add_targets(proposed, targets)
-  Comparison { people: differences(before, after), changed_deal_ids: changed_deal_ids.sorted() }
+  Comparison {
+    people: differences(before, after, dues),
+    changed_deal_ids: changed_deal_ids.sorted(),
+    restated_deal_ids: dues.map(due => due.deal_id).sorted(),
+  }
 }
 
-fn differences(before: Tally, after: Tally) -> List<Impact> {
+fn differences(before: Tally, after: Tally, dues: [Due]) -> List<Impact> {
   var impacts = Map<PersonId?, Impact>()
   for person_id, totals in before.totals {
     impacts[person_id] = Impact { person_id, before: totals }
@@ -107,7 +122,14 @@ fn differences(before: Tally, after: Tally) -> List<Impact> {
     impacts.get_or_insert(person_id, Impact { person_id }).after = totals
   }
 
+  for due in dues {
+    for line in due.lines {
+      person_id = line.owner.value.person_id
+      impacts.get_or_insert(person_id, Impact { person_id }).adjusted_cents += line.cents
+    }
+  }
+
   impacts.values()
-    .filter(impact => impact.before != impact.after)
+    .filter(impact => impact.before != impact.after or impact.adjusted_cents != 0)
     .sorted_by(impact => values.listing_order(impact.person_id))
 }

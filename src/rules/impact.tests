@@ -10,7 +10,7 @@ fn preview(proposed: Str, closed_on: Str) -> Comparison {
   ]
   period = Period { first_day: on("2027-01-01"), last_day: on("2027-02-28") }
   targets = [Target { territory: "West", period, cents: 59 }]
-  compare(plan_of([first_map]), plan_of([first_map, proposed]), deals, targets, on(closed_on))
+  compare(plan_of([first_map]), plan_of([first_map, proposed]), deals, targets, on(closed_on), [])
 }
 
 fn totals(credit_cents: Int, pipeline_cents: Int, target_cents: Int) -> Totals {
@@ -53,3 +53,6 @@ expect Impact { person_id: none, before: totals(5, 5, 0), after: totals(6, 4, 0)
   == :mixed
 
 expect Impact { person_id: none, after: totals(0, 0, 9) }.effect() == :neither
+
+expect Impact { person_id: none, adjusted_cents: -1 }.effect() == :hurt
+expect Impact { person_id: none, after: totals(1, 1, 0), adjusted_cents: -1 }.effect() == :mixed
