@@ -1,11 +1,12 @@
-// Races a win against other changes. A simulation only has time for a few orders, so this
-// slows the database down, and starts the change between each two of the win's statements in turn.
+// Races a win or a correction against other changes. A simulation only has time for a few orders,
+// so this slows the database down, and starts the change between each two of its statements in
+// turn.
 import keys
 import tasks
 import server/scenarios { Reply, set_peer }
 import ./fixtures {
-  add, add_deal, admin, ann, cy, draw_first_map, in_california, refusal_of, west_goes_to, win,
-  with_server,
+  add, add_deal, admin, ann, correct, cy, draw_first_map, in_california, refusal_of, west_goes_to,
+  win, with_server,
 }
 
 with scenarios
@@ -92,5 +93,88 @@ test "however a win overlaps another win, a loss or a revaluation, the deal is c
 
     if lead == 0 { expect is_first and other.answered_at < won.sent_at }
     if lead == 2 * most_round_trips { expect not is_first and won.answered_at < other.sent_at }
+  })
+}
+
+const restating: Str = "restate=true&reason=Late"
+
+// A correction takes longer than a win, and so does a redraw that restates.
+const most_to_restate = 36
+
+test "however a win or a correction overlaps a restating redraw, the deal ends up right" {
+  set_time_limit(120s)
+  (lead, is_won) = (each(0..=2 * most_to_restate), each(true, false))
+  with_server(() => {
+    draw_first_map()
+    deal = add_deal(in_california, if is_won { 100 } else { 1_000 })
+    if is_won { expect win(deal, "2027-02-03").status() == 200 }
+
+    set_peer("sql", :slow(round_trip))
+    (first, change) = tasks.all(
+      () => send_after(round_trip * most_to_restate, () => if is_won {
+        correct(deal, 1_000, "2027-03-01")
+      } else {
+        win(deal, "2027-02-03")
+      }),
+      () => send_after(
+        round_trip * lead + round_trip / 2,
+        () => admin().post("/redraws?{restating}", west_goes_to(cy, "2027-02-01")),
+      ),
+    )
+    set_peer("sql", :ok)
+
+    expect first.reply.status() == 200 and change.reply.status() == 201
+    expect_handed_over(deal, 1_000)
+    if lead == 0 { expect change.answered_at < first.sent_at }
+    if lead == 2 * most_to_restate { expect first.answered_at < change.sent_at }
+  })
+}
+
+// Cy took West two days before the win, so Ann keeps 40%.
+fn expect_handed_over(deal: Int, value: Int) {
+  saved = admin().get("/deals/{deal}/credits")
+  expect saved.int_at("value_cents") == value and saved.int_at("credits.size") == 2
+  expect saved.int_at("credits.0.person_id") == ann and saved.int_at("credits.1.person_id") == cy
+  expect saved.int_at("credits.0.cents") == value * 4 / 10
+  expect saved.int_at("credits.1.cents") == value * 6 / 10
+}
+
+test "when two corrections, a win and a restating redraw arrive at once, both deals end up right" {
+  set_time_limit(120s)
+  gap = round_trip * each(0..=8) + round_trip / 4
+  with_server(() => {
+    draw_first_map()
+    (won, open) = (add_deal(in_california, 100), add_deal(in_california, 500))
+    expect win(won, "2027-02-03").status() == 200
+
+    set_peer("sql", :slow(round_trip))
+    sent = tasks.map_index(4, i => send_after(gap * i, () => match i {
+      0 => correct(won, 1_000, "2027-03-01")
+      1 => admin().post("/redraws?{restating}", west_goes_to(cy, "2027-02-01"))
+      2 => correct(won, 2_000, "2027-03-01")
+      else => win(open, "2027-02-03")
+    }))
+
+    set_peer("sql", :ok)
+
+    expect sent.map(one => one.reply.status()) == [200, 201, 200, 200]
+    expect_handed_over(won, if sent[0].answered_at < sent[2].answered_at { 2_000 } else { 1_000 })
+    expect_handed_over(open, 500)
+  })
+}
+
+test "a redraw and its adjustments are saved once or not at all, whatever fails" {
+  set_time_limit(120s)
+  with_server(() => {
+    draw_first_map()
+    deal = add_deal(in_california, 1_000)
+    expect win(deal, "2027-02-03").status() == 200
+
+    (client, late) = (admin().with_header("idempotency-key", "k"), west_goes_to(cy, "2027-02-01"))
+    _ = simulate(() => client.post("/redraws?{restating}", late))
+    expect client.post("/redraws?{restating}", late).status() == 201
+    expect admin().get("/redraws").int_at("items.size") == 2
+    expect admin().get("/deals/{deal}/credits").int_at("adjustments.size") == 1
+    expect_handed_over(deal, 1_000)
   })
 }
