@@ -1,7 +1,7 @@
 # Notes
 
 ## Open questions
-None.
+- **Is it acceptable that a late redraw has a limit on size like a preview's?** It, and its preview, load every deal that was won from its day on, and the map's history back to the oldest of their opening days. So one that reaches back through many maps of the largest size can run out of memory or time, and then changes nothing. Time runs out soonest if thousands of territories differ only by size. We assumed so, as for previews. Lifting it means restating in batches.
 
 ## Rules that must always hold
 1. A deal's credits add up to its value to the cent, and what nobody owns is shown as unassigned.

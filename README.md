@@ -1,9 +1,9 @@
 # Redrawn Sales Territories
 
-An HTTP service on Postgres that decides who earns each deal when territories are redrawn and representatives move while the deal is still open. It also prorates sales targets, and previews whom a proposed map would help or hurt.
+An HTTP service on Postgres that decides who earns each deal when territories are redrawn and representatives move while the deal is still open. It also prorates sales targets, previews whom a proposed map would help or hurt, and puts won deals right with dated adjustments.
 
 ## Running it
-Build it with `stet build`. It needs Postgres 14 or later, and creates its own tables.
+Build it with `stet build`. It needs Postgres 14 or later, and creates its own tables. Once this build has started on a database, one from before adjustments can't.
 
     export ADMIN_TOKEN=$(openssl rand -hex 16)
     DATABASE_URL=postgres://sales@localhost/sales tmp/main   # on your own database, or
@@ -30,7 +30,7 @@ Ann keeps a third:
 
     {"value_cents":900000,"closed_on":"2026-07-31","credits":[
       {"basis":"territory","person_id":2,"territory":"West","handed_over_on":"2026-07-01","cents":300000},
-      {"basis":"territory","person_id":3,"territory":"West","cents":600000}]}
+      {"basis":"territory","person_id":3,"territory":"West","cents":600000}],"adjustments":[]}
 
 ## How it decides
 **The map changes only by a redraw,** which takes effect whole on its `starts_on`, past or future. What it doesn't mention stays as it was. All of its other fields are optional:
@@ -50,9 +50,15 @@ A redraw is refused if two territories could cover one account, then or on any l
 
 **A previous owner keeps a share of deals that were opened before the handover.** It's `percent` on the day of the handover, and falls evenly to nothing after `days`. If the account changes hands again, the second owner's share is a percentage of what the first one's left them on that day. An exception ends any shares that came from a territory.
 
+**A won deal is put right by an adjustment,** and nothing that's booked is ever edited. An adjustment takes the deal from its present credits to those that the map now gives for its value, on its own opening and closing days. It has a `booked_on`, which is today unless given, a `reason`, and `lines` with signed `cents`: first the reductions, and then the increases. If no amount differs, nothing is booked. There are two ways to get one:
+- A correction sets a won deal's `value_cents`. Zero cancels the deal, which stays won.
+- A redraw or a withdrawal that would change won deals' credits gets 409 `settled`, unless its query has `restate=true` and a `reason`. Then the map changes and all of those deals are adjusted.
+
+**A statement** counts a win as it was first credited, on its closing day, and each adjustment on its `booked_on`. So `credited_cents` may be negative. `grace_cents` is the part of it from grace shares, and `adjusted_cents` is the part from adjustments.
+
 **A target belongs to a territory,** and each holder carries it for the days that they held that. Vacant days are unassigned.
 
-**A preview** gives each affected person's totals before and after. `credit_cents` is what they'd earn if every open deal closed on `closed_on`, which is by default the later of today and the redraw's day. `pipeline_cents` is the whole value of the open deals that they'd then own. `target_cents` is their part of the targets that end on or after the redraw's day. Their `effect` is `helped`, `hurt`, `mixed` or `neither`, going by the first two. `changed_deal_ids` has the open deals whose credit lines would have other people or amounts, even if each person's total stays the same.
+**A preview** gives each affected person's totals before and after. `credit_cents` is what they'd earn if every open deal closed on `closed_on`, which is by default the later of today and the redraw's day. `pipeline_cents` is the whole value of the open deals that they'd then own. `target_cents` is their part of the targets that end on or after the redraw's day. Beside those, `adjusted_cents` is the net that restating would book to them, for the won deals in `restated_deal_ids`. Their `effect` is `helped`, `hurt`, `mixed` or `neither`, going by credit, pipeline and that net. `changed_deal_ids` has the open deals whose credit lines would have other people or amounts, even if each person's total stays the same.
 
 ## Routes
 Each needs a bearer token, apart from `GET /healthz`. Money is in whole cents, up to 10^12. Lists take `limit` and `after`, and a write may have an `Idempotency-Key`.
@@ -62,20 +68,22 @@ Each needs a bearer token, apart from `GET /healthz`. Money is in whole cents, u
 | `POST /people`, `POST` and `DELETE /people/:id/token` | Add a `representative` or an `admin`, and issue or revoke their token |
 | `POST /accounts` | Add a customer |
 | `POST /previews?closed_on=` | Try a redraw |
-| `POST /redraws`, `DELETE /redraws/:id` | Publish or withdraw one |
+| `POST /redraws`, `DELETE /redraws/:id` | Publish or withdraw one. Either may have `?restate=true&reason=&booked_on=` |
 | `POST` and `GET /targets`, `DELETE /targets/:id` | Set, list or remove targets |
 | `POST /deals`, `PATCH /deals/:id` | Open a deal, or change its `value_cents` |
 | `POST /deals/:id/win`, `POST /deals/:id/lose` | Close it on `closed_on`, or with `{}`, today |
+| `POST /deals/:id/corrections` | Correct a won deal, with `value_cents`, `reason` and perhaps `booked_on` |
 
 | Everyone | |
 |-|-|
 | `GET /people`, `/accounts`, `/redraws`, `/redraws/:id` | What has been added |
 | `GET /map?on=` | The territories, holders and exceptions on a day |
 | `GET /accounts/:id/owners` | Who owns an account from each day, and why |
-| `GET /deals?account_id=&status=&credited_to=`, `/deals/:id` | Deals |
-| `GET /deals/:id/credits` | A won deal's credits |
+| `GET /deals?account_id=&status=&credited_to=`, `/deals/:id` | Deals. `credited_to` finds any on which that person has ever had a line |
+| `GET /deals/:id/credits` | A won deal's present value and credits, and its `adjustments` |
 | `GET /deals/:id/forecast?closed_on=` | An open deal's, if it closed on that day |
 | `GET /statements?first_day=&last_day=` | Credits and prorated targets by person. A representative gets only their own |
+| `GET /ledger?first_day=&last_day=&person_id=` | The lines behind those statements, by day, then deal, then as booked |
 
 ## What's proved, and what's tested
 ### Proved
@@ -92,9 +100,15 @@ These hold for every input. A proof says nothing of a call that panics or runs o
 - If no two territories could cover one account on the same day, that's still so after a redraw or a withdrawal that passes vetting. That a sound one passes is only tested.
 - On such a map, a deal is split in the same way with or without a redraw that starts after it closed.
 
-**What the routes save** (src/credits.stet, redraws.stet and main.stet)
-- A win works out the split of that deal among its account's owners. Each line has the person, the basis and the cents that the split chose, and the same lines go to the database and into the reply. Nothing else saves a credit. Storing them and reading them back are only tested.
-- A redraw is only saved or withdrawn in a transaction that vets it and looks for won deals from its day on. The query that finds those, and the map that it's vetted against, are only tested. Transactions are serializable, and nothing else writes a redraw's changes.
+**Adjustments** (src/rules/credit_lines.stet and adjustment.stet)
+- A deal's booked lines plus its adjustment give each basis, person, territory and handover day exactly what its right credits do, and have the same total. A line is only booked where the amounts differ, and a deal only goes without an adjustment if none do. The order of the lines is only tested.
+- A deal's present credits give everyone what its booked lines add up to.
+
+**What the routes save** (src/credits.stet, adjustments.stet, redraws.stet and main.stet)
+- A win works out the split of that deal among its account's owners. Each line has the person, the basis and the cents that the split chose, and the same lines go to the database and into the reply. Only a win, a correction or a restating saves a credit. Storing them and reading them back are only tested.
+- A correction books what takes that deal's lines to the split of its new value, unless they're right already.
+- No adjustment is saved if its day is before the earliest that's allowed for any of the request's deals. Working out that earliest day is only tested.
+- A redraw is only saved or withdrawn in a transaction that vets it and looks for won deals from its day on. That only commits if it finds no adjustment due, or has been asked to restate and books all that it found. Loading those deals and the map, for vetting and for restating, is only tested. Transactions are serializable, and nothing else writes a redraw's changes.
 - Every route that writes asks for an administrator. Telling who is one is only tested.
 
 **Targets** (src/rules/proration.stet and src/statements.stet)
@@ -103,14 +117,16 @@ These hold for every input. A proof says nothing of a call that panics or runs o
 - The only other handlers that read targets are those that add, list and remove them, and the preview. That those need an administrator is tested.
 
 ### Checked by the database at every commit
-- A won deal's saved credits add up to its value. A closed deal is never edited, and a saved credit is never edited or removed.
-- No redraw is added or removed if it starts on or before the day of a won deal. A redraw's day and grace terms are never edited, and nor is the profile that an account was added with. The database doesn't guard the rows of a redraw's changes against other programs.
+- A won deal's first credits and adjustments add up to its present value. Nothing else about a closed deal is ever edited, and a booked line is never edited or removed.
+- A redraw's day and grace terms are never edited, and nor is the profile that an account was added with. The database can't tell whether credits agree with the map, so it doesn't stop another program from changing that.
 
 ### Only tested
-- The rules agree with a plain day-by-day model, on generated histories with four accounts, two industries and up to five changes to a redraw. So does the whole server, through its SQL: refusals, withdrawals, wins, forecasts, previews, statements and the map. Won deals are compared with the map again after later changes.
-- Publishing does what the preview said, and a preview saves nothing.
-- When a win races a backdated redraw or withdrawal, the credits agree with the map. A deal is credited once, despite retries, crashes and a race with another win, a loss or a revaluation. Each of those races is started at every round trip of the win in turn.
+- The rules agree with a plain day-by-day model, on generated histories with four accounts, two industries and up to five changes to a redraw. So does the whole server, through its SQL: refusals, withdrawals, wins, corrections, restating, forecasts, previews, statements and the map. Won deals are compared with the map again after later changes.
+- Publishing and restating do what the preview said, and a preview saves nothing.
+- The ledger's order and pages. A statement adds up the same query's rows.
+- When a win races a backdated redraw or withdrawal, the credits agree with the map. A deal is credited once, despite retries, crashes and a race with another win, a loss or a revaluation. Each of those races is started at every round trip of the win in turn. So is a restating redraw against a win or a correction, and it's saved whole or not at all despite crashes.
 - A redraw that takes some seconds gets through while deals keep being won (test/busy_day.py).
 - A win or a forecast reads nothing of territories that never covered its account. Redraws, previews, statements and the map read no changes that were replaced before the days that they need (test/reads.py). So a map of the largest size can be redrawn thirty times, with a win under each (test/long_history.py).
 - Who may read what. Other representatives get the same replies from every GET, and from the routes for targets and previews, whether or not someone has a target, and whatever its size.
 - test/large_company.py runs the built program with a map of the largest size, which takes 1 to 3 seconds to publish. In a trial by hand with ten such maps and 200,000 deals that were open through them all, a forecast took 0.1 seconds, and a preview took 4 seconds and 900 MB.
+- test/restating.py restates 20,000 deals on as many accounts, under a map of the largest size, which takes about 6 seconds on a busy machine. By hand, that also got through beside two wins a second, and finding and restating 20,000 among 200,000 won deals took 3 seconds. A page of that ledger took 0.2 seconds.
