@@ -103,6 +103,7 @@ These hold for every input. A proof says nothing of a call that panics or runs o
 **Adjustments** (src/rules/credit_lines.stet and adjustment.stet)
 - A deal's booked lines plus its adjustment give each basis, person, territory and handover day exactly what its right credits do, and have the same total. A line is only booked where the amounts differ, and a deal only goes without an adjustment if none do. The order of the lines is only tested.
 - A deal's present credits give everyone what its booked lines add up to.
+- Of the won deals that a late redraw or a preview has loaded, none that needs adjusting under its map is left out. That no other is adjusted is only tested.
 
 **What the routes save** (src/credits.stet, adjustments.stet, redraws.stet and main.stet)
 - A win works out the split of that deal among its account's owners. Each line has the person, the basis and the cents that the split chose, and the same lines go to the database and into the reply. Only a win, a correction or a restating saves a credit. Storing them and reading them back are only tested.

@@ -1,7 +1,7 @@
 // Puts a won deal right by adding lines to those that it has, which never change.
 import sql { Row }
 import ./calendar { Day }
-import ./credit { Sale }
+import ./credit { Sale, Timeline }
 import ./credit_lines { Credit, amount_in, difference, lines_of, total }
 import ./plan { Account, Plan }
 import ./values { Cents, Name }
@@ -70,17 +70,37 @@ pub fn Book.due(self, right: [Credit]) -> Due? {
 
 pub data WonDeal { account: Account, value_cents: Cents, opened_on: Day, book: Book }
 
-fn WonDeal.sale(self) -> Sale {
-  Sale { value: @value_cents, opened_on: @opened_on, closed_on: @book.closed_on }
+fn WonDeal.due_among(self, owners: Timeline) -> Due? {
+  // With what's due, its lines add up to its value.
+  claim match result {
+    none => total(@book.booked()) == @value_cents
+    some(due) => total(@book.booked()) + total(due.lines) == @value_cents
+  }
+
+  sale = Sale { value: @value_cents, opened_on: @opened_on, closed_on: @book.closed_on }
+  @book.due(lines_of(owners.split(sale)))
 }
+
+// Only claims use this. It works out the owners afresh for each deal.
+fn WonDeal.due_under(self, plan: Plan) -> Due? { @due_among(plan.timeline(@account)) }
 
 // The adjustments that these deals need, to agree with the plan. Keep an account's deals together,
 // so that its owners are only worked out once.
 pub fn dues_under(plan: Plan, deals: [WonDeal]) -> List<Due> {
-  var dues = List<Due>()
-  for group in deals.chunks_by(deal => deal.account.id) {
-    owners = plan.timeline(group[0].account)
-    dues.append(group.filter_map(deal => deal.book.due(lines_of(owners.split(deal.sale())))))
+  // No deal is left out, and each goes by the owners of its own account.
+  claim every deal in deals {
+    if deal.due_under(plan) returns needed and needed is some(due) { result.has(due) }
+  }
+
+  var dues = List<Due>(), owners = Timeline([])
+  for at, deal in deals {
+    invariant at == 0 or owners == plan.timeline(deals[at - 1].account)
+    invariant every done in deals[..at] {
+      if done.due_under(plan) returns needed and needed is some(due) { dues.has(due) }
+    }
+
+    if at == 0 or deal.account != deals[at - 1].account { owners = plan.timeline(deal.account) }
+    if deal.due_among(owners) is some(due) { dues.push(due) }
   }
 
   dues
