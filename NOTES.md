@@ -1,26 +1,30 @@
 # Notes
 
 ## Open questions
-- **Is it acceptable that a late redraw has a limit on size like a preview's?** It, and its preview, load every deal that was won from its day on, and the map's history back to the oldest of their opening days. So one that reaches back through many maps of the largest size can run out of memory or time, and then changes nothing. Time runs out soonest if thousands of territories differ only by size. We assumed so, as for previews. Lifting it means restating in batches.
+- **Should a fix of an account's profile have to ask before it changes won deals' credits?** The ticket gives a fix 204 and doesn't mention won deals, but rule 5 says that they follow the map. We assumed that it's like a late redraw: it gets 409 `settled` unless it has `restate=true` and a reason, and then the deals are adjusted. The other way is to adjust them unasked, today and with a fixed reason, so that mending a typo could move money that has been paid.
 
 ## Rules that must always hold
 1. A deal's credits add up to its value to the cent, and what nobody owns is shown as unassigned.
 2. If an account is named for me, no territory takes any of its deals from me.
 3. The previous representative only gets a share of deals that were opened before the handover. That share never grows, and it ends with the grace period.
 4. No account is in two territories on the same day.
-5. A won deal's first credits plus its adjustments add up to its present value, and give everyone exactly what the map now would, even when wins, corrections and redraws arrive at once.
+5. A won deal's first credits plus its adjustments add up to its present value, and give everyone exactly what the map now would, even when wins, corrections, redraws and fixes of accounts arrive at once.
 6. Nothing booked is ever edited or removed, so an adjustment changes nobody's credit for the days before it's booked.
 7. I carry a territory's target only for the days that I held it, and the shares of a target add up to it to the cent.
 8. A preview changes nothing, and shows what publishing the same redraw would do, including exactly what restating would then book.
 9. A representative learns nothing of a target, unless they held its territory on one of its days.
+10. After a fix, an account's owners, and the forecasts and previews of its open deals, are what they would be had it been added that way.
+11. A fix that's refused changes nothing, not even the name.
 
 ## Other rules
 - Today is the day in UTC. A deal can't be opened or closed after it, or closed before it was opened.
 - A closed deal is never reopened. A won deal's value can be corrected, and one that's corrected to zero stays won.
 - An adjustment is booked today unless it says otherwise. It can't be booked in the future, or before its deal's closing day or latest adjustment. A deal that needs no adjusting doesn't make a day too early.
-- A redraw or a withdrawal that would change a won deal's credit lines is refused as `settled`, unless it asks to restate them. Then every such deal is adjusted, or nothing changes. Any other refusal comes first.
-- `settled` has the number of `deals` in its details, as text like every detail. Its `through` is the day of the latest win.
+- A redraw, a withdrawal or a fix of an account that would change a won deal's credit lines is refused as `settled`, unless it asks to restate them. Then every such deal is adjusted, or nothing changes. Any other refusal comes first.
+- `settled` has the number of `deals` in its details, as text like every detail. Its `through` is the day of the latest win, or for a fix, of that account's latest.
 - `restate=true` needs a reason and a day that has come, even if no deal needs adjusting. Without it, a `reason` or a `booked_on` has no effect.
+- A fix's `profile` is compared with, and replaces, the one that the account was added with. So for a reclassified account, sending the profile that the list shows today can change its earlier owners. No route shows the first profile then, and the one that a fix replaces isn't kept.
+- In a fix, a null `name` or `profile` gets 400, as it does when an account is added.
 - A line of no cents is never adjusted. So until a deal has an adjustment, it may list no cents for an owner that the map has since replaced.
 - A redraw can't be withdrawn if that would leave an overlap, or someone holding a territory that doesn't exist.
 - One person holds a territory at a time, and may hold several.
@@ -39,6 +43,7 @@
 - Everyone who's signed in may see any deal's credits, and the whole ledger. Targets are private to their holders and the administrators, though two holders of one territory can estimate each other's.
 - A preview's closing day can't be in the past.
 - A preview reads the map's history back to the oldest open deal, and gets 507 if that has more than 16 maps of the largest size.
+- A late redraw, and its preview, load every deal that was won from its day on, and the map's history back to the oldest of their opening days. One that reaches back through many maps of the largest size can run out of memory or time, and then changes nothing. The owner accepts that limit.
 - Other writes may wait up to 10 seconds for a large redraw. It can get 503 during a bulk import of wins, or if one try takes over about 7 seconds on a day with many, and then has to be sent again.
 - No other program writes to the database.
 - Person 1 is the first administrator. ADMIN_TOKEN always signs them in, and is only revoked by changing that setting.
