@@ -42,6 +42,8 @@ test "a representative can't change anything" {
       expect representative.delete(path).status() == 403
     }
 
-    expect representative.patch("/deals/1", "\{}").status() == 403
+    for path in ["/accounts/1", "/deals/1"] {
+      expect representative.patch(path, "\{}").status() == 403
+    }
   })
 }

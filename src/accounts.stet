@@ -18,6 +18,7 @@ import ./schedule
 pub fn add_routes(edit router: http.Router<Text>) {
   router.change("POST /accounts", add_account)
   router.query("GET /accounts", list_accounts)
+  router.change("PATCH /accounts/:id", fix_account)
 }
 
 data NewAccount is Json { name: Name, profile: Profile }
@@ -42,6 +43,16 @@ fn list_accounts(_: User, edit tx: Tx, paging: Paging) -> Page<ListedAccount> {
   }
 
   page
+}
+
+data Fix is Json { name: Name }
+
+// An account as it was added, or last fixed.
+data Entered is Row { id: AccountId, name: Text, profile: Profile }
+
+fn fix_account(admin: Admin, edit tx: Tx, id: AccountId, fix: Fix) {
+  entered = error.found(tx.find<Entered>(access.accounts(), id))
+  tx.save(access.edit_accounts(admin), entered, Entered { ..entered, name: fix.name })
 }
 
 // Who has owned the account, and who is going to. It fails with 404 if there's no such account.

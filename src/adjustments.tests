@@ -6,7 +6,8 @@ import server/test_db
 import ./database
 import ./main
 import ./fixtures {
-  add, add_account, add_deal, add_representative, admin, ann, correct, refusal_of, win, with_server,
+  add, add_account, add_deal, add_representative, admin, ann, correct, names, refusal_of, spelled,
+  win, with_server,
 }
 
 with scenarios
@@ -35,18 +36,6 @@ fn with_won_deal(scene: fn()) {
 fn handover(territory: Str, person_id: Int, starts_on: Str) -> Text {
   given = json.object().put("territory", territory).put("person_id", person_id).finish()
   "\{\"starts_on\":\"{starts_on}\",\"assignments\":[{given}]}"
-}
-
-const names: List<Text> = ["nobody", "admin", "Ann", "Bo", "Cy"]
-
-// Spells each line as in "Ann -5 West since 2026-07-01".
-fn spelled(reply: Reply, path: Str) -> List<Text> {
-  lines = json.parse(reply.json_at(path))
-  lines.root().items().map(line => {
-    through = line.at("territory").opt_text() else line.at("basis").text()
-    since = line.at("handed_over_on").opt_text().map(day => " since {day}") else ""
-    "{names[line.at("person_id").opt_int() else 0]} {line.at("cents").int()} {through}{since}"
-  })
 }
 
 fn credits() -> Reply { admin().get("/deals/1/credits") }

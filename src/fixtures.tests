@@ -84,6 +84,19 @@ pub fn west_goes_to(person_id: Int?, starts_on: Str) -> Text {
 
 pub fn refusal_of(reply: Reply) -> Text { "{reply.status()} {reply.text_at("code")}" }
 
+// By person id, once Ann, Bo and Cy have been added.
+pub const names: List<Text> = ["nobody", "admin", "Ann", "Bo", "Cy"]
+
+// Spells each line as in "Ann -5 West since 2026-07-01".
+pub fn spelled(reply: Reply, path: Str) -> List<Text> {
+  lines = json.parse(reply.json_at(path))
+  lines.root().items().map(line => {
+    through = line.at("territory").opt_text() else line.at("basis").text()
+    since = line.at("handed_over_on").opt_text().map(day => " since {day}") else ""
+    "{names[line.at("person_id").opt_int() else 0]} {line.at("cents").int()} {through}{since}"
+  })
+}
+
 pub fn deal_body(account_id: Int, value_cents: Int, opened_on: Str) -> Text {
   json.object()
     .put("account_id", account_id)

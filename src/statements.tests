@@ -79,6 +79,7 @@ const admins_writes: List<Str> = [
   "POST /people/:id/token",
   "DELETE /people/:id/token",
   "POST /accounts",
+  "PATCH /accounts/:id",
   "POST /redraws",
   "DELETE /redraws/:id",
   "POST /deals",
