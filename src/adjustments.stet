@@ -2,18 +2,32 @@
 import error
 import sql { Row }
 import server/db { Tx }
+import server/http
 import ./access { Admin }
 import ./api
 import ./rules/adjustment { Book, BookedLine, Booking, Due, WonDeal }
-import ./rules/calendar { Day }
+import ./rules/calendar { Day, Period }
 import ./rules/plan { Account }
 import ./rules/values { Cents, Name }
+import ./schedule
 
 pub fn booking(reason: Name, asked: Day?) -> Booking {
   today = api.today()
   booked_on = asked else today
   error.check(booked_on <= today, "nothing can be booked in the future", code: "future_date")
   Booking { booked_on, reason }
+}
+
+pub data Restating is http.Query {
+  restate: Bool = false,
+  reason: Name? = none,
+  booked_on: Day? = none,
+}
+
+// This is none unless the request asks for won deals to be adjusted.
+pub fn Restating.booking(self) -> Booking? {
+  if not @restate { return none }
+  booking(error.check_field("reason", @reason, "is needed to restate"), @booked_on)
 }
 
 pub fn load_book(edit tx: Tx, deal_id: Int, closed_on: Day) -> Book {
@@ -65,6 +79,33 @@ pub fn won_since(edit tx: Tx, day: Day) -> List<WonDeal> {
       lines: booked.swap_remove(row.deal_id) else panic("a win books at least one line"),
     },
   })
+}
+
+// Once the map has changed from `day` on, this adjusts the won deals that no longer agree with it,
+// or else fails, which undoes the change. It reads what a win or a correction writes, and they read
+// the map, so neither can commit unaware of the other.
+pub fn settle(admin: Admin, edit tx: Tx, day: Day, terms: Booking?) {
+  // Nothing is booked unless it was asked for, and no adjustment that's due is left out.
+  claim before book(_, _, _, used) { terms == used }
+  claim if succeeds {
+    (last won_since(_, since) returned won and since == day and won.is_empty())
+      or (last adjustment.dues_under returned dues
+        and (dues.is_empty() or any book(_, _, booked, _) returned _ { identical(booked, dues) }))
+  }
+
+  won = won_since(edit tx, day)
+  first_day = won.map(deal => deal.opened_on).min() else return
+  last_win = won.map(deal => deal.book.closed_on).max() else return
+  plan = schedule.load_plan(edit tx, :everything, Period { first_day, last_day: last_win })
+  dues = adjustment.dues_under(plan, won)
+  if dues.is_empty() { return }
+
+  asked = terms
+    else fail api.with_details(
+      error.conflict("some won deals would have to be restated", code: "settled"),
+      [("deals", "{dues.size}"), ("through", "{last_win}")],
+    )
+  book(admin, edit tx, dues, asked)
 }
 
 pub fn book(admin: Admin, edit tx: Tx, dues: [Due], terms: Booking) {

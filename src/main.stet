@@ -29,7 +29,7 @@ import ./territory_map
 
 // Credits are only saved by a win or an adjustment.
 claim never uses access.edit_credits except [credits.win, adjustments.book]
-claim never uses adjustments.book except [credits.correct, redraws.settle]
+claim never uses adjustments.book except [credits.correct, adjustments.settle]
 
 // A redraw is only saved once it has been vetted in the same transaction, and only by the handler
 // that goes on to settle the won deals. Nothing else writes its changes, so they only go when the

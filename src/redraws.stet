@@ -4,13 +4,11 @@ import server/db { Page, Tx }
 import server/http { Created }
 import server/verbs { Verbs }
 import ./access { Admin, User }
-import ./adjustments
+import ./adjustments { Restating }
 import ./api { Added, Paging }
-import ./rules/adjustment { Booking }
-import ./rules/calendar { Day, Period }
+import ./rules/calendar { Day }
 import ./rules/plan { Plan }
 import ./rules/redraw { Redraw }
-import ./rules/values { Name }
 import ./rules/vetting { Flaw }
 import ./schedule { Heading }
 
@@ -27,26 +25,21 @@ pub fn add_routes(edit router: http.Router<Text>) {
   router.query("GET /redraws/:id", show_redraw)
 }
 
-data Restating is http.Query { restate: Bool = false, reason: Name? = none, booked_on: Day? = none }
-
-// This is none unless the request asks for won deals to be adjusted.
-fn Restating.booking(self) -> Booking? {
-  if not @restate { return none }
-  adjustments.booking(error.check_field("reason", @reason, "is needed to restate"), @booked_on)
-}
-
 fn publish(admin: Admin, edit tx: Tx, asked: Restating, proposed: Redraw) -> Created<Added> {
   // It only commits if the won deals from its day on were settled, once it had been saved.
-  claim before schedule.save(_, _, saved) { identical(saved, proposed) and settle.calls.size == 0 }
+  claim before schedule.save(_, _, saved) {
+    identical(saved, proposed) and adjustments.settle.calls.size == 0
+  }
+
   claim if succeeds {
-    any settle(_, _, day, _) returned _ { day == proposed.starts_on }
+    any adjustments.settle(_, _, day, _) returned _ { day == proposed.starts_on }
   }
 
   terms = asked.booking()
   check_against_rows(edit tx, proposed)
   vet(map_from(edit tx, proposed.starts_on), proposed)
   id = schedule.save(admin, edit tx, proposed)
-  settle(admin, edit tx, proposed.starts_on, terms)
+  adjustments.settle(admin, edit tx, proposed.starts_on, terms)
   Created(Added { id })
 }
 
@@ -55,7 +48,7 @@ fn withdraw(admin: Admin, edit tx: Tx, id: Int, asked: Restating) {
   claim if succeeds {
     any find(_, found_id) returned found {
       found_id == id
-        and (any settle(_, _, day, _) returned _ { day == found.starts_on })
+        and (any adjustments.settle(_, _, day, _) returned _ { day == found.starts_on })
         and any vetting.check_remaining(_, checked) returned _ { identical(checked, found) }
     }
   }
@@ -66,7 +59,7 @@ fn withdraw(admin: Admin, edit tx: Tx, id: Int, asked: Restating) {
 
   remaining = map_from(edit tx, withdrawn.starts_on)
   vetting.check_remaining(remaining, withdrawn) catch flaw { fail refusal(flaw) }
-  settle(admin, edit tx, withdrawn.starts_on, terms)
+  adjustments.settle(admin, edit tx, withdrawn.starts_on, terms)
 }
 
 fn list_redraws(_: User, paging: Paging) -> Page<Heading> {
@@ -77,34 +70,6 @@ fn show_redraw(_: User, edit tx: Tx, id: Int) -> Redraw { find(edit tx, id) }
 
 fn find(edit tx: Tx, id: Int) -> Redraw {
   error.found(schedule.load(edit tx, :redraw(id), calendar.all_time).swap_remove(id))
-}
-
-// Once the map has changed from `day` on, this adjusts the won deals that no longer agree with it,
-// or else fails, which undoes the change. It reads what a win or a correction writes, and they read
-// the map, so neither can commit unaware of the other.
-fn settle(admin: Admin, edit tx: Tx, day: Day, terms: Booking?) {
-  // Nothing is booked unless it was asked for, and no adjustment that's due is left out.
-  claim before adjustments.book(_, _, _, used) { terms == used }
-  claim if succeeds {
-    (last adjustments.won_since(_, since) returned won and since == day and won.is_empty())
-      or (last adjustment.dues_under returned dues
-        and (dues.is_empty()
-          or any adjustments.book(_, _, booked, _) returned _ { identical(booked, dues) }))
-  }
-
-  won = adjustments.won_since(edit tx, day)
-  first_day = won.map(deal => deal.opened_on).min() else return
-  last_win = won.map(deal => deal.book.closed_on).max() else return
-  plan = schedule.load_plan(edit tx, :everything, Period { first_day, last_day: last_win })
-  dues = adjustment.dues_under(plan, won)
-  if dues.is_empty() { return }
-
-  booking = terms
-    else fail api.with_details(
-      error.conflict("some won deals would have to be restated", code: "settled"),
-      [("deals", "{dues.size}"), ("through", "{last_win}")],
-    )
-  adjustments.book(admin, edit tx, dues, booking)
 }
 
 // Refuses a redraw that doesn't fit the rest of the database.
