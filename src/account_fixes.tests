@@ -1,9 +1,11 @@
 // Fixing an account that was entered wrongly.
+import json
 import keys
 import server/scenarios { Reply }
 import server/test_db
 import ./fixtures {
-  add, add_account, add_deal, add_representative, admin, ann, signed_in, spelled, with_server,
+  add, add_account, add_deal, add_representative, admin, ann, bo, fix_body, handover, names,
+  refusal_of, signed_in, spelled, win, with_server,
 }
 
 with scenarios
@@ -27,7 +29,9 @@ fn with_acme(scene: fn()) {
   })
 }
 
-fn fix(body: Str) -> Reply { admin().patch("/accounts/1", body) }
+fn fix(body: Str, query: Str = "") -> Reply { admin().patch("/accounts/1{query}", body) }
+
+const in_new_york: Str = `{"profile":{"region":"NY","industry":"tech","employees":250}}`
 
 // Spells an account as in "Acme ca tech 250".
 fn listed(at: Int = 0) -> Text {
@@ -35,6 +39,15 @@ fn listed(at: Int = 0) -> Text {
   ["name", "profile.region", "profile.industry", "profile.employees"]
     .map(field => page.text_at("items.{at}.{field}"))
     .join(" ")
+}
+
+// Spells each as in "Ann West from 2026-01-01".
+fn owners() -> List<Text> {
+  reply = json.parse(admin().get("/accounts/1/owners").body)
+  reply.at("owners").items().map(owner => {
+    through = owner.at("territory").opt_text() else owner.at("basis").text()
+    "{names[owner.at("person_id").int()]} {through} from {owner.at("starts_on").text()}"
+  })
 }
 
 fn forecast() -> List<Text> {
@@ -62,10 +75,133 @@ test "a fix needs an administrator, an account and a sound body, or it changes n
       `{"name":null}`,
       `{"name":"A\u0000"}`,
       `{"name":"` + "a".repeat(101) + `"}`,
+      `{"name":"Acme Corp","profile":null}`,
+      `{"profile":{"region":"NY","industry":"tech"}}`,
+      fix_body("NY", employees: -1),
+      fix_body(" "),
+      fix_body("NY").replace("Acme Corp", ""),
     ] {
       expect fix(body).status() == 400
     }
 
     expect listed() == "Acme ca tech 250" and test_db.read_rows() == rows
+  })
+}
+
+test "a new region counts from the start, and isn't a handover or a redraw" {
+  with_acme(() => {
+    _ = add_account("CA")
+    redraws = admin().get("/redraws").body
+    expect fix(in_new_york).status() == 204
+    expect listed() == "Acme ny tech 250" and listed(1) == "Acme ca tech 50"
+    expect owners() == ["Cy East from 2026-01-01"] and forecast() == ["Cy 900000 East"]
+    expect admin().get("/redraws").body == redraws
+
+    rows = test_db.read_rows()
+    expect fix(in_new_york).status() == 204 and fix(`{"name":"Acme"}`).status() == 204
+    expect test_db.read_rows() == rows
+  })
+}
+
+test "a fixed account has the handovers of its right territory" {
+  with_acme(() => {
+    _ = add("/redraws", handover("East", bo, "2026-07-01"))
+    expect fix(in_new_york).status() == 204
+    expect forecast() == ["Cy 300000 East since 2026-07-01", "Bo 600000 East"]
+  })
+}
+
+test "a reclassification still takes over from its own day" {
+  with_acme(() => {
+    _ = add(
+      "/redraws",
+      `
+        {"starts_on":"2026-07-01","reclassified":[
+          {"account_id":1,"profile":{"region":"CA","industry":"tech","employees":250}}]}
+        `,
+    )
+    expect fix(in_new_york).status() == 204
+    expect owners() == ["Cy East from 2026-01-01", "Ann West from 2026-07-01"]
+    expect forecast() == ["Cy 300000 East since 2026-07-01", "Ann 600000 West"]
+    expect listed() == "Acme ca tech 250"
+
+    // A new name keeps the first profile, and not the one that's listed.
+    expect fix(`{"name":"Acme Corp"}`).status() == 204
+    expect owners() == ["Cy East from 2026-01-01", "Ann West from 2026-07-01"]
+  })
+}
+
+fn name_for_bo() {
+  _ = add("/redraws", `{"starts_on":"2026-03-01","exceptions":[{"account_id":1,"person_id":3}]}`)
+}
+
+test "a fixed account keeps its exception" {
+  with_acme(() => {
+    name_for_bo()
+    expect fix(in_new_york).status() == 204
+    expect owners() == ["Cy East from 2026-01-01", "Bo exception from 2026-03-01"]
+    expect forecast() == ["Bo 900000 exception"]
+  })
+}
+
+test "a name and a profile are fixed together, even to one that no territory covers" {
+  with_acme(() => {
+    expect fix(fix_body(" TX ", "tech", 250)).status() == 204
+    expect listed() == "Acme Corp tx tech 250"
+    expect owners().is_empty() and forecast() == ["nobody 900000 unassigned"]
+  })
+}
+
+// ## Won deals
+
+const restating: Str = "?restate=true&reason=Wrong%20region&booked_on=2026-08-05"
+
+fn credits(deal: Int) -> Reply { admin().get("/deals/{deal}/credits") }
+
+test "a fix that would change a won deal is refused whole, until it restates the deal" {
+  with_acme(() => {
+    expect win(1, "2026-07-31").status() == 200
+    other = add_deal(add_account("CA"), 5, "2026-05-10")
+    untouched = win(other, "2026-09-01").body
+
+    (moved, rows) = (fix_body("NY"), test_db.read_rows())
+    for query in ["", "?restate=false&reason=Typo", "?reason=Typo"] {
+      refused = fix(moved, query)
+      expect refusal_of(refused) == "409 settled" and refused.text_at("details.deals") == "1"
+      expect refused.text_at("details.through") == "2026-07-31"
+    }
+
+    expect fix(moved, "?restate=true").status() == 400
+    for (day, refusal) in [("2026-07-30", "409 too_early"), ("2027-03-02", "400 future_date")] {
+      expect refusal_of(fix(moved, "?restate=true&reason=Typo&booked_on={day}")) == refusal
+    }
+
+    expect test_db.read_rows() == rows
+
+    // The second time books nothing more.
+    for _ in 0..2 { expect fix(moved, restating).status() == 204 }
+    saved = credits(1)
+    expect listed() == "Acme Corp ny tech 50" and saved.int_at("adjustments.size") == 1
+    expect spelled(saved, "adjustments.0.lines") == ["Ann -900000 West", "Cy 900000 East"]
+    expect saved.text_at("adjustments.0.booked_on") == "2026-08-05"
+    expect saved.text_at("adjustments.0.reason") == "Wrong region"
+    expect credits(other).body == untouched
+  })
+}
+
+test "a fix that changes no won deal goes through, and books nothing" {
+  with_acme(() => {
+    won = win(1, "2026-07-31").body
+    expect admin().post("/deals/{add_deal(1, 5)}/lose", "\{}").status() == 204
+    expect fix(fix_body("CA", "Retail", 7)).status() == 204
+    expect listed() == "Acme Corp ca retail 7" and credits(1).body == won
+  })
+}
+
+test "nor does another territory matter to a deal that was won by exception" {
+  with_acme(() => {
+    name_for_bo()
+    won = win(1, "2026-07-31").body
+    expect fix(in_new_york).status() == 204 and credits(1).body == won
   })
 }

@@ -7,7 +7,9 @@ import server/http { Created }
 import server/row
 import server/verbs { Verbs }
 import ./access { Admin, User }
+import ./adjustments { Restating }
 import ./api { Added, Paging }
+import ./redraws
 import ./rules/calendar
 import ./rules/credit { Timeline }
 import ./rules/plan { Account, Plan }
@@ -18,7 +20,9 @@ import ./schedule
 pub fn add_routes(edit router: http.Router<Text>) {
   router.change("POST /accounts", add_account)
   router.query("GET /accounts", list_accounts)
-  router.change("PATCH /accounts/:id", fix_account)
+
+  // A fix may restate as many deals as a redraw does.
+  router.with(redraws.large_request, group => group.change("PATCH /accounts/:id", fix_account))
 }
 
 data NewAccount is Json { name: Name, profile: Profile }
@@ -45,14 +49,25 @@ fn list_accounts(_: User, edit tx: Tx, paging: Paging) -> Page<ListedAccount> {
   page
 }
 
-data Fix is Json { name: Name }
+data Fix { name: Name?, profile: Profile? }
+Fix is Json { null_is_none = false }
 
 // An account as it was added, or last fixed.
 data Entered is Row { id: AccountId, name: Text, profile: Profile }
 
-fn fix_account(admin: Admin, edit tx: Tx, id: AccountId, fix: Fix) {
+// The new profile counts from the start, so it bears on every deal that the account has won.
+fn fix_account(admin: Admin, edit tx: Tx, id: AccountId, asked: Restating, fix: Fix) {
+  error.check(fix.name is not none or fix.profile is not none, "a name or a profile is needed")
+  terms = asked.booking()
   entered = error.found(tx.find<Entered>(access.accounts(), id))
-  tx.save(access.edit_accounts(admin), entered, Entered { ..entered, name: fix.name })
+  fixed = Entered {
+    id: entered.id,
+    name: fix.name else entered.name,
+    profile: fix.profile else entered.profile,
+  }
+
+  tx.save(access.edit_accounts(admin), entered, fixed)
+  if fixed.profile != entered.profile { adjustments.settle(admin, edit tx, :account(id), terms) }
 }
 
 // Who has owned the account, and who is going to. It fails with 404 if there's no such account.

@@ -8,8 +8,8 @@ import ./api
 import ./rules/adjustment { Book, BookedLine, Booking, Due, WonDeal }
 import ./rules/calendar { Day, Period }
 import ./rules/plan { Account }
-import ./rules/values { Cents, Name }
-import ./schedule
+import ./rules/values { AccountId, Cents, Name }
+import ./schedule { Wanted }
 
 pub fn booking(reason: Name, asked: Day?) -> Booking {
   today = api.today()
@@ -45,26 +45,48 @@ data WonRow is Row {
   closed_on: Day?,
 }
 
-// The deals that were won on or after `day`, with each account's together. Only these can be
-// changed by a redraw on that day.
-pub fn won_since(edit tx: Tx, day: Day) -> List<WonDeal> {
+// The won deals whose credits a change could alter. A redraw reaches those that were won on or
+// after its day, and a fix of a profile reaches all of that account's.
+pub type Reach = since(Day) | account(AccountId)
+
+type DealFilter {}
+
+fn Reach.deals(self) -> sql.Fragment<DealFilter> {
+  match self {
+    :since(day) => "closed_on >= {day}"
+    :account(id) => "account_id = {id}"
+  }
+}
+
+// The part of the map that those deals' credits depend on.
+fn Reach.wanted(self, edit tx: Tx) -> Wanted {
+  match self {
+    :since(_) => :everything
+    :account(id) => schedule.owners_of(edit tx, id)
+  }
+}
+
+// Each account's deals come together.
+pub fn won_in(edit tx: Tx, reach: Reach) -> List<WonDeal> {
   // Most redraws come after every win, and this tells so from the index alone.
-  last_win = tx.one<Day>("""
-    select closed_on from {access.deals()} where status = 'won' and closed_on >= {day}
-    order by closed_on desc limit 1
-    """)
-  if last_win is none { return [] }
+  if reach is :since(day) {
+    last_win = tx.one<Day>("""
+      select closed_on from {access.deals()} where status = 'won' and closed_on >= {day}
+      order by closed_on desc limit 1
+      """)
+    if last_win is none { return [] }
+  }
 
   rows = tx.all<WonRow>("""
     select
       deal.id as deal_id, value_cents, opened_on, closed_on, account.id, region, industry, employees
     from {access.deals()} join {access.accounts()} on account.id = deal.account_id
-    where status = 'won' and closed_on >= {day} order by account.id, deal.id
+    where status = 'won' and {reach.deals()} order by account.id, deal.id
     """)
   var booked = Map<Int, List<BookedLine>>()
   for line in take tx.all<BookedLine>("""
     select credit.* from {access.credits()} join {access.deals()} on deal.id = credit.deal_id
-    where status = 'won' and closed_on >= {day} order by deal_id, position
+    where status = 'won' and {reach.deals()} order by deal_id, position
     """) {
     booked.get_or_insert(line.deal_id, []).push(line)
   }
@@ -81,22 +103,23 @@ pub fn won_since(edit tx: Tx, day: Day) -> List<WonDeal> {
   })
 }
 
-// Once the map has changed from `day` on, this adjusts the won deals that no longer agree with it,
-// or else fails, which undoes the change. It reads what a win or a correction writes, and they read
-// the map, so neither can commit unaware of the other.
-pub fn settle(admin: Admin, edit tx: Tx, day: Day, terms: Booking?) {
+// Once the map or an account's profile has changed, this adjusts the won deals that no longer agree
+// with it, or else fails, which undoes the change. It reads what a win or a correction writes, and
+// they read the map and the profile, so neither can commit unaware of the other.
+pub fn settle(admin: Admin, edit tx: Tx, reach: Reach, terms: Booking?) {
   // Nothing is booked unless it was asked for, and no adjustment that's due is left out.
   claim before book(_, _, _, used) { terms == used }
   claim if succeeds {
-    (last won_since(_, since) returned won and since == day and won.is_empty())
+    (last won_in(_, searched) returned won and searched == reach and won.is_empty())
       or (last adjustment.dues_under returned dues
         and (dues.is_empty() or any book(_, _, booked, _) returned _ { identical(booked, dues) }))
   }
 
-  won = won_since(edit tx, day)
+  won = won_in(edit tx, reach)
   first_day = won.map(deal => deal.opened_on).min() else return
   last_win = won.map(deal => deal.book.closed_on).max() else return
-  plan = schedule.load_plan(edit tx, :everything, Period { first_day, last_day: last_win })
+  wanted = reach.wanted(edit tx)
+  plan = schedule.load_plan(edit tx, wanted, Period { first_day, last_day: last_win })
   dues = adjustment.dues_under(plan, won)
   if dues.is_empty() { return }
 

@@ -1,4 +1,3 @@
-import json
 import keys
 import server/db { Schema }
 import server/scenarios { Reply }
@@ -6,8 +5,8 @@ import server/test_db
 import ./database
 import ./main
 import ./fixtures {
-  add, add_account, add_deal, add_representative, admin, ann, correct, names, refusal_of, spelled,
-  win, with_server,
+  add, add_account, add_deal, add_representative, admin, ann, correct, handover, names, refusal_of,
+  spelled, win, with_server,
 }
 
 with scenarios
@@ -31,11 +30,6 @@ fn with_won_deal(scene: fn()) {
     expect win(add_deal(add_account("CA"), 900_000, "2026-05-10"), "2026-07-31").status() == 200
     scene()
   })
-}
-
-fn handover(territory: Str, person_id: Int, starts_on: Str) -> Text {
-  given = json.object().put("territory", territory).put("person_id", person_id).finish()
-  "\{\"starts_on\":\"{starts_on}\",\"assignments\":[{given}]}"
 }
 
 fn credits() -> Reply { admin().get("/deals/1/credits") }

@@ -192,5 +192,8 @@ pub Migrations is db.Schema {
     // A late redraw now adjusts the deals that it changes, and only the server can tell which.
     db_rules.drop("redraw_follows_wins"),
     db_rules.drop("settled_redraw_is_kept"),
+
+    // So does a fix of the profile that an account was added with.
+    db_rules.drop("first_profile_is_final"),
   ]
 }

@@ -82,6 +82,18 @@ pub fn west_goes_to(person_id: Int?, starts_on: Str) -> Text {
   })
 }
 
+pub fn handover(territory: Str, person_id: Int, starts_on: Str) -> Text {
+  given = json.object().put("territory", territory).put("person_id", person_id).finish()
+  "\{\"starts_on\":\"{starts_on}\",\"assignments\":[{given}]}"
+}
+
+// The body of a fix, which also renames the account.
+pub fn fix_body(region: Str, industry: Str = "Tech", employees: Int = 50) -> Text {
+  profile =
+    json.object().put("region", region).put("industry", industry).put("employees", employees)
+  json.object().put("name", "Acme Corp").object("profile", profile).finish()
+}
+
 pub fn refusal_of(reply: Reply) -> Text { "{reply.status()} {reply.text_at("code")}" }
 
 // By person id, once Ann, Bo and Cy have been added.

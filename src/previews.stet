@@ -73,7 +73,7 @@ fn read_inputs(edit tx: Tx, proposed: Redraw) -> Inputs {
     from {access.deals()} join {access.accounts()} on account.id = deal.account_id
     where status = 'open' order by account.id
     """)
-  won = adjustments.won_since(edit tx, proposed.starts_on)
+  won = adjustments.won_in(edit tx, :since(proposed.starts_on))
   affected = targets.during(edit tx, proposed.starts_on.onward())
 
   // The plan has to be right from the first day of each deal and target, and of the redraw itself.

@@ -32,14 +32,14 @@ fn publish(admin: Admin, edit tx: Tx, asked: Restating, proposed: Redraw) -> Cre
   }
 
   claim if succeeds {
-    any adjustments.settle(_, _, day, _) returned _ { day == proposed.starts_on }
+    any adjustments.settle(_, _, reach, _) returned _ { reach == :since(proposed.starts_on) }
   }
 
   terms = asked.booking()
   check_against_rows(edit tx, proposed)
   vet(map_from(edit tx, proposed.starts_on), proposed)
   id = schedule.save(admin, edit tx, proposed)
-  adjustments.settle(admin, edit tx, proposed.starts_on, terms)
+  adjustments.settle(admin, edit tx, :since(proposed.starts_on), terms)
   Created(Added { id })
 }
 
@@ -48,7 +48,7 @@ fn withdraw(admin: Admin, edit tx: Tx, id: Int, asked: Restating) {
   claim if succeeds {
     any find(_, found_id) returned found {
       found_id == id
-        and (any adjustments.settle(_, _, day, _) returned _ { day == found.starts_on })
+        and (any adjustments.settle(_, _, reach, _) returned _ { reach == :since(found.starts_on) })
         and any vetting.check_remaining(_, checked) returned _ { identical(checked, found) }
     }
   }
@@ -59,7 +59,7 @@ fn withdraw(admin: Admin, edit tx: Tx, id: Int, asked: Restating) {
 
   remaining = map_from(edit tx, withdrawn.starts_on)
   vetting.check_remaining(remaining, withdrawn) catch flaw { fail refusal(flaw) }
-  adjustments.settle(admin, edit tx, withdrawn.starts_on, terms)
+  adjustments.settle(admin, edit tx, :since(withdrawn.starts_on), terms)
 }
 
 fn list_redraws(_: User, paging: Paging) -> Page<Heading> {

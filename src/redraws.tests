@@ -108,7 +108,7 @@ test "a redraw that a later one needs is kept" {
   })
 }
 
-test "the database refuses to edit a redraw's day, or an account's first profile" {
+test "the database refuses to edit a redraw's day" {
   with_server(() => {
     draw_first_map()
     next_day = add("/redraws", west_goes_to(ann, "2027-02-11"))
@@ -117,9 +117,6 @@ test "the database refuses to edit a redraw's day, or an account's first profile
 
     with db.Pool = db.new_pool(), db.Db = test_db.of_scene() {
       expect db.execute("update redraw set starts_on = '2027-02-09' where id = {next_day}") fails _
-      expect db.execute("update account set region = 'ny'") fails _
-      expect db.execute("update account set industry = 'retail'") fails _
-      expect db.execute("update account set employees = 1") fails _
 
       expect db.execute(
         "insert into redraw (starts_on, days, percent) values ('2027-02-11', 10, 50)"

@@ -10,7 +10,7 @@ import ./values { AccountId, Name, PersonId }
 
 part proofs/plan
 
-// The profile is the one that it was added with, which holds until it's reclassified.
+// The profile is the one that it was added with, or fixed to, which holds until it's reclassified.
 pub data Account is Row { id: AccountId, profile: Profile }
 
 pub type Plan {
