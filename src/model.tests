@@ -5,9 +5,10 @@ import keys
 import random { Rng }
 import server/scenarios
 import ./fixtures { add, add_deal, add_representative, admin, refusal_of, target_body, with_server }
-import ./rules/scope { Scope }
+import ./rules/scope { Profile, Scope }
 import ./rules/world {
-  Line, Order, Step, World, area_names, credits_of, date_of, id_of, last_day, worlds_of,
+  Cell, Holder, Line, Order, Step, World, area_names, credits_of, date_of, id_of, last_day,
+  worlds_of,
 }
 
 with scenarios
@@ -23,12 +24,16 @@ data Booked { deal_id: Int, day: Int, is_adjustment: Bool, lines: List<Line> }
 data Goal { area: Int, first_day: Int, last_day: Int, daily_cents: Int }
 
 data Company {
+  names: List<Text> = List.filled(world.customer_count, "Acme"),
+  cells: [Cell; world.customer_count] = world.first_cells,
   steps: List<Step> = [],
   redraw_ids: List<Int> = [],
   deals: List<Deal> = [],
   goals: List<Goal> = [],
   ledger: List<Booked> = [],
 }
+
+fn Company.worlds(self) -> List<World> { worlds_of(@steps, @cells) }
 
 fn cents_like(like: Line, lines: [Line]) -> Int {
   lines
@@ -45,7 +50,7 @@ fn changes(present: [Line], right: [Line]) -> List<Line> {
 
 // What has to be booked, if these become the redraws.
 fn Company.needed(self, steps: [Step], day: Int) -> List<Booked> {
-  worlds = worlds_of(steps)
+  worlds = worlds_of(steps, @cells)
   var needed = List<Booked>()
   for at, deal in @deals {
     (closed, present) = deal.won else continue
@@ -69,7 +74,7 @@ fn Company.refusal(self, steps: [Step], booked_on: Int?) -> Text? {
 }
 
 fn Company.restate(edit self, day: Int) {
-  worlds = worlds_of(@steps)
+  worlds = @worlds()
   for booked in @needed(@steps, day) {
     edit deal = @deals[booked.deal_id - 1]
     (closed, _) = deal.won else panic("only a won deal is adjusted")
@@ -80,6 +85,10 @@ fn Company.restate(edit self, day: Int) {
 
 fn query_for(booked_on: Int?) -> Text {
   booked_on.map(day => "?restate=true&reason=Late&booked_on={date_of(day)}") else ""
+}
+
+fn account_body(name: Str, cell: Cell) -> Text {
+  "\{\"name\":{json.quote(name)},\"profile\":{world.profile_of(cell)}}"
 }
 
 // What a person carries of these targets, from one day through another.
@@ -108,15 +117,19 @@ data Credit is Json {
   cents: Int,
 }
 
+fn basis_of(holder: Holder) -> Text {
+  if holder.person == 0 {
+    "unassigned"
+  } else if holder.area is none {
+    "exception"
+  } else {
+    "territory"
+  }
+}
+
 fn spelled(lines: [Line]) -> Text {
   json.encode(lines.map(line => Credit {
-    basis: if line.holder.person == 0 {
-      "unassigned"
-    } else if line.holder.area is none {
-      "exception"
-    } else {
-      "territory"
-    },
+    basis: basis_of(line.holder),
     person_id: id_of(line.holder.person),
     territory: line.holder.area.map(area => copy area_names[area]),
     handed_over_on: line.handed_over_on.map(day => date_of(day)),
@@ -153,7 +166,7 @@ fn Company.totals(self, worlds: [World], person: Int, starts: Int, closed: Int) 
 fn payees(lines: [Line]) -> List<(Int, Int)> { lines.map(line => (line.holder.person, line.cents)) }
 
 fn Company.preview(self, step: Step, closed: Int) -> Preview {
-  (before, after) = (worlds_of(@steps), worlds_of(copy @steps + [step]))
+  (before, after) = (@worlds(), worlds_of(copy @steps + [step], @cells))
   needed = @needed(copy @steps + [step], today)
   people = List.filled_by(4, person => Impact {
     person_id: id_of(person),
@@ -188,7 +201,7 @@ data Statement is Json {
 fn Company.statement(self, person: Int, first: Int, last: Int) -> Statement? {
   counted = @ledger.filter(booked => first <= booked.day <= last)
   lines = counted.flat_map(booked => copy booked.lines)
-  target_cents = carried(worlds_of(@steps), @goals, person, first, last)
+  target_cents = carried(@worlds(), @goals, person, first, last)
   if target_cents == 0 and not lines.any(line => line.holder.person == person) { return none }
 
   Statement {
@@ -256,6 +269,21 @@ fn Company.correct(edit self, at: Int, value: Int, day: Int) {
   }
 }
 
+// The model forgets that the account was ever entered any other way.
+fn Company.fix(edit self, customer: Int, name: Str, cell: Cell, booked_on: Int?) {
+  reply = admin().patch("/accounts/{customer + 1}{query_for(booked_on)}", account_body(name, cell))
+  var next = copy self
+  next.cells[customer] = cell
+  if next.refusal(@steps, booked_on) is some(refusal) {
+    expect refusal_of(reply) == refusal
+  } else {
+    expect reply.status() == 204
+    @names[customer] = name
+    @cells[customer] = cell
+    @restate(booked_on else today)
+  }
+}
+
 fn Company.open(edit self, order: Order) {
   @deals.push(Deal { order })
   expect add_deal(order.customer + 1, order.value, date_of(order.opened)) == @deals.size
@@ -269,7 +297,7 @@ fn Company.win(edit self, at: Int, closed: Int) {
   } else if closed < order.opened {
     expect refusal_of(reply) == "409 before_opening"
   } else {
-    lines = credits_of(worlds_of(@steps), order, closed)
+    lines = credits_of(@worlds(), order, closed)
     expect_credits(reply, lines)
     @ledger.push(Booked { deal_id: at + 1, day: closed, is_adjustment: false, lines })
     @deals[at].won = (closed, lines)
@@ -278,7 +306,7 @@ fn Company.win(edit self, at: Int, closed: Int) {
 
 // A won deal's saved credits have to be what the map still says, whatever has changed since.
 fn Company.compare_deals(self, edit rng: Rng) {
-  worlds = worlds_of(@steps)
+  worlds = @worlds()
   for at, Deal { order, won } in @deals {
     if won is some((closed, lines)) {
       expect credits_of(worlds, order, closed).filter(line => line.cents != 0)
@@ -312,7 +340,7 @@ data Named is Json { account_id: Int, person_id: Int? }
 data MapView is Json { territories: List<Held>, exceptions: List<Named> }
 
 fn Company.compare_map(self, day: Int) {
-  that_day = worlds_of(@steps)[day]
+  that_day = @worlds()[day]
   var expected = MapView { territories: [], exceptions: [] }
   for area, name in area_names {
     covers = json.decode<Scope>(world.scope_of(that_day.zones[area] else continue))
@@ -329,6 +357,32 @@ fn Company.compare_map(self, day: Int) {
   expect json.decode<MapView>(admin().get("/map?on={date_of(day)}").body) == expected
 }
 
+data Tenure is Json { starts_on: Text, basis: Text, person_id: Int?, territory: Text? }
+
+fn Company.compare_account(self, customer: Int) {
+  worlds = @worlds()
+  listed = admin().get("/accounts")
+  expect listed.text_at("items.{customer}.name") == @names[customer]
+  expect json.decode<Profile>(listed.json_at("items.{customer}.profile"))
+    == json.decode<Profile>(world.profile_of(worlds[today].cells[customer]))
+
+  var expected = List<Tenure>(), former = Holder { person: 0, area: none }
+  for day, that_day in worlds {
+    holder = that_day.owner(customer)
+    if holder == former { continue }
+    former = holder
+    expected.push(Tenure {
+      starts_on: date_of(day),
+      basis: basis_of(holder),
+      person_id: id_of(holder.person),
+      territory: holder.area.map(area => copy area_names[area]),
+    })
+  }
+
+  reply = admin().get("/accounts/{customer + 1}/owners")
+  expect json.decode_strict<List<Tenure>>(reply.json_at("owners")) == expected
+}
+
 fn Company.add_goal(edit self, goal: Goal) {
   Goal { area, first_day, last_day: last, daily_cents } = goal
   cents = daily_cents * (last - first_day + 1)
@@ -339,9 +393,7 @@ fn Company.add_goal(edit self, goal: Goal) {
 // It has the first map, and no targets or deals.
 fn Company.founded() -> Company {
   for name in ["Ann", "Bo", "Cy"] { _ = add_representative(name) }
-  for cell in world.first_cells {
-    _ = add("/accounts", "\{\"name\":\"Acme\",\"profile\":{world.profile_of(cell)}}")
-  }
+  for cell in world.first_cells { _ = add("/accounts", account_body("Acme", cell)) }
 
   var company = Company {}
   company.publish(world.first_step(), today)
@@ -446,5 +498,31 @@ test "it agrees when won deals are corrected and restated" (seed: Int) {
 
     company.compare_deals(edit rng)
     for day in 7..=today { company.compare_statements(day - rng.below(3), day) }
+  })
+}
+
+test "it agrees when accounts are fixed, among redraws and won deals" (seed: Int) {
+  set_time_limit(120s)
+  with_server(() => {
+    var rng = random.new(seed), company = Company(edit rng)
+
+    // Each account has two deals, so it may have won neither, one or both.
+    for at in 0..company.deals.size {
+      if rng.chance(0.5) { company.win(at, rng.between(4, 8)) }
+    }
+
+    for round in 0..8 {
+      day = min(today, rng.between(6, 8) + round / 2)
+      starts = rng.between(1, 12)
+      step = world.any_step(edit rng, company.steps, starts)
+      company.publish(step, rng.between(today, last_day), day)
+
+      (customer, cell) = (rng.below(world.customer_count), world.any_cell(edit rng))
+      company.fix(customer, "Acme {round}", cell, if rng.chance(0.7) { day } else { none })
+      company.compare_account(customer)
+    }
+
+    company.compare_deals(edit rng)
+    company.compare_statements(rng.below(today), last_day)
   })
 }

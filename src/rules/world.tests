@@ -54,7 +54,7 @@ pub data World {
   zones: [Zone?; area_count] = [none; area_count],
   holders: [Int; area_count] = [0; area_count],
   named: [Int; customer_count] = [0; customer_count],
-  cells: [Cell; customer_count] = first_cells,
+  cells: [Cell; customer_count],
 }
 
 fn World.make(edit self, change: Edit) {
@@ -70,9 +70,10 @@ fn World.make(edit self, change: Edit) {
   }
 }
 
-// The world on each day, once these steps have been published in order.
-pub fn worlds_of(steps: [Step]) -> List<World> {
-  var world = World {}, worlds = List<World>()
+// The world on each day, once these steps have been published in order. The accounts were added
+// with `cells`.
+pub fn worlds_of(steps: [Step], cells: [Cell; customer_count] = first_cells) -> List<World> {
+  var world = World { cells }, worlds = List<World>()
   for day in 0..=last_day {
     for step in steps.filter(step => step.day == day) {
       for change in step.edits { world.make(change) }
@@ -187,6 +188,10 @@ pub fn credits_of(worlds: [World], order: Order, closed: Int) -> List<Line> {
 
 // ## Drawing a busy history
 
+pub fn any_cell(edit rng: Rng) -> Cell {
+  Cell { region: rng.below(3), industry: rng.below(2), is_large: rng.chance(0.5) }
+}
+
 fn any_edit(edit rng: Rng) -> Edit {
   (area, customer, person) = (rng.below(area_count), rng.below(customer_count), rng.below(4))
   match rng.below(10) {
@@ -198,11 +203,7 @@ fn any_edit(edit rng: Rng) -> Edit {
     3 => :retire(area)
     4..=6 => :assign(area, person)
     7 => :name(customer, if rng.chance(0.4) { 0 } else { person })
-    else => :move(customer, Cell {
-      region: rng.below(3),
-      industry: rng.below(2),
-      is_large: rng.chance(0.5),
-    })
+    else => :move(customer, any_cell(edit rng))
   }
 }
 
