@@ -1,12 +1,12 @@
-// Races a win or a correction against other changes. A simulation only has time for a few orders,
-// so this slows the database down, and starts the change between each two of its statements in
-// turn.
+// Races a win, a correction or a fix against other changes. A simulation only has time for a few
+// orders, so this slows the database down, and starts the change between each two of its statements
+// in turn.
 import keys
 import tasks
 import server/scenarios { Reply, set_peer }
 import ./fixtures {
-  add, add_deal, admin, ann, correct, cy, draw_first_map, in_california, refusal_of, west_goes_to,
-  win, with_server,
+  add, add_deal, admin, ann, correct, cy, draw_first_map, fix_body, handover, in_california,
+  refusal_of, spelled, west_goes_to, win, with_server,
 }
 
 with scenarios
@@ -30,15 +30,15 @@ test "however a win overlaps a backdated redraw or withdrawal, the credits agree
   with_server(() => {
     draw_first_map()
     deal = add_deal(in_california, 100, "2027-02-05")
-    handover = west_goes_to(cy, "2027-02-01")
-    published: Int? = if is_withdrawal { add("/redraws", handover) } else { none }
+    late = west_goes_to(cy, "2027-02-01")
+    published: Int? = if is_withdrawal { add("/redraws", late) } else { none }
 
     set_peer("sql", :slow(round_trip))
     (won, change) = tasks.all(
       () => send_after(round_trip * most_round_trips, () => win(deal, "2027-02-10")),
       () => send_after(round_trip * lead + round_trip / 2, () => match published {
         some(id) => admin().delete("/redraws/{id}")
-        none => admin().post("/redraws", handover)
+        none => admin().post("/redraws", late)
       }),
     )
     set_peer("sql", :ok)
@@ -176,5 +176,109 @@ test "a redraw and its adjustments are saved once or not at all, whatever fails"
     expect admin().get("/redraws").int_at("items.size") == 2
     expect admin().get("/deals/{deal}/credits").int_at("adjustments.size") == 1
     expect_handed_over(deal, 1_000)
+  })
+}
+
+// ## Fixes of accounts
+
+fn fix(body: Str, query: Str = "") -> Reply {
+  admin().patch("/accounts/{in_california}?{query}", body)
+}
+
+fn listed() -> Text {
+  page = admin().get("/accounts")
+  "{page.text_at("items.0.name")} in {page.text_at("items.0.profile.region")}"
+}
+
+fn credited(deal: Int) -> List<Text> { spelled(admin().get("/deals/{deal}/credits"), "credits") }
+
+test "however a win overlaps a fix, the credits agree with the account" {
+  set_time_limit(120s)
+  (lead, query) = (each(0..=2 * most_round_trips), each("", restating))
+  with_server(() => {
+    draw_first_map()
+    deal = add_deal(in_california, 100)
+
+    set_peer("sql", :slow(round_trip))
+    (won, fixed) = tasks.all(
+      () => send_after(round_trip * most_round_trips, () => win(deal, "2027-02-03")),
+      () => send_after(round_trip * lead + round_trip / 2, () => fix(fix_body("NY"), query)),
+    )
+    set_peer("sql", :ok)
+
+    expect won.reply.status() == 200
+    is_fixed = fixed.reply.status() == 204
+    if is_fixed {
+      expect listed() == "Acme Corp in ny" and credited(deal) == ["Bo 100 East"]
+    } else {
+      expect query == "" and refusal_of(fixed.reply) == "409 settled"
+      expect listed() == "Acme in ca" and credited(deal) == ["Ann 100 West"]
+    }
+
+    if lead == 0 { expect is_fixed and fixed.answered_at < won.sent_at }
+    if lead == 2 * most_round_trips { expect won.answered_at < fixed.sent_at }
+  })
+}
+
+// The redraw hands over East, which has nothing to do with the deal until the fix is saved.
+test "however a restating fix overlaps a correction or a late redraw, the deal ends up right" {
+  set_time_limit(120s)
+  (lead, is_redraw) = (each(0..=2 * most_to_restate), each(true, false))
+  with_server(() => {
+    draw_first_map()
+    deal = add_deal(in_california, 100)
+    expect win(deal, "2027-02-03").status() == 200
+
+    set_peer("sql", :slow(round_trip))
+    (fixed, other) = tasks.all(
+      () => send_after(round_trip * most_to_restate, () => fix(fix_body("NY"), restating)),
+      () => send_after(round_trip * lead + round_trip / 2, () => if is_redraw {
+        admin().post("/redraws?{restating}", handover("East", cy, "2027-01-10"))
+      } else {
+        correct(deal, 7, "2027-03-01")
+      }),
+    )
+    set_peer("sql", :ok)
+
+    expect fixed.reply.status() == 204 and other.reply.status() == if is_redraw { 201 } else { 200 }
+    expect credited(deal) == [if is_redraw { "Cy 100 East" } else { "Bo 7 East" }]
+    if lead == 0 { expect other.answered_at < fixed.sent_at }
+    if lead == 2 * most_to_restate { expect fixed.answered_at < other.sent_at }
+  })
+}
+
+test "when a new name and a new profile arrive at once, neither undoes the other" {
+  set_time_limit(120s)
+  lead = each(0..=12)
+  with_server(() => {
+    draw_first_map()
+    set_peer("sql", :slow(round_trip))
+    (renamed, moved) = tasks.all(
+      () => send_after(round_trip * 6, () => fix(`{"name":"Acme Corp"}`)),
+      () => send_after(
+        round_trip * lead + round_trip / 2,
+        () => fix(`{"profile":{"region":"NY","industry":"tech","employees":50}}`),
+      ),
+    )
+    set_peer("sql", :ok)
+
+    expect renamed.reply.status() == 204 and moved.reply.status() == 204
+    expect listed() == "Acme Corp in ny"
+  })
+}
+
+test "a fix and its adjustments are saved once or not at all, whatever fails" {
+  set_time_limit(120s)
+  with_server(() => {
+    draw_first_map()
+    deal = add_deal(in_california, 100)
+    expect win(deal, "2027-02-03").status() == 200
+
+    _ = simulate(() => fix(fix_body("NY"), restating))
+
+    // A repeat finds nothing to do if the profile was saved, so it can't make up for lost lines.
+    expect fix(fix_body("NY"), restating).status() == 204
+    expect listed() == "Acme Corp in ny" and credited(deal) == ["Bo 100 East"]
+    expect admin().get("/deals/{deal}/credits").int_at("adjustments.size") == 1
   })
 }
