@@ -56,7 +56,13 @@ def other_territories():
     account = add_account(employees=MANY)
     forecast = open_deal(account, "2020-01-01")
     closing = {"closed_on": "2001-01-01"}
+
+    # Each fix has to check a deal that was open while all of those territories came and went.
+    fixed = add_account(employees=MANY)
+    call("POST", f"/deals/{open_deal(fixed, '2001-01-01')}/win", {"closed_on": "2009-12-31"})
+    profiles = ({"region": "ca", "industry": f"x{n}", "employees": MANY} for n in itertools.count())
     requests = {
+        "a fix": lambda: call("PATCH", f"/accounts/{fixed}", {"profile": next(profiles)}),
         "a win": lambda: call("POST", f"/deals/{open_deal(account, '2001-01-01')}/win", closing),
         "a forecast": lambda: call("GET", f"/deals/{forecast}/forecast"),
         "a list of owners": lambda: call("GET", f"/accounts/{account}/owners"),

@@ -1,5 +1,5 @@
 #!/usr/bin/env python3
-"""Restates 20,000 deals in one request, under a map of the largest size."""
+"""Restates 20,000 deals in one redraw or one fix, under a map of the largest size."""
 import os
 import subprocess
 
@@ -21,9 +21,13 @@ def whole_map(starts_on, holder):
     }
 
 
+def run_sql(statements):
+    subprocess.run(["psql", "-q", os.environ["DATABASE_URL"], "-c", statements], check=True)
+
+
 def add_won_deals(holder):
     """Each has its own account. Winning this many through the API would take too long."""
-    statements = f"""
+    run_sql(f"""
         insert into account (name, region, industry, employees)
         select 'Acme', to_hex(n % {TERRITORIES} * {REGIONS_EACH}), 'tech', n
         from generate_series(1, {DEALS}) n;
@@ -31,8 +35,21 @@ def add_won_deals(holder):
         select id, 'Deal', {MOST_CENTS}, 'won', '2020-02-01', '2020-03-31' from account;
         insert into credit (deal_id, position, basis, person_id, territory, cents)
         select deal.id, 0, 'territory', {holder}, 'T' || employees % {TERRITORIES}, value_cents
-        from deal join account on account.id = account_id"""
-    subprocess.run(["psql", "-q", os.environ["DATABASE_URL"], "-c", statements], check=True)
+        from deal join account on account.id = account_id""")
+
+
+def add_busy_account(holder):
+    """It's in T0, and has won as many deals as all the others."""
+    profile = {"region": "0", "industry": "tech", "employees": 1}
+    account = call("POST", "/accounts", {"name": "Acme", "profile": profile})["id"]
+    run_sql(f"""
+        insert into deal (account_id, name, value_cents, status, opened_on, closed_on)
+        select {account}, 'Deal', {MOST_CENTS}, 'won', '2021-02-01', '2021-03-31'
+        from generate_series(1, {DEALS});
+        insert into credit (deal_id, position, basis, person_id, territory, cents)
+        select id, 0, 'territory', {holder}, 'T0', value_cents
+        from deal where account_id = {account}""")
+    return account
 
 
 def totals(field, first_day, last_day):
@@ -69,3 +86,13 @@ with running():
         ann: (DEALS - 1) * MOST_CENTS,
         bo: 0,
     }
+
+    handover = [{"territory": "T1", "person_id": bo}]
+    call("POST", "/redraws", {"starts_on": "2021-01-01", "assignments": handover})
+    path = f"/accounts/{add_busy_account(ann)}"
+    in_t1 = {"region": f"{REGIONS_EACH:x}", "industry": "é" * 100, "employees": 2**63 - 1}
+    fix = {"name": "é" * 100, "profile": in_t1}
+    assert send("PATCH", path, fix)[1]["details"]["deals"] == str(DEALS)
+    timed("PATCH", f"{path}?restate=true&reason=Typo&booked_on=2021-04-01", fix)
+    moved = DEALS * MOST_CENTS
+    assert totals("adjusted_cents", "2021-04-01", "2021-04-30") == {ann: -moved, bo: moved}
