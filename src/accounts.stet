@@ -57,17 +57,47 @@ data Entered is Row { id: AccountId, name: Text, profile: Profile }
 
 // The new profile counts from the start, so it bears on every deal that the account has won.
 fn fix_account(admin: Admin, edit tx: Tx, id: AccountId, asked: Restating, fix: Fix) {
+  // It saves what was sent, keeps what was left out, and settles nothing until then.
+  claim before save(_, _, entered, fixed) {
+    last find_entered(_, found_id) returned found
+      and found_id == id
+      and entered == found
+      and fixed.id == found.id
+      and (if fix.name is some(name) { fixed.name == name } else { fixed.name == found.name })
+      and fixed.profile == (fix.profile else found.profile)
+      and adjustments.settle.calls.size == 0
+  }
+
+  // Another profile never commits unless this account's won deals were settled.
+  claim if succeeds {
+    save.calls.size == 1
+      and last save(_, _, entered, fixed) returned _
+      and (fixed.profile == entered.profile
+        or any adjustments.settle(_, _, reach, _) returned _ { reach == :account(id) })
+  }
+
+  // Mending a typo never moves anyone's credit unasked.
+  claim before adjustments.settle(_, _, _, terms) { asked.restate or terms is none }
+
   error.check(fix.name is not none or fix.profile is not none, "a name or a profile is needed")
   terms = asked.booking()
-  entered = error.found(tx.find<Entered>(access.accounts(), id))
+  entered = find_entered(edit tx, id)
   fixed = Entered {
     id: entered.id,
     name: fix.name else entered.name,
     profile: fix.profile else entered.profile,
   }
 
-  tx.save(access.edit_accounts(admin), entered, fixed)
+  save(admin, edit tx, entered, fixed)
   if fixed.profile != entered.profile { adjustments.settle(admin, edit tx, :account(id), terms) }
+}
+
+fn find_entered(edit tx: Tx, id: AccountId) -> Entered {
+  error.found(tx.find<Entered>(access.accounts(), id))
+}
+
+fn save(admin: Admin, edit tx: Tx, entered: Entered, fixed: Entered) {
+  tx.save(access.edit_accounts(admin), entered, fixed)
 }
 
 // Who has owned the account, and who is going to. It fails with 404 if there's no such account.

@@ -46,6 +46,10 @@ claim never uses access.edit_assignments except [schedule.save]
 claim never uses access.edit_exceptions except [schedule.save]
 claim never uses access.edit_reclassifications except [schedule.save]
 
+// Once an account has been added, only the handler that settles its won deals can change it.
+claim never uses access.edit_accounts except [accounts.add_account, accounts.save]
+claim never uses accounts.save except [accounts.fix_account]
+
 // Those checks and a win's reads only stay true until the commit at this level.
 claim before db.open_from_settings(level, _) { identical(level, db.all_serializable()) }
 
