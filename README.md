@@ -52,7 +52,9 @@ A redraw is refused if two territories could cover one account, then or on any l
 
 **A won deal is put right by an adjustment,** and nothing that's booked is ever edited. An adjustment takes the deal from its present credits to those that the map now gives for its value, on its own opening and closing days. It has a `booked_on`, which is today unless given, a `reason`, and `lines` with signed `cents`: first the reductions, and then the increases. If no amount differs, nothing is booked. There are two ways to get one:
 - A correction sets a won deal's `value_cents`. Zero cancels the deal, which stays won.
-- A redraw or a withdrawal that would change won deals' credits gets 409 `settled`, unless its query has `restate=true` and a `reason`. Then the map changes and all of those deals are adjusted.
+- A redraw, a withdrawal or a fix of an account that would change won deals' credits gets 409 `settled`, unless its query has `restate=true` and a `reason`. Then the change is made and all of those deals are adjusted.
+
+**An account that was entered wrongly can be fixed,** with a new `name`, a whole new `profile` or both. The profile replaces the one that the account was added with, as though it had been entered that way. So a fix has no day, and isn't a handover or a redraw. A reclassification still takes over from its own day, and is the way to record a customer that has really changed.
 
 **A statement** counts a win as it was first credited, on its closing day, and each adjustment on its `booked_on`. So `credited_cents` may be negative. `grace_cents` is the part of it from grace shares, and `adjusted_cents` is the part from adjustments.
 
@@ -67,6 +69,7 @@ Each needs a bearer token, apart from `GET /healthz`. Money is in whole cents, u
 |-|-|
 | `POST /people`, `POST` and `DELETE /people/:id/token` | Add a `representative` or an `admin`, and issue or revoke their token |
 | `POST /accounts` | Add a customer |
+| `PATCH /accounts/:id` | Fix its `name` or `profile`. This may have `?restate=true&reason=&booked_on=` |
 | `POST /previews?closed_on=` | Try a redraw |
 | `POST /redraws`, `DELETE /redraws/:id` | Publish or withdraw one. Either may have `?restate=true&reason=&booked_on=` |
 | `POST` and `GET /targets`, `DELETE /targets/:id` | Set, list or remove targets |
@@ -103,13 +106,14 @@ These hold for every input. A proof says nothing of a call that panics or runs o
 **Adjustments** (src/rules/credit_lines.stet and adjustment.stet)
 - A deal's booked lines plus its adjustment give each basis, person, territory and handover day exactly what its right credits do, and have the same total. A line is only booked where the amounts differ, and a deal only goes without an adjustment if none do. The order of the lines is only tested.
 - A deal's present credits give everyone what its booked lines add up to.
-- Of the won deals that a late redraw or a preview has loaded, none that needs adjusting under its map is left out. That no other is adjusted is only tested.
+- Of the won deals that a late redraw, a fix or a preview has loaded, none that needs adjusting under its map is left out. That no other is adjusted is only tested.
 
-**What the routes save** (src/credits.stet, adjustments.stet, redraws.stet and main.stet)
+**What the routes save** (src/credits.stet, adjustments.stet, redraws.stet, accounts.stet and main.stet)
 - A win works out the split of that deal among its account's owners. Each line has the person, the basis and the cents that the split chose, and the same lines go to the database and into the reply. Only a win, a correction or a restating saves a credit. Storing them and reading them back are only tested.
 - A correction books what takes that deal's lines to the split of its new value, unless they're right already.
 - No adjustment is saved if its day is before the earliest that's allowed for any of the request's deals. Working out that earliest day is only tested.
 - A redraw is only saved or withdrawn in a transaction that vets it and looks for won deals from its day on. That only commits if it finds no adjustment due, or has been asked to restate and books all that it found. Loading those deals and the map, for vetting and for restating, is only tested. Transactions are serializable, and nothing else writes a redraw's changes.
+- A fix saves the name and the profile that were sent, and keeps whichever was left out. If the profile differs, it then looks for that account's won deals, and only commits on the same terms as a redraw. Reading and storing the account, and loading its deals and the map, are only tested. Only adding and fixing write to an account.
 - Every route that writes asks for an administrator. Telling who is one is only tested.
 
 **Targets** (src/rules/proration.stet and src/statements.stet)
@@ -119,15 +123,16 @@ These hold for every input. A proof says nothing of a call that panics or runs o
 
 ### Checked by the database at every commit
 - A won deal's first credits and adjustments add up to its present value. Nothing else about a closed deal is ever edited, and a booked line is never edited or removed.
-- A redraw's day and grace terms are never edited, and nor is the profile that an account was added with. The database can't tell whether credits agree with the map, so it doesn't stop another program from changing that.
+- A redraw's day and grace terms are never edited. The database can't tell whether credits agree with the map and the accounts' profiles, so it doesn't stop another program from changing that.
 
 ### Only tested
-- The rules agree with a plain day-by-day model, on generated histories with four accounts, two industries and up to five changes to a redraw. So does the whole server, through its SQL: refusals, withdrawals, wins, corrections, restating, forecasts, previews, statements and the map. Won deals are compared with the map again after later changes.
+- The rules agree with a plain day-by-day model, on generated histories with four accounts, two industries and up to five changes to a redraw. So does the whole server, through its SQL: refusals, withdrawals, wins, corrections, restating, fixes, forecasts, previews, statements and the map. Won deals are compared with the map again after later changes.
+- After a fix, an account's owners, forecasts and previews are those of a model in which it was added that way. A fix that's refused changes no row.
 - Publishing and restating do what the preview said, and a preview saves nothing.
 - The ledger's order and pages. A statement adds up the same query's rows.
-- When a win races a backdated redraw or withdrawal, the credits agree with the map. A deal is credited once, despite retries, crashes and a race with another win, a loss or a revaluation. Each of those races is started at every round trip of the win in turn. So is a restating redraw against a win or a correction, and it's saved whole or not at all despite crashes.
+- When a win races a backdated redraw or withdrawal, the credits agree with the map. A deal is credited once, despite retries, crashes and a race with another win, a loss or a revaluation. Each of those races is started at every round trip of the win in turn. So is a restating redraw against a win or a correction, and it's saved whole or not at all despite crashes. The same goes for a fix against a win, a correction or a late redraw.
 - A redraw that takes some seconds gets through while deals keep being won (test/busy_day.py).
-- A win or a forecast reads nothing of territories that never covered its account. Redraws, previews, statements and the map read no changes that were replaced before the days that they need (test/reads.py). So a map of the largest size can be redrawn thirty times, with a win under each (test/long_history.py).
+- A win, a forecast or a fix reads nothing of territories that never covered its account. Redraws, previews, statements and the map read no changes that were replaced before the days that they need (test/reads.py). So a map of the largest size can be redrawn thirty times, with a win under each (test/long_history.py).
 - Who may read what. Other representatives get the same replies from every GET, and from the routes for targets and previews, whether or not someone has a target, and whatever its size.
 - test/large_company.py runs the built program with a map of the largest size, which takes 1 to 3 seconds to publish. In a trial by hand with ten such maps and 200,000 deals that were open through them all, a forecast took 0.1 seconds, and a preview took 4 seconds and 900 MB.
-- test/restating.py restates 20,000 deals on as many accounts, under a map of the largest size, which takes about 6 seconds on a busy machine. By hand, that also got through beside two wins a second, and finding and restating 20,000 among 200,000 won deals took 3 seconds. A page of that ledger took 0.2 seconds.
+- test/restating.py restates 20,000 deals on as many accounts, under a map of the largest size, which takes about 6 seconds on a busy machine. By hand, that also got through beside two wins a second, and finding and restating 20,000 among 200,000 won deals took 3 seconds. A page of that ledger took 0.2 seconds. The script also fixes an account that has won 20,000 deals, and restating those takes about 3 seconds.
