@@ -90,34 +90,36 @@ Each needs a bearer token, apart from `GET /healthz`. Money is in whole cents, u
 
 ## What's proved, and what's tested
 ### Proved
-These hold for every input. A proof says nothing of a call that panics or runs out of memory or time, and it can't see what a SQL statement does.
+These hold for every input. A proof says nothing of a call that panics or runs out of memory or time. It can't see what a SQL statement does either, so loading and storing are only tested, in every rule below.
 
 **A deal's split** (src/rules/credit.stet)
 - The credits add up to the deal's value to the cent, and none is negative, however many handovers there were. The main credit goes to the owner on the closing day.
 - Everyone who handed the account over while the deal was open gets exactly the share that's described above, once, unless it's under a cent or an exception has ended it. Nobody else gets one.
 - Closing a deal later never makes a grace share larger.
 
-**From the redraws to the split** (src/rules/plan.stet and guarantees.stet). These start from a list of redraws. Loading that list, which leaves out the changes that don't bear on the request, is only tested. So is whether a territory's regions, industries and sizes cover an account.
-- On every day, an account's list of owners has the person that it's named for, or else the holder of its territory, or else nobody, going by the latest redraw to mention each. A handover has the grace terms of its day's redraw.
+**From the redraws to the split** (src/rules/plan.stet and guarantees.stet). These start from the redraws that a request has loaded. That it loads every change that matters is only tested. So is whether a territory's regions, industries and sizes cover an account.
+- On every day, an account's owner is the person that it's named for, or else the holder of its territory, or else nobody. Each of those goes by the latest redraw to mention it. A handover has the grace terms of its day's redraw.
 - If an account is named for me on the closing day, its deal is mine and nobody earns on it through a territory.
 - If no two territories could cover one account on the same day, that's still so after a redraw or a withdrawal that passes vetting. That a sound one passes is only tested.
 - On such a map, a deal is split in the same way with or without a redraw that starts after it closed.
 
 **Adjustments** (src/rules/credit_lines.stet and adjustment.stet)
-- A deal's booked lines plus its adjustment give each basis, person, territory and handover day exactly what its right credits do, and have the same total. A line is only booked where the amounts differ, and a deal only goes without an adjustment if none do. The order of the lines is only tested.
+- Given the credits that a deal should have, its adjustment brings it to exactly those, for each basis, person, territory and handover day. It has a line only where the amounts differ, and there's no adjustment only if none do. The order of the lines is only tested.
 - A deal's present credits give everyone what its booked lines add up to.
-- Of the won deals that a late redraw, a fix or a preview has loaded, none that needs adjusting under its map is left out. That no other is adjusted is only tested.
+- A late redraw or a fix adjusts every won deal that needs it, and no other, and a preview lists the same deals. Only part of this is proved: the search through a list of deals skips none, and each adjustment keeps its deal's credits adding up to its value. That it's given all the deals and the new map, and splits each by the right days, is only tested.
 
 **What the routes save** (src/credits.stet, adjustments.stet, redraws.stet, accounts.stet and main.stet)
-- A win works out the split of that deal among its account's owners. Each line has the person, the basis and the cents that the split chose, and the same lines go to the database and into the reply. Only a win, a correction or a restating saves a credit. Storing them and reading them back are only tested.
-- A correction books what takes that deal's lines to the split of its new value, unless they're right already.
-- No adjustment is saved if its day is before the earliest that's allowed for any of the request's deals. Working out that earliest day is only tested.
-- A redraw is only saved or withdrawn in a transaction that vets it and looks for won deals from its day on. That only commits if it finds no adjustment due, or has been asked to restate and books all that it found. Loading those deals and the map, for vetting and for restating, is only tested. Transactions are serializable, and nothing else writes a redraw's changes.
-- A fix saves the name and the profile that were sent, and keeps whichever was left out. If the profile differs, it then looks for that account's won deals, and only commits on the same terms as a redraw. Reading and storing the account, and loading its deals and the map, are only tested. Only adding and fixing write to an account.
+- A win splits the deal among its account's owners, and saves and returns exactly the lines of that split. That it closes the deal on the day that was sent is only tested.
+- Only a win, a correction or a restating saves a credit.
+- A correction brings the deal's credits to the split of its new value.
+- No adjustment is booked before its deal's earliest allowed day. Working out that day is only tested.
+- A redraw is only published or withdrawn if it passes vetting, and every adjustment that's found for won deals from its day on is booked with it. That this books nothing without `restate=true` is only tested. So is that a withdrawal's checks see the map without that redraw.
+- A fix saves the name and the profile that were sent, and keeps whichever was left out. A new profile is only kept if every adjustment that's found for the account's won deals is booked with it. A fix books nothing without `restate=true`.
+- Nothing else changes a redraw or an existing account. Transactions are serializable, so they behave as if they ran one at a time.
 - Every route that writes asks for an administrator. Telling who is one is only tested.
 
 **Targets** (src/rules/proration.stet and src/statements.stet)
-- Each of a target's days in a period is in exactly one share, which goes to whoever held the territory that day, and is within a cent of exact. The shares of a whole target add up to it to the cent. Adding them up by person is only tested.
+- Each of a target's days in a period is in exactly one share, which goes to whoever held the territory that day, and is within a cent of exact. The shares of a whole target add up to it to the cent. Putting those shares into a statement or a preview, and adding them up by person, are only tested.
 - A representative gets no statement but their own. If they held a territory on none of a target's days in the period, that target makes no difference to their reply. This says nothing of timing, or of the request's limits on time and memory. Someone who held it on some of those days can estimate the rest from their own share.
 - The only other handlers that read targets are those that add, list and remove them, and the preview. That those need an administrator is tested.
 
