@@ -205,3 +205,58 @@ test "nor does another territory matter to a deal that was won by exception" {
     expect fix(in_new_york).status() == 204 and credits(1).body == won
   })
 }
+
+// ## Reclassified accounts
+
+fn reclassify_to_new_york(starts_on: Str) -> Int {
+  moved = in_new_york.replace(`{"profile"`, `{"account_id":1,"profile"`)
+  add("/redraws", "\{\"starts_on\":\"{starts_on}\",\"reclassified\":[{moved}]}")
+}
+
+test "sending back the listed profile of a reclassified account can't take away a grace share" {
+  with_acme(() => {
+    _ = reclassify_to_new_york("2026-07-01")
+    shared: List<Text> = ["Ann 300000 West since 2026-07-01", "Cy 600000 East"]
+    rows = test_db.read_rows()
+    for (employees, query) in [(250, ""), (300, ""), (250, "?replace_first=false")] {
+      refused = fix(fix_body("NY", "tech", employees), query)
+      expect refusal_of(refused) == "409 reclassified"
+      expect refused.json_at("details") == `{"region":"ca","industry":"tech","employees":"250"}`
+      expect listed() == "Acme ny tech 250" and forecast() == shared
+    }
+
+    expect test_db.read_rows() == rows
+    expect fix(`{"name":"Acme Inc"}`).status() == 204 and forecast() == shared
+    expect fix(fix_body("CA", "tech", 250)).status() == 204 and forecast() == shared
+    expect listed() == "Acme Corp ny tech 250"
+
+    expect fix(in_new_york, "?replace_first=true").status() == 204
+    expect forecast() == ["Cy 900000 East"]
+  })
+}
+
+test "replacing the first profile and restating each have to be asked for, in that order" {
+  with_acme(() => {
+    _ = reclassify_to_new_york("2026-07-01")
+    expect win(1, "2026-07-31").status() == 200
+    for query in ["", "?restate=true&reason=Typo"] {
+      expect refusal_of(fix(in_new_york, query)) == "409 reclassified"
+    }
+
+    expect refusal_of(fix(in_new_york, "?replace_first=true")) == "409 settled"
+    expect fix(in_new_york, "?replace_first=true&restate=true&reason=Typo").status() == 204
+    expect spelled(credits(1), "adjustments.0.lines")
+      == ["Ann -300000 West since 2026-07-01", "Cy 300000 East"]
+  })
+}
+
+test "a reclassification only guards the first profile from its own day, and until it's withdrawn" {
+  with_acme(() => {
+    _ = reclassify_to_new_york(each("2099-01-01", "2027-03-02"))
+    today = reclassify_to_new_york("2027-03-01")
+    expect refusal_of(fix(in_new_york)) == "409 reclassified"
+
+    expect admin().delete("/redraws/{today}").status() == 204
+    expect fix(in_new_york).status() == 204 and forecast() == ["Cy 900000 East"]
+  })
+}
