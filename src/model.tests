@@ -269,12 +269,36 @@ fn Company.correct(edit self, at: Int, value: Int, day: Int) {
   }
 }
 
+fn Company.has_moved(self, customer: Int) -> Bool {
+  @steps.any(
+    step => step.day <= today
+      and step.edits.any(change => change is :move(who, _) and who == customer)
+  )
+}
+
 // The model forgets that the account was ever entered any other way.
-fn Company.fix(edit self, customer: Int, name: Str, cell: Cell, booked_on: Int?) {
-  reply = admin().patch("/accounts/{customer + 1}{query_for(booked_on)}", account_body(name, cell))
+fn Company.fix(
+  edit self,
+  customer: Int,
+  name: Str,
+  cell: Cell,
+  replace_first: Bool,
+  booked_on: Int?,
+) {
+  var query = query_for(booked_on)
+  if replace_first {
+    query += if query.is_empty() { "?replace_first=true" } else { "&replace_first=true" }
+  }
+
+  reply = admin().patch("/accounts/{customer + 1}{query}", account_body(name, cell))
   var next = copy self
   next.cells[customer] = cell
-  if next.refusal(@steps, booked_on) is some(refusal) {
+  if cell != @cells[customer] and @has_moved(customer) and not replace_first {
+    expect refusal_of(reply) == "409 reclassified"
+    first = json.decode<Profile>(world.profile_of(@cells[customer]))
+    expect ["region", "industry", "employees"].map(field => reply.text_at("details.{field}"))
+      == ["{first.region}", "{first.industry}", "{first.employees}"]
+  } else if next.refusal(@steps, booked_on) is some(refusal) {
     expect refusal_of(reply) == refusal
   } else {
     expect reply.status() == 204
@@ -518,7 +542,8 @@ test "it agrees when accounts are fixed, among redraws and won deals" (seed: Int
       company.publish(step, rng.between(today, last_day), day)
 
       (customer, cell) = (rng.below(world.customer_count), world.any_cell(edit rng))
-      company.fix(customer, "Acme {round}", cell, if rng.chance(0.7) { day } else { none })
+      booked_on: Int? = if rng.chance(0.7) { day } else { none }
+      company.fix(customer, "Acme {round}", cell, replace_first: rng.chance(0.5), booked_on)
       company.compare_account(customer)
     }
 
