@@ -1,7 +1,7 @@
 # Notes
 
 ## Open questions
-- **Should a fix of an account's profile have to ask before it changes won deals' credits?** The ticket gives a fix 204 and doesn't mention won deals, but rule 5 says that they follow the map. We assumed that it's like a late redraw: it gets 409 `settled` unless it has `restate=true` and a reason, and then the deals are adjusted. The other way is to adjust them unasked, today and with a fixed reason, so that mending a typo could move money that has been paid.
+None.
 
 ## Rules that must always hold
 1. A deal's credits add up to its value to the cent, and what nobody owns is shown as unassigned.
@@ -15,6 +15,7 @@
 9. A representative learns nothing of a target, unless they held its territory on one of its days.
 10. After a fix, an account's owners, and the forecasts and previews of its open deals, are what they would be had it been added that way.
 11. A fix that's refused changes nothing, not even the name.
+12. Once a reclassification has taken effect, the account's first profile never changes unless I ask for exactly that.
 
 ## Other rules
 - Today is the day in UTC. A deal can't be opened or closed after it, or closed before it was opened.
@@ -23,7 +24,7 @@
 - A redraw, a withdrawal or a fix of an account that would change a won deal's credit lines is refused as `settled`, unless it asks to restate them. Then every such deal is adjusted, or nothing changes. Any other refusal comes first.
 - `settled` has the number of `deals` in its details, as text like every detail. Its `through` is the day of the latest win, or for a fix, of that account's latest.
 - `restate=true` needs a reason and a day that has come, even if no deal needs adjusting. Without it, a `reason` or a `booked_on` has no effect.
-- A fix's `profile` is compared with, and replaces, the one that the account was added with. So for a reclassified account, sending the profile that the list shows today can change its earlier owners. No route shows the first profile then, and the one that a fix replaces isn't kept.
+- A fix's `profile` is compared with, and replaces, the one that the account was added with, which isn't kept. A reclassification that has been withdrawn no longer makes it ask for `replace_first=true`.
 - In a fix, a null `name` or `profile` gets 400, as it does when an account is added.
 - A line of no cents is never adjusted. So until a deal has an adjustment, it may list no cents for an owner that the map has since replaced.
 - A redraw can't be withdrawn if that would leave an overlap, or someone holding a territory that doesn't exist.

@@ -56,6 +56,8 @@ A redraw is refused if two territories could cover one account, then or on any l
 
 **An account that was entered wrongly can be fixed,** with a new `name`, a whole new `profile` or both. The profile replaces the one that the account was added with, as though it had been entered that way. So a fix has no day, and isn't a handover or a redraw. A reclassification still takes over from its own day, and is the way to record a customer that has really changed.
 
+Once a reclassification has started, the list shows its profile, but a fix can only change the first one. So a fix that would do that gets 409 `reclassified` and changes nothing, unless its query has `replace_first=true`. The details give the first profile's `region`, `industry` and `employees`. This comes before `settled`. A name alone, or with the unchanged first profile, needs no asking.
+
 **A statement** counts a win as it was first credited, on its closing day, and each adjustment on its `booked_on`. So `credited_cents` may be negative. `grace_cents` is the part of it from grace shares, and `adjusted_cents` is the part from adjustments.
 
 **A target belongs to a territory,** and each holder carries it for the days that they held that. Vacant days are unassigned.
@@ -69,7 +71,7 @@ Each needs a bearer token, apart from `GET /healthz`. Money is in whole cents, u
 |-|-|
 | `POST /people`, `POST` and `DELETE /people/:id/token` | Add a `representative` or an `admin`, and issue or revoke their token |
 | `POST /accounts` | Add a customer |
-| `PATCH /accounts/:id` | Fix its `name` or `profile`. This may have `?restate=true&reason=&booked_on=` |
+| `PATCH /accounts/:id` | Fix its `name` or `profile`. This may have `?replace_first=true&restate=true&reason=&booked_on=` |
 | `POST /previews?closed_on=` | Try a redraw |
 | `POST /redraws`, `DELETE /redraws/:id` | Publish or withdraw one. Either may have `?restate=true&reason=&booked_on=` |
 | `POST` and `GET /targets`, `DELETE /targets/:id` | Set, list or remove targets |
@@ -115,6 +117,7 @@ These hold for every input. A proof says nothing of a call that panics or runs o
 - No adjustment is booked before its deal's earliest allowed day. Working out that day is only tested.
 - A redraw is only published or withdrawn if it passes vetting, and every adjustment that's found for won deals from its day on is booked with it. That this books nothing without `restate=true` is only tested. So is that a withdrawal's checks see the map without that redraw.
 - A fix saves the name and the profile that were sent, and keeps whichever was left out. A new profile is only kept if every adjustment that's found for the account's won deals is booked with it. A fix books nothing without `restate=true`.
+- Without `replace_first=true`, a fix only saves a new profile if no reclassification of that account was found to have started. Finding one is only tested.
 - Nothing else changes a redraw or an existing account. Transactions are serializable, so they behave as if they ran one at a time.
 - Every route that writes asks for an administrator. Telling who is one is only tested.
 

@@ -120,7 +120,7 @@ test "a reclassification still takes over from its own day" {
           {"account_id":1,"profile":{"region":"CA","industry":"tech","employees":250}}]}
         `,
     )
-    expect fix(in_new_york).status() == 204
+    expect fix(in_new_york, "?replace_first=true").status() == 204
     expect owners() == ["Cy East from 2026-01-01", "Ann West from 2026-07-01"]
     expect forecast() == ["Cy 300000 East since 2026-07-01", "Ann 600000 West"]
     expect listed() == "Acme ca tech 250"

@@ -52,11 +52,20 @@ fn list_accounts(_: User, edit tx: Tx, paging: Paging) -> Page<ListedAccount> {
 data Fix { name: Name?, profile: Profile? }
 Fix is Json { null_is_none = false }
 
+data Replacing is http.Query { replace_first: Bool = false }
+
 // An account as it was added, or last fixed.
 data Entered is Row { id: AccountId, name: Text, profile: Profile }
 
 // The new profile counts from the start, so it bears on every deal that the account has won.
-fn fix_account(admin: Admin, edit tx: Tx, id: AccountId, asked: Restating, fix: Fix) {
+fn fix_account(
+  admin: Admin,
+  edit tx: Tx,
+  id: AccountId,
+  asked: Restating,
+  replacing: Replacing,
+  fix: Fix,
+) {
   // It saves what was sent, keeps what was left out, and settles nothing until then.
   claim before save(_, _, entered, fixed) {
     last find_entered(_, found_id) returned found
@@ -76,6 +85,13 @@ fn fix_account(admin: Admin, edit tx: Tx, id: AccountId, asked: Restating, fix: 
         or any adjustments.settle(_, _, reach, _) returned _ { reach == :account(id) })
   }
 
+  // Once the account has been reclassified, its first profile is only replaced on request.
+  claim before save(_, _, entered, fixed) {
+    fixed.profile == entered.profile
+      or replacing.replace_first
+      or any is_reclassified(_, checked) returned found { checked == id and not found }
+  }
+
   // Mending a typo never moves anyone's credit unasked.
   claim before adjustments.settle(_, _, _, terms) { asked.restate or terms is none }
 
@@ -88,8 +104,37 @@ fn fix_account(admin: Admin, edit tx: Tx, id: AccountId, asked: Restating, fix: 
     profile: fix.profile else entered.profile,
   }
 
+  // The list shows a reclassified account's later profile, so that may be the one that was meant.
+  is_new_profile = fixed.profile != entered.profile
+  if is_new_profile and not replacing.replace_first and is_reclassified(edit tx, id) {
+    fail reclassified_from(entered.profile)
+  }
+
   save(admin, edit tx, entered, fixed)
-  if fixed.profile != entered.profile { adjustments.settle(admin, edit tx, :account(id), terms) }
+  if is_new_profile { adjustments.settle(admin, edit tx, :account(id), terms) }
+}
+
+// Whether one of the account's reclassifications has taken effect.
+fn is_reclassified(edit tx: Tx, id: AccountId) -> Bool {
+  tx.one<Int>("""
+    select redraw_id from {access.reclassifications()} join {access.redraws()} on id = redraw_id
+    where account_id = {id} and starts_on <= {api.today()} limit 1
+    """)
+    is not none
+}
+
+fn reclassified_from(first: Profile) -> error.Error {
+  api.with_details(
+    error.conflict(
+      "this would replace the profile from before a reclassification",
+      code: "reclassified",
+    ),
+    [
+      ("region", "{first.region}"),
+      ("industry", "{first.industry}"),
+      ("employees", "{first.employees}"),
+    ],
+  )
 }
 
 fn find_entered(edit tx: Tx, id: AccountId) -> Entered {
