@@ -16,6 +16,7 @@ None.
 10. After a fix, an account's owners, and the forecasts and previews of its open deals, are what they would be had it been added that way.
 11. A fix that's refused changes nothing, not even the name.
 12. Once a reclassification has taken effect, the account's first profile never changes unless I ask for exactly that.
+13. No request is carried out with a name in its query that its route doesn't take.
 
 ## Other rules
 - Today is the day in UTC. A deal can't be opened or closed after it, or closed before it was opened.
@@ -25,6 +26,7 @@ None.
 - `settled` has the number of `deals` in its details, as text like every detail. Its `through` is the day of the latest win, or for a fix, of that account's latest.
 - `restate=true` needs a reason and a day that has come, even if no deal needs adjusting. Without it, a `reason` or a `booked_on` has no effect.
 - A fix's `profile` is compared with, and replaces, the one that the account was added with, which isn't kept. A reclassification that has been withdrawn no longer makes it ask for `replace_first=true`.
+- An unknown query name is refused after 401 and 403, and before the route looks at its id, its body or any row. If there are several, `field` has the first. One with no value counts too.
 - In a fix, a null `name` or `profile` gets 400, as it does when an account is added.
 - A line of no cents is never adjusted. So until a deal has an adjustment, it may list no cents for an owner that the map has since replaced.
 - A redraw can't be withdrawn if that would leave an overlap, or someone holding a territory that doesn't exist.

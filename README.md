@@ -65,7 +65,7 @@ Once a reclassification has started, the list shows its profile, but a fix can o
 **A preview** gives each affected person's totals before and after. `credit_cents` is what they'd earn if every open deal closed on `closed_on`, which is by default the later of today and the redraw's day. `pipeline_cents` is the whole value of the open deals that they'd then own. `target_cents` is their part of the targets that end on or after the redraw's day. Beside those, `adjusted_cents` is the net that restating would book to them, for the won deals in `restated_deal_ids`. Their `effect` is `helped`, `hurt`, `mixed` or `neither`, going by credit, pipeline and that net. `changed_deal_ids` has the open deals whose credit lines would have other people or amounts, even if each person's total stays the same.
 
 ## Routes
-Each needs a bearer token, apart from `GET /healthz`. Money is in whole cents, up to 10^12. Lists take `limit` and `after`, and a write may have an `Idempotency-Key`.
+Each needs a bearer token, apart from `GET /healthz`. Money is in whole cents, up to 10^12. Lists take `limit` and `after`, and a write may have an `Idempotency-Key`. A name that a route doesn't take, in its body or its query, gets 400 `unknown_name` with that `field`, and nothing is changed. Only `/healthz` ignores its query.
 
 | Administrators | |
 |-|-|
@@ -134,6 +134,7 @@ These hold for every input. A proof says nothing of a call that panics or runs o
 - The rules agree with a plain day-by-day model, on generated histories with four accounts, two industries and up to five changes to a redraw. So does the whole server, through its SQL: refusals, withdrawals, wins, corrections, restating, fixes, forecasts, previews, statements and the map. Won deals are compared with the map again after later changes.
 - After a fix, an account's owners, forecasts and previews are those of a model in which it was added that way. A fix that's refused changes no row.
 - Publishing and restating do what the preview said, and a preview saves nothing.
+- Each route takes just its own query names, and a request with any other changes no row.
 - The ledger's order and pages. A statement adds up the same query's rows.
 - When a win races a backdated redraw or withdrawal, the credits agree with the map. A deal is credited once, despite retries, crashes and a race with another win, a loss or a revaluation. Each of those races is started at every round trip of the win in turn. So is a restating redraw against a win or a correction, and it's saved whole or not at all despite crashes. The same goes for a fix against a win, a correction or a late redraw.
 - A redraw that takes some seconds gets through while deals keep being won (test/busy_day.py).

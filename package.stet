@@ -8,3 +8,7 @@ limits src/main.stet
   // One file says which rows a statement can reach. Plain SQL can reach any.
   only src/access may use server/tables
   nobody may use db.unchecked
+
+  // One file adds the routes, so that none can ignore a name in its query.
+  only src/routes may use server/verbs except verbs.Route.plan, verbs.Route.fill
+  only src/routes may use http.Router.reads, http.Router.writes

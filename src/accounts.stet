@@ -5,11 +5,11 @@ import sql { Row }
 import server/db { Page, Tx }
 import server/http { Created }
 import server/row
-import server/verbs { Verbs }
 import ./access { Admin, User }
 import ./adjustments { Restating }
 import ./api { Added, Paging }
 import ./redraws
+import ./routes
 import ./rules/calendar
 import ./rules/credit { Timeline }
 import ./rules/plan { Account, Plan }
@@ -18,11 +18,14 @@ import ./rules/values { AccountId, Name }
 import ./schedule
 
 pub fn add_routes(edit router: http.Router<Text>) {
-  router.change("POST /accounts", add_account)
-  router.query("GET /accounts", list_accounts)
+  routes.change(edit router, "POST /accounts", add_account)
+  routes.query(edit router, "GET /accounts", list_accounts)
 
   // A fix may restate as many deals as a redraw does.
-  router.with(redraws.large_request, group => group.change("PATCH /accounts/:id", fix_account))
+  router.with(
+    redraws.large_request,
+    group => routes.change(edit group, "PATCH /accounts/:id", fix_account),
+  )
 }
 
 data NewAccount is Json { name: Name, profile: Profile }

@@ -5,12 +5,12 @@ import sql { Row }
 import server/db { Tx }
 import server/http
 import server/row_ids
-import server/verbs { Verbs }
 import ./access { Admin, User }
 import ./accounts
 import ./adjustments
 import ./api
 import ./deals { Closing, Deal }
+import ./routes
 import ./rules/adjustment { BookedLine }
 import ./rules/calendar { Day }
 import ./rules/credit { Sale }
@@ -18,10 +18,10 @@ import ./rules/credit_lines { Credit, are_lines_of, lines_of }
 import ./rules/values { Cents, Name }
 
 pub fn add_routes(edit router: http.Router<Text>) {
-  router.change("POST /deals/:id/win", win)
-  router.change("POST /deals/:id/corrections", correct)
-  router.query("GET /deals/:id/credits", show_credits)
-  router.query("GET /deals/:id/forecast", forecast)
+  routes.change(edit router, "POST /deals/:id/win", win)
+  routes.change(edit router, "POST /deals/:id/corrections", correct)
+  routes.query(edit router, "GET /deals/:id/credits", show_credits)
+  routes.query(edit router, "GET /deals/:id/forecast", forecast)
 }
 
 data Adjustment is Json { booked_on: Day, reason: Text, lines: List<Credit> }

@@ -6,18 +6,18 @@ import sql { Row }
 import server/db { Page, Tx }
 import server/http { Created }
 import server/row
-import server/verbs { Verbs }
 import ./access { Admin, User }
 import ./api { Added, Paging }
+import ./routes
 import ./rules/calendar { Day }
 import ./rules/values { AccountId, Cents, Name, PersonId }
 
 pub fn add_routes(edit router: http.Router<Text>) {
-  router.change("POST /deals", open_deal)
-  router.read("GET /deals", list_deals)
-  router.read("GET /deals/:id", show_deal)
-  router.change("PATCH /deals/:id", revalue)
-  router.change("POST /deals/:id/lose", lose)
+  routes.change(edit router, "POST /deals", open_deal)
+  routes.read(edit router, "GET /deals", list_deals)
+  routes.read(edit router, "GET /deals/:id", show_deal)
+  routes.change(edit router, "PATCH /deals/:id", revalue)
+  routes.change(edit router, "POST /deals/:id/lose", lose)
 }
 
 pub type Status = open | won | lost

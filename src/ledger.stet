@@ -4,14 +4,16 @@ import json { Json }
 import sql { Row }
 import server/db { Page }
 import server/http
-import server/verbs { Verbs }
 import ./access { User }
 import ./api { Paging, Window }
+import ./routes
 import ./rules/calendar { Day, Period }
 import ./rules/credit_lines { Credit }
 import ./rules/values { PersonId }
 
-pub fn add_routes(edit router: http.Router<Text>) { router.read("GET /ledger", list_entries) }
+pub fn add_routes(edit router: http.Router<Text>) {
+  routes.read(edit router, "GET /ledger", list_entries)
+}
 
 // Only an adjustment's lines have a reason.
 pub data Entry is Row { booked_on: Day, deal_id: Int, position: Int, reason: Text?, credit: Credit }

@@ -6,18 +6,18 @@ import server/auth
 import server/db { Page, Tx }
 import server/http { Created }
 import server/row
-import server/verbs { Verbs }
 import ./access { Admin, Role, User }
 import ./api { Added, Paging }
+import ./routes
 import ./rules/values { Name, PersonId }
 
 pub fn add_routes(edit router: http.Router<Text>) {
-  router.change("POST /people", add_person)
-  router.read("GET /people", list_people)
+  routes.change(edit router, "POST /people", add_person)
+  routes.read(edit router, "GET /people", list_people)
 
   // A token is never stored, so a retry can't be sent the same one. It gets a new one.
-  router.change("POST /people/:id/token", replace_token, key: :ignored)
-  router.change("DELETE /people/:id/token", revoke_token)
+  routes.change(edit router, "POST /people/:id/token", replace_token, key: :ignored)
+  routes.change(edit router, "DELETE /people/:id/token", revoke_token)
 }
 
 data NewPerson is Json { name: Name, role: Role }

@@ -4,11 +4,11 @@ import format { Flat }
 import json { Json }
 import server/db { Tx }
 import server/http
-import server/verbs { Verbs }
 import ./access { Admin }
 import ./adjustments
 import ./credits { IfClosed }
 import ./redraws
+import ./routes
 import ./rules/adjustment { WonDeal }
 import ./rules/calendar { Day }
 import ./rules/impact { Effect, Impact, OpenDeal }
@@ -20,7 +20,7 @@ import ./targets
 import ./api
 
 pub fn add_routes(edit router: http.Router<Text>) {
-  router.with(redraws.large_request, group => group.read("POST /previews", preview))
+  router.with(redraws.large_request, group => routes.read(edit group, "POST /previews", preview))
 }
 
 data PersonImpact is Json { impact: Flat<Impact>, effect: Effect }

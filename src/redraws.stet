@@ -2,10 +2,10 @@
 import error
 import server/db { Page, Tx }
 import server/http { Created }
-import server/verbs { Verbs }
 import ./access { Admin, User }
 import ./adjustments { Restating }
 import ./api { Added, Paging }
+import ./routes
 import ./rules/calendar { Day }
 import ./rules/plan { Plan }
 import ./rules/redraw { Redraw }
@@ -17,12 +17,12 @@ pub const large_request = http.Options { max_body: 2_000_000, cpu: 15s, memory: 
 
 pub fn add_routes(edit router: http.Router<Text>) {
   router.with(large_request, group => {
-    group.change("POST /redraws", publish)
-    group.change("DELETE /redraws/:id", withdraw)
+    routes.change(edit group, "POST /redraws", publish)
+    routes.change(edit group, "DELETE /redraws/:id", withdraw)
   })
 
-  router.read("GET /redraws", list_redraws)
-  router.query("GET /redraws/:id", show_redraw)
+  routes.read(edit router, "GET /redraws", list_redraws)
+  routes.query(edit router, "GET /redraws/:id", show_redraw)
 }
 
 fn publish(admin: Admin, edit tx: Tx, asked: Restating, proposed: Redraw) -> Created<Added> {

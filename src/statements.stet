@@ -3,10 +3,10 @@ import json { Json }
 import sql { Row }
 import server/db { Tx }
 import server/http
-import server/verbs { Verbs }
 import ./access { Viewer }
 import ./api { Window }
 import ./ledger
+import ./routes
 import ./rules/calendar { Day, Period }
 import ./rules/plan { Plan }
 import ./rules/proration { Target }
@@ -15,7 +15,7 @@ import ./schedule
 import ./targets
 
 pub fn add_routes(edit router: http.Router<Text>) {
-  router.query("GET /statements", list_statements)
+  routes.query(edit router, "GET /statements", list_statements)
 }
 
 data TargetShare is Json { territory: Text, period: Period, days: Int, cents: Cents }

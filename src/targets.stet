@@ -6,16 +6,16 @@ import sql { Row }
 import server/db { Page, Tx }
 import server/http { Created }
 import server/row
-import server/verbs { Verbs }
 import ./access { Admin }
 import ./api { Added, Paging }
+import ./routes
 import ./rules/calendar { Period }
 import ./rules/proration { Target }
 
 pub fn add_routes(edit router: http.Router<Text>) {
-  router.change("POST /targets", add_target)
-  router.read("GET /targets", list_targets)
-  router.change("DELETE /targets/:id", remove_target)
+  routes.change(edit router, "POST /targets", add_target)
+  routes.read(edit router, "GET /targets", list_targets)
+  routes.change(edit router, "DELETE /targets/:id", remove_target)
 }
 
 fn add_target(admin: Admin, edit tx: Tx, new: Target) -> Created<Added> {

@@ -3,11 +3,11 @@ import format
 import json { Json }
 import server/db { Tx }
 import server/http
-import server/verbs { Verbs }
 import ./access { User }
 import ./accounts
 import ./api
 import ./redraws
+import ./routes
 import ./rules/calendar { Day }
 import ./rules/credit_lines { OwnerView, view_owner }
 import ./rules/redraw { Exception }
@@ -16,8 +16,8 @@ import ./rules/values { AccountId, PersonId }
 import ./schedule
 
 pub fn add_routes(edit router: http.Router<Text>) {
-  router.with(redraws.large_request, group => group.query("GET /map", show_map))
-  router.query("GET /accounts/:id/owners", list_owners)
+  router.with(redraws.large_request, group => routes.query(edit group, "GET /map", show_map))
+  routes.query(edit router, "GET /accounts/:id/owners", list_owners)
 }
 
 data WhichDay is http.Query { on: Day? = none }
