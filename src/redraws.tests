@@ -4,8 +4,8 @@ import server/db
 import server/scenarios
 import server/test_db
 import ./fixtures {
-  add, add_deal, admin, ann, cy, draw_first_map, in_california, refusal_of, west_goes_to, win,
-  with_server,
+  add, add_deal, add_representative, admin, ann, cy, draw_first_map, in_california, refusal_of,
+  west_goes_to, win, with_server,
 }
 import ./rules/samples { redraw_of }
 
@@ -105,6 +105,59 @@ test "a redraw that a later one needs is kept" {
     _ = add("/redraws", west_goes_to(cy, "2027-02-01"))
     expect refusal_of(admin().delete("/redraws/1")) == "409 unknown_territory"
     expect admin().get("/redraws").int_at("items.size") == 2
+  })
+}
+
+fn drawing(name: Str, regions: Str, starts_on: Str) -> Text {
+  territory = "\{\"name\":\"{name}\",\"covers\":\{\"regions\":{regions}}}"
+  "\{\"starts_on\":\"{starts_on}\",\"territories\":[{territory}]}"
+}
+
+fn retiring_west(starts_on: Str) -> Text { `{"retired":["West"],"starts_on":"` + starts_on + `"}` }
+
+// Ann has West, which covers CA, and redraw 2 gives it NV too from April 1.
+fn with_west_due_to_grow(scene: fn()) {
+  with_server(() => {
+    _ = add_representative("Ann")
+    _ = add(
+      "/redraws",
+      `
+        {"starts_on":"2026-01-01","territories":[{"name":"West","covers":{"regions":["CA"]}}],
+         "assignments":[{"territory":"West","person_id":2}]}
+        `,
+    )
+    _ = add("/redraws", drawing("West", `["CA","NV"]`, "2027-04-01"))
+    scene()
+  })
+}
+
+test "a territory can't be retired while a later redraw would bring it back" {
+  with_west_due_to_grow(() => {
+    published = admin().get("/redraws").body
+    for path in ["/redraws", "/previews"] {
+      reply = admin().post(path, retiring_west("2027-02-01"))
+      expect refusal_of(reply) == "409 unknown_territory"
+      expect reply.json_at("details") == `{"territory":"West","on":"2027-04-01"}`
+    }
+
+    expect admin().get("/redraws").body == published
+    expect admin().delete("/redraws/2").status() == 204
+    _ = add("/redraws", retiring_west("2027-02-01"))
+    _ = add("/redraws", drawing("Pacific", `["CA"]`, "2027-02-01"))
+  })
+}
+
+test "it can once it's retired on that day too, and can then be drawn again" {
+  with_west_due_to_grow(() => {
+    for day in ["2027-04-01", "2027-02-01"] { _ = add("/redraws", retiring_west(day)) }
+    for day in ["2027-02-01", "2027-04-01"] {
+      expect admin().get("/map?on={day}").int_at("territories.size") == 0
+    }
+
+    _ = add("/redraws", drawing("West", `["CA"]`, "2027-06-01"))
+    drawn = admin().get("/map?on=2027-06-01")
+    expect drawn.text_at("territories.0.name") == "West"
+      and drawn.json_at("territories.0.person_id") == "null"
   })
 }
 
