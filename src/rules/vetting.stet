@@ -20,6 +20,18 @@ pub type Flaw =
 pub fn with_redraw(current: Plan, proposed: Redraw) -> Plan {
   claim if succeeds and current.has_no_overlap() { result.has_no_overlap() }
 
+  // A retirement lasts. If its territory is ever on the map again, that's a return from another
+  // retirement, which had been published already.
+  claim if succeeds {
+    every name in proposed.retired {
+      every later: Day {
+        if proposed.starts_on <= later and is_on_map(result, name, later) {
+          any gap: Day { proposed.starts_on < gap < later and not is_on_map(current, name, gap) }
+        }
+      }
+    }
+  }
+
   check_alone(proposed)
 
   // An account's owner changes at most once a day, however many redraws have a part in that. So
@@ -36,6 +48,10 @@ pub fn with_redraw(current: Plan, proposed: Redraw) -> Plan {
   check_holders(next, day)
   check_overlaps(next, proposed)
   next
+}
+
+spec fn is_on_map(plan: Plan, name: Name, day: Day) -> Bool {
+  entry_in(plan.scopes, name, day)?.value is not none
 }
 
 // Fails with a Flaw if the plan depends on the redraw that was taken out of it.

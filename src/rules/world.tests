@@ -118,12 +118,22 @@ fn Edit.subject(self) -> Text {
   }
 }
 
+// Whether it's on the map on the next day after `day` that it's drawn or retired.
+fn comes_back(steps: [Step], area: Int, day: Int) -> Bool {
+  next_day = steps
+    .filter(step => step.day > day and step.edits.any(change => change.subject() == "borders {area}"))
+    .map(step => step.day)
+    .min() else return false
+  worlds_of(steps)[next_day].zones[area] is not none
+}
+
 pub fn may_publish(steps: [Step], step: Step) -> Bool {
   next = copy steps + [step]
   (before, after) = (worlds_of(steps)[step.day], worlds_of(next)[step.day])
   for change in step.edits {
     if step.edits.count(other => other.subject() == change.subject()) > 1 { return false }
     if change is :retire(area) and before.zones[area] is none { return false }
+    if change is :retire(area) and comes_back(next, area, step.day) { return false }
     if change is :assign(area, _) and after.zones[area] is none { return false }
   }
 
