@@ -38,6 +38,7 @@ None.
 - Someone who loses an account to nobody still keeps a grace share, and the rest is unassigned. When a vacancy is filled, the new holder gets what would have been unassigned.
 - A grace share is rounded down, and one of no cents isn't listed. The odd cents go with the main credit.
 - Retiring a territory ends its assignment, so it's vacant if it's drawn again.
+- If a scheduled redraw would bring a retired territory back, the refusal gives that redraw's day, even if an assignment is due sooner or a successor would overlap. A withdrawal may still bring one back.
 - An assignment or an exception that leaves out `person_id` is the same as one with null, so it vacates or lifts.
 - Regions and industries are compared and shown in lower case, without outer spaces, and with letters such as ß spelled out as ss. A territory's name has to match exactly. No name, region or industry can have a NUL character.
 - A territory's targets can't overlap in time. Redrawing its borders doesn't change them, and an exception moves no target. Once it's retired, the rest of its target is unassigned, even if another territory takes its place.

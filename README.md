@@ -44,7 +44,7 @@ Ann keeps a third:
 | `reclassified` | `{account_id, profile}`, for an account whose region, industry or size has changed |
 | `grace` | `{days, percent}` for the handovers that it causes. The default is 90 days and 50% |
 
-A redraw is refused if two territories could cover one account, then or on any later day.
+A redraw is refused if two territories could cover one account, then or on any later day. A retirement gets 409 `unknown_territory` if the territory is on the map on the next later day that it's drawn or retired, and the details give that `territory` and day as `on`. Withdraw that later redraw, or first retire the territory from its day. Once a retirement is published, the territory can be drawn again.
 
 **A deal goes to whoever owns its account on the day that it closes.** That's the person that the account is named for, or else the holder of its territory. With neither, it's unassigned.
 
@@ -99,11 +99,12 @@ These hold for every input. A proof says nothing of a call that panics or runs o
 - Everyone who handed the account over while the deal was open gets exactly the share that's described above, once, unless it's under a cent or an exception has ended it. Nobody else gets one.
 - Closing a deal later never makes a grace share larger.
 
-**From the redraws to the split** (src/rules/plan.stet and guarantees.stet). These start from the redraws that a request has loaded. That it loads every change that matters is only tested. So is whether a territory's regions, industries and sizes cover an account.
+**From the redraws to the split** (src/rules/plan.stet, vetting.stet and guarantees.stet). These start from the redraws that a request has loaded. That it loads every change that matters is only tested. So is whether a territory's regions, industries and sizes cover an account.
 - On every day, an account's owner is the person that it's named for, or else the holder of its territory, or else nobody. Each of those goes by the latest redraw to mention it. A handover has the grace terms of its day's redraw.
 - If an account is named for me on the closing day, its deal is mine and nobody earns on it through a territory.
 - If no two territories could cover one account on the same day, that's still so after a redraw or a withdrawal that passes vetting. That a sound one passes is only tested.
 - On such a map, a deal is split in the same way with or without a redraw that starts after it closed.
+- When a retirement passes vetting, its territory stays off the map, unless it was already due to be retired later and drawn again after that.
 
 **Adjustments** (src/rules/credit_lines.stet and adjustment.stet)
 - Given the credits that a deal should have, its adjustment brings it to exactly those, for each basis, person, territory and handover day. It has a line only where the amounts differ, and there's no adjustment only if none do. The order of the lines is only tested.

@@ -79,6 +79,21 @@ pub fn History.on(self, day: Day) -> read T? {
   @entries[count - 1].value
 }
 
+// The first entry that starts after `day`.
+pub fn History.next_after(self, day: Day) -> read Entry<T>? {
+  claim if result is some(next) {
+    day < next.starts_on and identical(@entry_on(next.starts_on), result)
+  }
+
+  claim every later: Day {
+    if day <= later and (result is not some(next) or later < next.starts_on) {
+      identical(@entry_on(later), @entry_on(day))
+    }
+  }
+
+  @entries.get(@count_begun_by(day))
+}
+
 // The last day of `period` up to which the value stays as it is on the first.
 pub fn History.same_through<T: Equal>(self, period: Period) -> Day {
   claim period.includes(result)

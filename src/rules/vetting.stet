@@ -26,7 +26,9 @@ pub fn with_redraw(current: Plan, proposed: Redraw) -> Plan {
     every name in proposed.retired {
       every later: Day {
         if proposed.starts_on <= later and is_on_map(result, name, later) {
-          any gap: Day { proposed.starts_on < gap < later and not is_on_map(current, name, gap) }
+          any gap: Day {
+            proposed.starts_on < gap < later and not is_on_map(current, name, gap)
+          }
         }
       }
     }
@@ -45,6 +47,7 @@ pub fn with_redraw(current: Plan, proposed: Redraw) -> Plan {
   next.apply(proposed)
   for name in proposed.retired { check_exists(current, name, day) }
   for assignment in proposed.assignments { check_exists(next, assignment.territory, day) }
+  for name in proposed.retired { check_stays_retired(current, name, day) }
   check_holders(next, day)
   check_overlaps(next, proposed)
   next
@@ -91,6 +94,23 @@ fn first_repeat<T: Key + Copy>(items: [T]) -> T? {
 
 fn check_exists(plan: Plan, territory: Name, day: Day) {
   if plan.scope_on(territory, day) is none { fail Flaw.unknown_territory(territory, day) }
+}
+
+// A redraw that's already scheduled would put a territory that's retired on `day` back on the map.
+fn check_stays_retired(plan: Plan, territory: Name, day: Day) {
+  claim if succeeds {
+    every later: Day {
+      if is_on_map(plan, territory, later)
+          and entry_in(plan.scopes, territory, later) is some(drawn)
+          and day < drawn.starts_on {
+        any gap: Day { day < gap < later and not is_on_map(plan, territory, gap) }
+      }
+    }
+  }
+
+  if plan.scopes.get(territory)?.next_after(day) is some(change) and change.value is not none {
+    fail Flaw.unknown_territory(territory, change.starts_on)
+  }
 }
 
 // Retiring a territory leaves it vacant, so it's enough to look at each holder's first day from

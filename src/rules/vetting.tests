@@ -45,6 +45,16 @@ test "a territory can't be retired before a scheduled assignment" {
   expect propose(`"retired":["West"]`, [first_map, later]) fails :unknown_territory("West", _)
 }
 
+test "a retirement that wouldn't last is refused for that, and not for what it would lead to" {
+  published: List<Str> = [
+    first_map,
+    `{"starts_on":"2027-03-01","assignments":[{"territory":"West","person_id":3}]}`,
+    `{"starts_on":"2027-06-01","territories":[{"name":"West","covers":{"regions":["ca"]}}]}`,
+  ]
+  succeeded = `"retired":["West"],"territories":[{"name":"Coast","covers":{"regions":["ca"]}}]`
+  expect propose(succeeded, published) fails :unknown_territory("West", Day { number: 20_970 })
+}
+
 test "a redraw can't contradict itself" {
   expect propose(texas_in_east + `,"retired":["East"]`) fails :repeated_territory("East")
   expect propose(

@@ -121,9 +121,12 @@ fn Edit.subject(self) -> Text {
 // Whether it's on the map on the next day after `day` that it's drawn or retired.
 fn comes_back(steps: [Step], area: Int, day: Int) -> Bool {
   next_day = steps
-    .filter(step => step.day > day and step.edits.any(change => change.subject() == "borders {area}"))
-    .map(step => step.day)
-    .min() else return false
+      .filter(
+        step => step.day > day and step.edits.any(change => change.subject() == "borders {area}")
+      )
+      .map(step => step.day)
+      .min()
+    else return false
   worlds_of(steps)[next_day].zones[area] is not none
 }
 
