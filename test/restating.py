@@ -1,9 +1,6 @@
 #!/usr/bin/env python3
 """Restates 20,000 deals in one redraw or one fix, under a map of the largest size."""
-import os
-import subprocess
-
-from served import call, running, send, timed
+from served import call, run_sql, running, send, timed
 
 TERRITORIES, REGIONS_EACH, DEALS = 2000, 100, 20_000
 MOST_CENTS = 10**12
@@ -19,10 +16,6 @@ def whole_map(starts_on, holder):
         "territories": [{"name": f"T{t}", "covers": {"regions": regions(t)}} for t in numbers],
         "assignments": [{"territory": f"T{t}", "person_id": holder} for t in numbers],
     }
-
-
-def run_sql(statements):
-    subprocess.run(["psql", "-q", os.environ["DATABASE_URL"], "-c", statements], check=True)
 
 
 def add_won_deals(holder):

@@ -33,6 +33,12 @@ def timed(method, path, body=None):
     return content
 
 
+def run_sql(statements):
+    """Returns what the last of them selects, as text."""
+    command = ["psql", "-qAt", os.environ["DATABASE_URL"], "-c", statements]
+    return subprocess.run(command, check=True, stdout=subprocess.PIPE, text=True).stdout
+
+
 def wait_until_up():
     for _ in range(300):
         try:
