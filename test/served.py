@@ -56,7 +56,7 @@ def running(**settings):
     server = subprocess.Popen([os.environ["PROGRAM"]], env=env)
     try:
         wait_until_up()
-        yield
+        yield server
     finally:
         server.terminate()
         server.wait()
