@@ -46,7 +46,7 @@ None.
 - A statement counts a win as it was first credited, on its closing day, and each adjustment on the day that it's booked. Someone with no line and no target in the period has no statement. Lines that cancel out still give them one.
 - Everyone who's signed in may see any deal's credits, and the whole ledger. Targets are private to their holders and the administrators, though two holders of one territory can estimate each other's.
 - A preview's closing day can't be in the past.
-- A preview reads the map's history back to the oldest open deal, and gets 507 if that has more than 16 maps of the largest size.
+- A preview reads the map's history back to the oldest open deal, and can get 507 if that has more than 16 maps of the largest size.
 - A late redraw, and its preview, load every deal that was won from its day on, and the map's history back to the oldest of their opening days. One that reaches back through many maps of the largest size can run out of memory or time, and then changes nothing. The owner accepts that limit.
 - Other writes may wait up to 10 seconds for a large redraw. It can get 503 during a bulk import of wins, or if one try takes over about 7 seconds on a day with many, and then has to be sent again.
 - No other program writes to the database.

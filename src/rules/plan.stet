@@ -4,8 +4,9 @@ import ./calendar { Day, Period }
 import ./credit { Owner, Tenure, Timeline, owner_in }
 import ./grace { Grace }
 import ./history { History, after_change, entry_in, in_force, record }
-import ./redraw { Redraw, Territory }
-import ./scope { Label, Profile, Scope }
+import ./redraw { Redraw }
+import ./scope { Profile, Scope }
+import ./scope_index { ScopeIndex }
 import ./values { AccountId, Name, PersonId }
 
 part proofs/plan
@@ -19,67 +20,14 @@ pub type Plan {
   pub readonly exceptions: Map<AccountId, History<PersonId>> = Map(),
   pub readonly profiles: Map<AccountId, History<Profile>> = Map(),
   pub readonly graces: Map<Day, Grace> = Map(),  // for each day on which a redraw starts
-
-  // A preview looks up every account that has an open deal, so it can't try each territory in turn.
-  index: Map<Listing, List<Name>> = Map(),
+  index: ScopeIndex = ScopeIndex.empty(),
 }
   // The index leaves out no territory that could cover an account.
   claim every name: Name, day: Day, profile: Profile {
     if entry_in(@scopes, name, day)?.value is some(scope) and scope.covers(profile) {
-      is_listed(@index, name, profile)
+      @index.has(name, profile)
     }
   }
-
-// A territory is listed under each region that it has ever had. If it takes any region, it's listed
-// under its industries.
-type Listing = region(Label) | industry(Label) | anywhere
-
-spec fn is_under(index: Map<Listing, List<Name>>, name: Name, listing: Listing) -> Bool {
-  index.get(listing) is some(names) and names.has(name)
-}
-
-spec fn is_listed(index: Map<Listing, List<Name>>, name: Name, profile: Profile) -> Bool {
-  is_under(index, name, :region(profile.region))
-    or is_under(index, name, :industry(profile.industry))
-    or is_under(index, name, :anywhere)
-}
-
-fn listings_of(scope: Scope) -> List<Listing> {
-  claim every profile: Profile {
-    if scope.covers(profile) {
-      result.has(:region(profile.region))
-        or result.has(:industry(profile.industry))
-        or result.has(:anywhere)
-    }
-  }
-
-  if not scope.regions.is_empty() { return scope.regions.map(label => Listing.region(label)) }
-  if not scope.industries.is_empty() {
-    return scope.industries.map(label => Listing.industry(label))
-  }
-
-  [:anywhere]
-}
-
-fn add_listings(edit index: Map<Listing, List<Name>>, territory: Territory) {
-  claim every profile: Profile {
-    if territory.covers.covers(profile) { is_listed(index, territory.name, profile) }
-  }
-
-  claim every name: Name, listing: Listing {
-    if is_under(old index, name, listing) { is_under(index, name, listing) }
-  }
-
-  listings = listings_of(territory.covers)
-  for at, listing in listings {
-    invariant every done in listings[..at] { is_under(index, territory.name, done) }
-    invariant every name: Name, other: Listing {
-      if is_under(old index, name, other) { is_under(index, name, other) }
-    }
-
-    index.get_or_insert(listing, []).push(territory.name)
-  }
-}
 
 // Whether, on every day, each fact is what the latest of these redraws to mention it says.
 pub spec fn Plan.follows(self, redraws: [Redraw]) -> Bool {
@@ -145,6 +93,22 @@ pub fn Plan.apply(edit self, redraw: Redraw) {
   }
 
   day = redraw.starts_on
+
+  // A whole map is often published again, and borders that stay as they were are indexed already.
+  for at, territory in redraw.territories {
+    invariant every name: Name, profile: Profile {
+      if (old @index).has(name, profile) { @index.has(name, profile) }
+    }
+
+    invariant every done in redraw.territories[..at] {
+      every profile: Profile {
+        if done.covers.covers(profile) { @index.has(done.name, profile) }
+      }
+    }
+
+    if @scope_on(territory.name, day) != territory.covers { @index.add(territory) }
+  }
+
   @graces[day] = redraw.grace
   record(edit @scopes, day, redraw.territories, drawn => drawn.name, drawn => drawn.covers)
   record(edit @scopes, day, redraw.retired, name => name, _ => none)
@@ -164,20 +128,6 @@ pub fn Plan.apply(edit self, redraw: Redraw) {
     moved => moved.account_id,
     moved => moved.profile,
   )
-
-  for at, territory in redraw.territories {
-    invariant every name: Name, listing: Listing {
-      if is_under(old @index, name, listing) { is_under(@index, name, listing) }
-    }
-
-    invariant every done in redraw.territories[..at] {
-      every profile: Profile {
-        if done.covers.covers(profile) { is_listed(@index, done.name, profile) }
-      }
-    }
-
-    add_listings(edit @index, territory)
-  }
 }
 
 pub fn Plan.scope_on(self, territory: Name, day: Day) -> read Scope? {
@@ -266,15 +216,6 @@ fn Plan.owner_on(self, account: Account, territories: [Name], day: Day) -> Owner
   Owner { person_id: try @holder_on(territory, day), basis: :territory(territory) }
 }
 
-fn Plan.ever_covers(self, territory: Name, profile: Profile) -> Bool {
-  claim every day: Day {
-    if entry_in(@scopes, territory, day)?.value is some(scope) and scope.covers(profile) { result }
-  }
-
-  @scopes.get(territory) is some(history)
-    and history.entries.any(entry => entry.value is some(scope) and scope.covers(profile))
-}
-
 fn Plan.territories_ever_covering(self, account: Account) -> List<Name> {
   claim @is_only_in(account, result)
 
@@ -288,38 +229,8 @@ fn Plan.territories_ever_covering(self, account: Account) -> List<Name> {
   }
 
   var names = List<Name>()
-  for at, profile in profiles {
-    invariant every done in profiles[..at] {
-      every name: Name {
-        if is_listed(@index, name, done) and @ever_covers(name, done) { names.has(name) }
-      }
-    }
-
-    @add_covering(edit names, profile, :region(profile.region))
-    @add_covering(edit names, profile, :industry(profile.industry))
-    @add_covering(edit names, profile, :anywhere)
-  }
-
+  for profile in profiles { @index.find(profile, edit names) }
   names
-}
-
-fn Plan.add_covering(self, edit names: List<Name>, profile: Profile, listing: Listing) {
-  claim every name: Name {
-    if (old names).has(name) or (is_under(@index, name, listing) and @ever_covers(name, profile)) {
-      names.has(name)
-    }
-  }
-
-  candidates = @index.get(listing) else return
-  for at, candidate in candidates {
-    invariant every name: Name {
-      if (old names).has(name) or (candidates[..at].has(name) and @ever_covers(name, profile)) {
-        names.has(name)
-      }
-    }
-
-    if @ever_covers(candidate, profile) { names.push_unique(candidate) }
-  }
 }
 
 // The days on which the account's owner may change, in order.
