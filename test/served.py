@@ -33,6 +33,15 @@ def timed(method, path, body=None):
     return content
 
 
+def pages(target):
+    """Follows `next` to the end of a list, whose query has begun, and yields each page's items."""
+    after = ""
+    while after is not None:
+        page = call("GET", f"{target}&after={after}")
+        after = page.get("next")
+        yield page["items"]
+
+
 def run_sql(statements):
     """Returns what the last of them selects, as text."""
     command = ["psql", "-qAt", os.environ["DATABASE_URL"], "-c", statements]
