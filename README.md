@@ -136,11 +136,11 @@ These hold for every input. A proof says nothing of a call that panics or runs o
 - After a fix, an account's owners, forecasts and previews are those of a model in which it was added that way. A fix that's refused changes no row.
 - Publishing and restating do what the preview said, and a preview saves nothing.
 - Each route takes just its own query names, and a request with any other changes no row.
-- The ledger's order and pages. A statement adds up the same query's rows.
+- The ledger's order and pages. A statement adds up the same query's rows. A year of 200,000 lines takes about 10 seconds to read, as one period or a day at a time (test/long_ledger.py).
 - When a win races a backdated redraw or withdrawal, the credits agree with the map. A deal is credited once, despite retries, crashes and a race with another win, a loss or a revaluation. Each of those races is started at every round trip of the win in turn. So is a restating redraw against a win or a correction, and it's saved whole or not at all despite crashes. The same goes for a fix against a win, a correction or a late redraw.
 - A redraw that takes some seconds gets through while deals keep being won (test/busy_day.py).
 - A win, a forecast or a fix reads nothing of territories that never covered its account. Redraws, previews, statements and the map read no changes that were replaced before the days that they need (test/reads.py). So a map of the largest size can be redrawn thirty times, with a win under each (test/long_history.py).
 - Finding accounts' territories takes about as long whether those are told apart by region, industry or size, and whatever they share (test/map_shapes.py). After a year of monthly maps of one country, a preview or a late redraw over 20,000 deals takes under a second (test/one_country.py). By hand, a preview of 200,000 took about one.
 - Who may read what. Other representatives get the same replies from every GET, and from the routes for targets and previews, whether or not someone has a target, and whatever its size.
 - test/large_company.py runs the built program with a map of the largest size, which takes 1 to 3 seconds to publish. In a trial by hand with ten such maps and 200,000 deals that were open through them all, a forecast took 0.1 seconds, and a preview took 4 seconds and 900 MB.
-- test/restating.py restates 20,000 deals on as many accounts, under a map of the largest size, which takes about 6 seconds on a busy machine. By hand, that also got through beside two wins a second, and finding and restating 20,000 among 200,000 won deals took 3 seconds. A page of that ledger took 0.2 seconds. The script also fixes an account that has won 20,000 deals, and restating those takes about 3 seconds.
+- test/restating.py restates 20,000 deals on as many accounts, under a map of the largest size, which takes about 6 seconds on a busy machine. By hand, that also got through beside two wins a second, and finding and restating 20,000 among 200,000 won deals took 3 seconds. The script also fixes an account that has won 20,000 deals, and restating those takes about 3 seconds.

@@ -195,5 +195,21 @@ pub Migrations is db.Schema {
 
     // So does a fix of the profile that an account was added with.
     db_rules.drop("first_profile_is_final"),
+
+    // A page of a list starts from an index that's in the list's order.
+    db.step(
+      "index_wins",
+      """
+        create index concurrently if not exists win_by_day
+        on deal (closed_on, id) where status = 'won'
+        """,
+    ),
+    db.step(
+      "index_adjustments_by_person",
+      """
+        create index concurrently if not exists adjustment_by_person
+        on credit (person_id, booked_on, deal_id, position) where adjustment > 0
+        """,
+    ),
   ]
 }

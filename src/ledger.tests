@@ -1,9 +1,10 @@
 import json
 import keys
+import random
 import server/scenarios
 import ./fixtures {
-  add_deal, admin, bo, correct, draw_first_map, in_california, in_new_york, in_texas, win,
-  with_server,
+  add, add_deal, admin, ann, bo, correct, cy, draw_first_map, in_california, in_new_york, in_texas,
+  west_goes_to, win, with_server,
 }
 
 with scenarios
@@ -48,5 +49,45 @@ test "the ledger is ordered by day, then deal, then as booked" {
     expect reply.json_at("items.5")
       == `{"deal_id":3,"booked_on":"2027-02-02","reason":"Typo","basis":"unassigned","cents":-70}`
     expect admin().get("/ledger?first_day=2027-02-02&last_day=2027-02-01").status() == 400
+  })
+}
+
+data Paid is Json { person_id: Int?, cents: Int }
+data Booked { day: Text, deal_id: Int, paid: Paid }
+
+fn booked_in(reply: scenarios.Reply, path: Str, deal_id: Int, day: Str) -> List<Booked> {
+  json.decode<List<Paid>>(reply.json_at(path)).map(paid => Booked { day, deal_id, paid })
+}
+
+// West changes hands, so a page may end inside a win as well as inside an adjustment.
+test "its pages have each booked line once, for any days, person and limit" (seed: Int) {
+  set_time_limit(120s)
+  with_server(() => {
+    draw_first_map()
+    _ = add("/redraws", west_goes_to(cy, "2027-02-02"))
+    var rng = random.new(seed), booked = List<Booked>()
+    for _ in 0..10 {
+      id = add_deal([in_california, in_california, in_new_york, in_texas][rng.below(4)], 100)
+      var day = rng.between(1, 4)
+      booked.append(booked_in(win(id, "2027-02-0{day}"), "credits", id, "2027-02-0{day}"))
+      for number in 0..rng.below(3) {
+        day += rng.below(2)
+        reply = correct(id, 200 + 100 * number, "2027-02-0{day}")
+        booked.append(booked_in(reply, "adjustments.{number}.lines", id, "2027-02-0{day}"))
+      }
+    }
+
+    booked.sort_by(line => (line.day[..], line.deal_id))
+    for limit in [1, 2, 3] {
+      for person in [0, [ann, bo, cy][rng.below(3)]] {
+        (first, last) = ("2027-02-0{rng.between(1, 3)}", "2027-02-0{rng.between(3, 6)}")
+        whose = if person == 0 { "" } else { "&person_id={person}" }
+        expected = booked.filter(
+          line => first <= line.day <= last and (person == 0 or line.paid.person_id == person)
+        )
+        expect follow("first_day={first}&last_day={last}&limit={limit}{whose}")
+          == expected.map(line => (line.deal_id, line.paid.cents))
+      }
+    }
   })
 }

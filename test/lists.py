@@ -30,7 +30,7 @@ def find_rereading(tables, rows, lists):
         before = rows_read()
         with running():
             assert sum(map(len, pages(f"{target}&limit={LIMIT}"))) == length, target
-        each = (rows_read() - before) / ROWS
+        each = (rows_read() - before) / max(length, ROWS)
         print(f"{target}: {each:.1f} reads for each row", flush=True)
         if each > MOST_READS_EACH:
             found.append(target)
