@@ -137,6 +137,7 @@ These hold for every input. A proof says nothing of a call that panics or runs o
 - Publishing and restating do what the preview said, and a preview saves nothing.
 - Each route takes just its own query names, and a request with any other changes no row.
 - The ledger's order and pages. A statement adds up the same query's rows. A year of 200,000 lines takes about 10 seconds to read, as one period or a day at a time (test/long_ledger.py).
+- Following a list to its end reads each row only a few times, with any one filter (test/lists.py).
 - When a win races a backdated redraw or withdrawal, the credits agree with the map. A deal is credited once, despite retries, crashes and a race with another win, a loss or a revaluation. Each of those races is started at every round trip of the win in turn. So is a restating redraw against a win or a correction, and it's saved whole or not at all despite crashes. The same goes for a fix against a win, a correction or a late redraw.
 - A redraw that takes some seconds gets through while deals keep being won (test/busy_day.py).
 - A win, a forecast or a fix reads nothing of territories that never covered its account. Redraws, previews, statements and the map read no changes that were replaced before the days that they need (test/reads.py). So a map of the largest size can be redrawn thirty times, with a win under each (test/long_history.py).

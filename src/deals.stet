@@ -3,7 +3,7 @@
 import error
 import json { Json }
 import sql { Row }
-import server/db { Page, Tx }
+import server/db { Page, PageRequest, Tx }
 import server/http { Created }
 import server/row
 import ./access { Admin, User }
@@ -62,10 +62,29 @@ fn list_deals(_: User, filter: Filter, paging: Paging) -> Page<Deal> {
   if filter.account_id is some(id) { rows = rows.where("account_id = {id}") }
   if filter.status is some(status) { rows = rows.where("status = {status}") }
   if filter.credited_to is some(id) {
-    rows = rows.where("id in (select deal_id from {access.credits()} where person_id = {id})")
+    rows = rows.where("id = any({credited_ahead(id, filter.account_id, paging.page())})")
   }
 
   db.page<Deal>(rows, "id", paging.page())
+}
+
+data Credited is Row { id: Int }
+
+// Someone's deals on the wanted page, and one more, which tells that there's a next page. A join
+// would go through all of their lines for each page. These are all won, so a status can't thin
+// them.
+fn credited_ahead(person_id: PersonId, account_id: AccountId?, wanted: PageRequest) -> List<Int> {
+  var theirs: sql.Rows<Credited> = """
+    select deal_id as id from {access.credits()} where person_id = {person_id} and position = (
+      select min(same.position) from {access.credits()} same
+      where same.deal_id = credit.deal_id and same.person_id = {person_id})
+    """
+  if account_id is some(id) {
+    theirs = theirs.where("id in (select deal.id from {access.deals()} where account_id = {id})")
+  }
+
+  ahead = PageRequest { after: wanted.after, limit: wanted.limit + 1 }
+  db.page<Credited>(theirs, "id", ahead).items.map(deal => deal.id)
 }
 
 fn show_deal(_: User, id: Int) -> Deal { error.found(db.find<Deal>(access.deals(), id)) }

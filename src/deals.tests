@@ -1,6 +1,10 @@
+import json
 import keys
 import server/scenarios
-import ./fixtures { add, add_account, add_deal, admin, deal_body, refusal_of, with_server }
+import ./fixtures {
+  add, add_account, add_deal, admin, ann, correct, deal_body, draw_first_map, in_california,
+  in_new_york, refusal_of, win, with_server,
+}
 
 with scenarios
 with keys.Keys, keys.KeyChecks = fixtures.server_keys()
@@ -60,5 +64,36 @@ test "a retry doesn't open a deal twice, even if a reply is lost" {
     _ = simulate(only: [:lost_reply], () => client.post("/deals", body))
     expect client.post("/deals", body).status() == 201
     expect admin().get("/deals").int_at("items.size") == 1
+  })
+}
+
+data Listed is Json { items: List<Added>, next: Text? }
+
+fn listed_ids(query: Str) -> List<Int> {
+  var ids = List<Int>(), after = ""
+  loop {
+    page = json.decode<Listed>(admin().get("/deals?{query}&after={after}").body)
+    ids.append(page.items.map(deal => deal.id))
+    after = page.next else return ids
+  }
+}
+
+test "someone's deals are each listed once, whatever the other filters and the limit" {
+  with_server(() => {
+    draw_first_map()
+    nevada = add_account("NV")
+    for account in [in_california, in_new_york, nevada, nevada, in_california, in_california] {
+      expect win(add_deal(account, 100), "2027-02-01").status() == 200
+    }
+
+    _ = add_deal(in_california, 100)
+    expect correct(3, 50, "2027-02-02").status() == 200
+    for limit in [1, 2, 100] {
+      anns = "credited_to={ann}&limit={limit}"
+      expect listed_ids(anns) == [1, 3, 4, 5, 6]
+        and listed_ids("{anns}&status=won") == [1, 3, 4, 5, 6]
+      expect listed_ids("{anns}&account_id={in_california}") == [1, 5, 6]
+      expect listed_ids("{anns}&status=open").is_empty()
+    }
   })
 }
