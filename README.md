@@ -3,7 +3,7 @@
 An HTTP service on Postgres that decides who earns each deal when territories are redrawn and representatives move while the deal is still open. It also prorates sales targets, previews whom a proposed map would help or hurt, and puts won deals right with dated adjustments.
 
 ## Running it
-Build it with `stet build`. It needs Postgres 14 or later, and creates its own tables. Once this build has started on a database, one from before adjustments can't.
+Build it with `stet build`. It needs Postgres 14 or later, and creates its own tables. Once this build has started on a database, one from before adjustments can't. When you upgrade, first stop every copy from before adjustments, since one that's left running shows wrong statements.
 
     export ADMIN_TOKEN=$(openssl rand -hex 16)
     DATABASE_URL=postgres://sales@localhost/sales tmp/main   # on your own database, or
@@ -53,6 +53,8 @@ A redraw is refused if two territories could cover one account, then or on any l
 **A won deal is put right by an adjustment,** and nothing that's booked is ever edited. An adjustment takes the deal from its present credits to those that the map now gives for its value, on its own opening and closing days. It has a `booked_on`, which is today unless given, a `reason`, and `lines` with signed `cents`: first the reductions, and then the increases. If no amount differs, nothing is booked. There are two ways to get one:
 - A correction sets a won deal's `value_cents`. Zero cancels the deal, which stays won.
 - A redraw, a withdrawal or a fix of an account that would change won deals' credits gets 409 `settled`, unless its query has `restate=true` and a `reason`. Then the change is made and all of those deals are adjusted.
+
+One request can restate somewhere under 300,000 deals, depending on the machine. 200,000 take about 25 seconds, and one that runs past the limit of 30 gets 503 and saves nothing.
 
 **An account that was entered wrongly can be fixed,** with a new `name`, a whole new `profile` or both. The profile replaces the one that the account was added with, as though it had been entered that way. So a fix has no day, and isn't a handover or a redraw. A reclassification still takes over from its own day, and is the way to record a customer that has really changed.
 

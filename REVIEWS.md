@@ -1,4 +1,5 @@
 # Reviews
+The bugs in both of these reviews have since been fixed, and the owner has answered their questions. README.md and NOTES.md say what holds today.
 
 ## 2027-01-07, at 672bfe8
 A second review, of what the one below didn't try. One new bug: reading a year's ledger takes minutes. No wrong credit or lost data turned up. The bug below is still open too.
