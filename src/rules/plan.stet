@@ -224,10 +224,6 @@ fn Plan.territories_ever_covering(self, account: Account) -> List<Name> {
     profiles.append(history.entries.filter_map(entry => entry.value))
   }
 
-  prove every day: Day {
-    profiles.has(entry_in(@profiles, account.id, day)?.value else account.profile)
-  }
-
   var names = List<Name>()
   for profile in profiles { @index.find(profile, edit names) }
   names

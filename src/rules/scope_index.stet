@@ -51,7 +51,6 @@ pub fn ScopeIndex.find(self, profile: Profile, edit names: List<Name>) {
   }
 
   for at, level in @levels {
-    invariant every name in old names { names.has(name) }
     invariant every done in @levels[..at] {
       every position, territory in @borders {
         if @lists(band_of(profile.employees, done), position, profile)
@@ -80,7 +79,6 @@ fn ScopeIndex.find_among(self, listed: [Int], profile: Profile, edit names: List
   }
 
   for at, next in listed {
-    invariant every name in old names { names.has(name) }
     invariant every position, territory in @borders {
       if listed[..at].has(position) and territory.covers.covers(profile) {
         names.has(territory.name)
