@@ -211,6 +211,9 @@ pub Migrations is db.Schema {
         on credit (person_id, booked_on, deal_id, position) where adjustment > 0
         """,
     ),
-    db.step("index_redraws", "create index concurrently if not exists redraw_by_day on redraw (starts_on, id)"),
+    db.step(
+      "index_redraws",
+      "create index concurrently if not exists redraw_by_day on redraw (starts_on, id)",
+    ),
   ]
 }

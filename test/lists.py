@@ -56,7 +56,8 @@ slow = find_rereading("person, account, target", f"""
 # The deals of 2020 were won all through the year, and those of 2021 on one day.
 slow += find_rereading("deal, credit", f"""
     insert into deal (account_id, name, value_cents, status, opened_on, closed_on)
-    select 1 + n % 2, 'Deal', 100, 'won', date '2020-01-01', date '2020-01-01' + n % 366 from {series}
+    select 1 + n % 2, 'Deal', 100, 'won', date '2020-01-01', date '2020-01-01' + n % 366
+    from {series}
     union all select 3, 'Deal', 100, 'won', '2020-01-01', '2021-06-01' from {series};
     insert into credit (deal_id, position, basis, person_id, territory, cents)
     select id, 0, 'territory', 1 + account_id, 'West', 100 from deal

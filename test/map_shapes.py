@@ -12,7 +12,7 @@ from served import call, run_sql, running
 
 TERRITORIES, ACCOUNTS, SIZES_EACH = 1728, 20_000, 10
 APART, SHARED, LEFT_OUT = "apart", "shared", "left out"
-MOST_TIMES_SLOWER = 10  # The slowest takes about 3, and trying each territory in turn takes over 60.
+MOST_TIMES_SLOWER = 10  # The slowest takes about 3, and trying every territory takes over 60.
 
 
 def cpu_seconds(process):

@@ -1,5 +1,5 @@
 #!/usr/bin/env python3
-"""Previews and restates a handover after a year of monthly maps whose territories share a region."""
+"""Previews and restates a handover after a year of maps whose territories share a region."""
 from served import call, run_sql, running, send, timed
 
 PEOPLE, INDUSTRIES, SIZES, DEALS = 20, 100, 10, 20_000
@@ -21,7 +21,8 @@ def handover(starts_on):
 
 
 def gains(preview, field):
-    return {one["person_id"]: one["after"][field] - one["before"][field] for one in preview["people"]}
+    people = preview["people"]
+    return {one["person_id"]: one["after"][field] - one["before"][field] for one in people}
 
 
 with running():
