@@ -4,36 +4,18 @@ import keys
 import server/scenarios { Reply }
 import server/test_db
 import ./fixtures {
-  add, add_account, add_deal, add_representative, admin, ann, bo, fix_body, handover, names,
-  refusal_of, signed_in, spelled, win, with_server,
+  add, add_account, add_deal, admin, ann, bo, fix_body, handover, names, refusal_of, signed_in,
+  spelled, win, with_acme,
 }
 
 with scenarios
 with keys.Keys, keys.KeyChecks = fixtures.server_keys()
 
-// From January 1, Ann has West and Cy has East. Acme is in CA, and deal 1 is its open deal.
-fn with_acme(scene: fn()) {
-  with_server(() => {
-    for name in ["Ann", "Bo", "Cy"] { _ = add_representative(name) }
-    _ = add(
-      "/redraws",
-      `
-        {"starts_on":"2026-01-01",
-         "territories":[{"name":"West","covers":{"regions":["CA"]}},
-                        {"name":"East","covers":{"regions":["NY"]}}],
-         "assignments":[{"territory":"West","person_id":2},{"territory":"East","person_id":4}]}
-        `,
-    )
-    _ = add_deal(add_account("CA", "tech", 250), 900_000, "2026-05-10")
-    scene()
-  })
-}
-
 fn fix(body: Str, query: Str = "") -> Reply { admin().patch("/accounts/1{query}", body) }
 
-const in_new_york: Str = `{"profile":{"region":"NY","industry":"tech","employees":250}}`
+const to_new_york: Str = `{"profile":{"region":"NY","industry":"tech","employees":50}}`
 
-// Spells an account as in "Acme ca tech 250".
+// Spells an account as in "Acme ca tech 50".
 fn listed(at: Int = 0) -> Text {
   page = admin().get("/accounts")
   ["name", "profile.region", "profile.industry", "profile.employees"]
@@ -56,9 +38,8 @@ fn forecast() -> List<Text> {
 
 test "a new name leaves the profile, the deals and other accounts alone" {
   with_acme(() => {
-    _ = add_account("NY")
     expect fix(`{"name":"Acme Corp"}`).status() == 204
-    expect listed() == "Acme Corp ca tech 250" and listed(1) == "Acme ny tech 50"
+    expect listed() == "Acme Corp ca tech 50" and listed(1) == "Birch ny tech 50"
     expect forecast() == ["Ann 900000 West"]
   })
 }
@@ -84,7 +65,7 @@ test "a fix needs an administrator, an account and a sound body, or it changes n
       expect fix(body).status() == 400
     }
 
-    expect listed() == "Acme ca tech 250" and test_db.read_rows() == rows
+    expect listed() == "Acme ca tech 50" and test_db.read_rows() == rows
   })
 }
 
@@ -92,13 +73,13 @@ test "a new region counts from the start, and isn't a handover or a redraw" {
   with_acme(() => {
     _ = add_account("CA")
     redraws = admin().get("/redraws").body
-    expect fix(in_new_york).status() == 204
-    expect listed() == "Acme ny tech 250" and listed(1) == "Acme ca tech 50"
+    expect fix(to_new_york).status() == 204
+    expect listed() == "Acme ny tech 50" and listed(3) == "Acme ca tech 50"
     expect owners() == ["Cy East from 2026-01-01"] and forecast() == ["Cy 900000 East"]
     expect admin().get("/redraws").body == redraws
 
     rows = test_db.read_rows()
-    expect fix(in_new_york).status() == 204 and fix(`{"name":"Acme"}`).status() == 204
+    expect fix(to_new_york).status() == 204 and fix(`{"name":"Acme"}`).status() == 204
     expect test_db.read_rows() == rows
   })
 }
@@ -106,7 +87,7 @@ test "a new region counts from the start, and isn't a handover or a redraw" {
 test "a fixed account has the handovers of its right territory" {
   with_acme(() => {
     _ = add("/redraws", handover("East", bo, "2026-07-01"))
-    expect fix(in_new_york).status() == 204
+    expect fix(to_new_york).status() == 204
     expect forecast() == ["Cy 300000 East since 2026-07-01", "Bo 600000 East"]
   })
 }
@@ -117,13 +98,13 @@ test "a reclassification still takes over from its own day" {
       "/redraws",
       `
         {"starts_on":"2026-07-01","reclassified":[
-          {"account_id":1,"profile":{"region":"CA","industry":"tech","employees":250}}]}
+          {"account_id":1,"profile":{"region":"CA","industry":"tech","employees":50}}]}
         `,
     )
-    expect fix(in_new_york, "?replace_first=true").status() == 204
+    expect fix(to_new_york, "?replace_first=true").status() == 204
     expect owners() == ["Cy East from 2026-01-01", "Ann West from 2026-07-01"]
     expect forecast() == ["Cy 300000 East since 2026-07-01", "Ann 600000 West"]
-    expect listed() == "Acme ca tech 250"
+    expect listed() == "Acme ca tech 50"
 
     // A new name keeps the first profile, and not the one that's listed.
     expect fix(`{"name":"Acme Corp"}`).status() == 204
@@ -138,7 +119,7 @@ fn name_for_bo() {
 test "a fixed account keeps its exception" {
   with_acme(() => {
     name_for_bo()
-    expect fix(in_new_york).status() == 204
+    expect fix(to_new_york).status() == 204
     expect owners() == ["Cy East from 2026-01-01", "Bo exception from 2026-03-01"]
     expect forecast() == ["Bo 900000 exception"]
   })
@@ -146,8 +127,8 @@ test "a fixed account keeps its exception" {
 
 test "a name and a profile are fixed together, even to one that no territory covers" {
   with_acme(() => {
-    expect fix(fix_body(" TX ", "tech", 250)).status() == 204
-    expect listed() == "Acme Corp tx tech 250"
+    expect fix(fix_body(" TX ")).status() == 204
+    expect listed() == "Acme Corp tx tech 50"
     expect owners().is_empty() and forecast() == ["nobody 900000 unassigned"]
   })
 }
@@ -164,7 +145,7 @@ test "a fix that would change a won deal is refused whole, until it restates the
     other = add_deal(add_account("CA"), 5, "2026-05-10")
     untouched = win(other, "2026-09-01").body
 
-    (moved, rows) = (fix_body("NY"), test_db.read_rows())
+    (moved, rows) = (fix_body("NY", employees: 7), test_db.read_rows())
     for query in ["", "?restate=false&reason=Typo", "?reason=Typo"] {
       refused = fix(moved, query)
       expect refusal_of(refused) == "409 settled" and refused.text_at("details.deals") == "1"
@@ -181,7 +162,7 @@ test "a fix that would change a won deal is refused whole, until it restates the
     // The second time books nothing more.
     for _ in 0..2 { expect fix(moved, restating).status() == 204 }
     saved = credits(1)
-    expect listed() == "Acme Corp ny tech 50" and saved.int_at("adjustments.size") == 1
+    expect listed() == "Acme Corp ny tech 7" and saved.int_at("adjustments.size") == 1
     expect spelled(saved, "adjustments.0.lines") == ["Ann -900000 West", "Cy 900000 East"]
     expect saved.text_at("adjustments.0.booked_on") == "2026-08-05"
     expect saved.text_at("adjustments.0.reason") == "Wrong region"
@@ -202,14 +183,14 @@ test "nor does another territory matter to a deal that was won by exception" {
   with_acme(() => {
     name_for_bo()
     won = win(1, "2026-07-31").body
-    expect fix(in_new_york).status() == 204 and credits(1).body == won
+    expect fix(to_new_york).status() == 204 and credits(1).body == won
   })
 }
 
 // ## Reclassified accounts
 
 fn reclassify_to_new_york(starts_on: Str) -> Int {
-  moved = in_new_york.replace(`{"profile"`, `{"account_id":1,"profile"`)
+  moved = to_new_york.replace(`{"profile"`, `{"account_id":1,"profile"`)
   add("/redraws", "\{\"starts_on\":\"{starts_on}\",\"reclassified\":[{moved}]}")
 }
 
@@ -218,19 +199,19 @@ test "sending back the listed profile of a reclassified account can't take away 
     _ = reclassify_to_new_york("2026-07-01")
     shared: List<Text> = ["Ann 300000 West since 2026-07-01", "Cy 600000 East"]
     rows = test_db.read_rows()
-    for (employees, query) in [(250, ""), (300, ""), (250, "?replace_first=false")] {
+    for (employees, query) in [(50, ""), (300, ""), (50, "?replace_first=false")] {
       refused = fix(fix_body("NY", "tech", employees), query)
       expect refusal_of(refused) == "409 reclassified"
-      expect refused.json_at("details") == `{"region":"ca","industry":"tech","employees":"250"}`
-      expect listed() == "Acme ny tech 250" and forecast() == shared
+      expect refused.json_at("details") == `{"region":"ca","industry":"tech","employees":"50"}`
+      expect listed() == "Acme ny tech 50" and forecast() == shared
     }
 
     expect test_db.read_rows() == rows
     expect fix(`{"name":"Acme Inc"}`).status() == 204 and forecast() == shared
-    expect fix(fix_body("CA", "tech", 250)).status() == 204 and forecast() == shared
-    expect listed() == "Acme Corp ny tech 250"
+    expect fix(fix_body("CA")).status() == 204 and forecast() == shared
+    expect listed() == "Acme Corp ny tech 50"
 
-    expect fix(in_new_york, "?replace_first=true").status() == 204
+    expect fix(to_new_york, "?replace_first=true").status() == 204
     expect forecast() == ["Cy 900000 East"]
   })
 }
@@ -240,11 +221,11 @@ test "replacing the first profile and restating each have to be asked for, in th
     _ = reclassify_to_new_york("2026-07-01")
     expect win(1, "2026-07-31").status() == 200
     for query in ["", "?restate=true&reason=Typo"] {
-      expect refusal_of(fix(in_new_york, query)) == "409 reclassified"
+      expect refusal_of(fix(to_new_york, query)) == "409 reclassified"
     }
 
-    expect refusal_of(fix(in_new_york, "?replace_first=true")) == "409 settled"
-    expect fix(in_new_york, "?replace_first=true&restate=true&reason=Typo").status() == 204
+    expect refusal_of(fix(to_new_york, "?replace_first=true")) == "409 settled"
+    expect fix(to_new_york, "?replace_first=true&restate=true&reason=Typo").status() == 204
     expect spelled(credits(1), "adjustments.0.lines")
       == ["Ann -300000 West since 2026-07-01", "Cy 300000 East"]
   })
@@ -254,10 +235,10 @@ test "a reclassification only guards the first profile from its own day, and unt
   with_acme(() => {
     _ = reclassify_to_new_york(each("2099-01-01", "2027-03-02"))
     today = reclassify_to_new_york("2027-03-01")
-    expect refusal_of(fix(in_new_york)) == "409 reclassified"
+    expect refusal_of(fix(to_new_york)) == "409 reclassified"
 
     expect admin().delete("/redraws/{today}").status() == 204
-    expect fix(in_new_york).status() == 204 and forecast() == ["Cy 900000 East"]
+    expect fix(to_new_york).status() == 204 and forecast() == ["Cy 900000 East"]
   })
 }
 
@@ -270,12 +251,12 @@ test "a misplaced or misspelled day is refused, and doesn't become today" {
     expect admin().get("/deals/1").text_at("status") == "open"
     expect win(1, "2026-07-31").status() == 200
 
-    misspelled = fix(in_new_york, "?restate=true&reason=Typo&bookedon=2026-08-05")
+    misspelled = fix(to_new_york, "?restate=true&reason=Typo&bookedon=2026-08-05")
     expect refusal_of(misspelled) == "400 unknown_name"
       and misspelled.text_at("field") == "bookedon"
-    expect listed() == "Acme ca tech 250" and credits(1).int_at("adjustments.size") == 0
+    expect listed() == "Acme ca tech 50" and credits(1).int_at("adjustments.size") == 0
 
-    expect fix(in_new_york, "?restate=true&reason=Typo&booked_on=2026-08-05").status() == 204
+    expect fix(to_new_york, "?restate=true&reason=Typo&booked_on=2026-08-05").status() == 204
     expect credits(1).text_at("adjustments.0.booked_on") == "2026-08-05"
 
     ledger = admin().get("/ledger?first_day=2026-01-01&last_day=2026-12-31&personid=2")

@@ -1,7 +1,7 @@
 import keys
 import server/scenarios
 import ./fixtures {
-  add, add_deal, admin, ann, bo, draw_first_map, in_california, refusal_of, win, with_server,
+  add, add_deal, admin, ann, cy, draw_first_map, in_california, refusal_of, win, with_server,
 }
 
 with scenarios
@@ -43,7 +43,7 @@ test "an account that moves into another territory is handed over" {
 
     won = win(id, "2027-02-01")
     expect won.int_at("credits.0.person_id") == ann and won.int_at("credits.0.cents") == 500
-    expect won.int_at("credits.1.person_id") == bo and won.text_at("credits.1.territory") == "East"
+    expect won.int_at("credits.1.person_id") == cy and won.text_at("credits.1.territory") == "East"
   })
 }
 

@@ -5,29 +5,18 @@ import server/test_db
 import ./database
 import ./main
 import ./fixtures {
-  add, add_account, add_deal, add_representative, admin, ann, correct, handover, names, refusal_of,
-  spelled, win, with_server,
+  add, add_deal, admin, ann, bo, correct, handover, names, refusal_of, spelled, win, with_acme,
 }
 
 with scenarios
 with keys.Keys, keys.KeyChecks = fixtures.server_keys()
 
-// Ann has West and Cy has East, and Bo takes West on July 1 by redraw 2. Deal 1 is won on July 31,
-// so Ann has a grace share of 300,000 and Bo has 600,000.
+// Bo takes West on July 1, by redraw 2. Acme's deal is won on July 31, so Ann has a grace share of
+// 300,000 and Bo has 600,000.
 fn with_won_deal(scene: fn()) {
-  with_server(() => {
-    for name in ["Ann", "Bo", "Cy"] { _ = add_representative(name) }
-    _ = add(
-      "/redraws",
-      `
-        {"starts_on":"2026-01-01",
-         "territories":[{"name":"West","covers":{"regions":["CA"]}},
-                        {"name":"East","covers":{"regions":["NY"]}}],
-         "assignments":[{"territory":"West","person_id":2},{"territory":"East","person_id":4}]}
-        `,
-    )
-    _ = add("/redraws", handover("West", 3, "2026-07-01"))
-    expect win(add_deal(add_account("CA"), 900_000, "2026-05-10"), "2026-07-31").status() == 200
+  with_acme(() => {
+    _ = add("/redraws", handover("West", bo, "2026-07-01"))
+    expect win(1, "2026-07-31").status() == 200
     scene()
   })
 }

@@ -15,13 +15,13 @@ test "a won deal is shared with the previous representative, to the cent" {
   with_server(() => {
     draw_first_map()
     id = add_deal(in_california, 1001)
-    _ = add("/redraws", west_goes_to(cy, "2027-02-01"))
+    _ = add("/redraws", west_goes_to(bo, "2027-02-01"))
 
     won = fixtures.win(id, "2027-02-03")
     expect won.json_at("credits.0")
       == `{"basis":"territory","person_id":2,"territory":"West","handed_over_on":"2027-02-01","cents":400}`
     expect won.json_at("credits.1")
-      == `{"basis":"territory","person_id":4,"territory":"West","cents":601}`
+      == `{"basis":"territory","person_id":3,"territory":"West","cents":601}`
     expect admin().get("/deals/{id}/credits").body == won.body
   })
 }
@@ -38,9 +38,9 @@ test "a named account's deal goes wholly to its representative" {
   with_server(() => {
     draw_first_map()
     id = add_deal(in_california, 500)
-    _ = add("/redraws", `{"starts_on":"2027-02-01","exceptions":[{"account_id":1,"person_id":4}]}`)
+    _ = add("/redraws", `{"starts_on":"2027-02-01","exceptions":[{"account_id":1,"person_id":3}]}`)
     expect fixtures.win(id, "2027-02-01").json_at("credits")
-      == `[{"basis":"exception","person_id":4,"cents":500}]`
+      == `[{"basis":"exception","person_id":3,"cents":500}]`
   })
 }
 
@@ -48,7 +48,7 @@ test "an open deal has a forecast for any day, and only a won deal has credits" 
   with_server(() => {
     draw_first_map()
     id = add_deal(in_california, 1000)
-    _ = add("/redraws", west_goes_to(cy, "2027-04-01"))
+    _ = add("/redraws", west_goes_to(bo, "2027-04-01"))
     expect admin().get("/deals/{id}/forecast").int_at("credits.0.cents") == 1000
     expect admin().get("/deals/{id}/forecast?closed_on=2027-04-06").int_at("credits.0.cents") == 250
     expect refusal_of(admin().get("/deals/{id}/forecast?closed_on=2027-01-01"))
@@ -106,7 +106,7 @@ test "the database refuses credits that don't add up, and any change to a won de
       expect db.execute(
         "insert into credit (deal_id, position, basis, cents) values (1, 1, 'unassigned', 1)"
       ) fails _
-      expect db.execute("update credit set person_id = {bo}") fails _
+      expect db.execute("update credit set person_id = {cy}") fails _
       expect db.execute("delete from credit") fails _
       expect db.execute("update deal set closed_on = opened_on where id = 1") fails _
     }

@@ -81,6 +81,10 @@ fn listed_ids(query: Str) -> List<Int> {
 test "someone's deals are each listed once, whatever the other filters and the limit" {
   with_server(() => {
     draw_first_map()
+    _ = add(
+      "/redraws",
+      `{"starts_on":"2027-01-01","territories":[{"name":"West","covers":{"regions":["CA","NV"]}}]}`,
+    )
     nevada = add_account("NV")
     for account in [in_california, in_new_york, nevada, nevada, in_california, in_california] {
       expect win(add_deal(account, 100), "2027-02-01").status() == 200

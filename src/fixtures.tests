@@ -42,10 +42,8 @@ pub fn signed_in(person_id: Int) -> TestClient {
   with_token("person {person_id}", admin().post("/people/{person_id}/token", "").text_at("token"))
 }
 
-pub fn add_account(region: Str, industry: Str = "Tech", employees: Int = 50) -> Int {
-  profile =
-    json.object().put("region", region).put("industry", industry).put("employees", employees)
-  add("/accounts", json.object().put("name", "Acme").object("profile", profile).finish())
+pub fn add_account(region: Str, name: Str = "Acme") -> Int {
+  add("/accounts", account_body(name, region))
 }
 
 // The ids that `draw_first_map` gives out.
@@ -56,20 +54,31 @@ pub const in_california = 1
 pub const in_new_york = 2
 pub const in_texas = 3
 
-// From January 1, Ann has West and Bo has East. Cy has nothing, and no territory covers Texas.
+// From 2026-01-01, Ann has West, where Acme is, and Cy has East, where Birch is. Bo has nothing,
+// and no territory covers Cedar, in Texas.
 pub fn draw_first_map() {
   expect ["Ann", "Bo", "Cy"].map(name => add_representative(name)) == [ann, bo, cy]
-  expect ["CA", "NY", "TX"].map(region => add_account(region))
-    == [in_california, in_new_york, in_texas]
+  expect add_account("CA", "Acme") == in_california
+  expect add_account("NY", "Birch") == in_new_york
+  expect add_account("TX", "Cedar") == in_texas
   _ = add(
     "/redraws",
     `
-      {"starts_on":"2027-01-01",
-       "territories":[{"name":"West","covers":{"regions":["CA","NV"]}},
+      {"starts_on":"2026-01-01",
+       "territories":[{"name":"West","covers":{"regions":["CA"]}},
                       {"name":"East","covers":{"regions":["NY"]}}],
-       "assignments":[{"territory":"West","person_id":2},{"territory":"East","person_id":3}]}
+       "assignments":[{"territory":"West","person_id":2},{"territory":"East","person_id":4}]}
       `,
   )
+}
+
+// The first map, and Acme's open deal, which is deal 1.
+pub fn with_acme(scene: fn()) {
+  with_server(() => {
+    draw_first_map()
+    _ = add_deal(in_california, 900_000, "2026-05-10")
+    scene()
+  })
 }
 
 // A redraw that gives West to someone else, with half kept for ten days.
@@ -87,11 +96,15 @@ pub fn handover(territory: Str, person_id: Int, starts_on: Str) -> Text {
   "\{\"starts_on\":\"{starts_on}\",\"assignments\":[{given}]}"
 }
 
-// The body of a fix, which also renames the account.
-pub fn fix_body(region: Str, industry: Str = "Tech", employees: Int = 50) -> Text {
+pub fn account_body(name: Str, region: Str, industry: Str = "Tech", employees: Int = 50) -> Text {
   profile =
     json.object().put("region", region).put("industry", industry).put("employees", employees)
-  json.object().put("name", "Acme Corp").object("profile", profile).finish()
+  json.object().put("name", name).object("profile", profile).finish()
+}
+
+// The body of a fix, which also renames the account.
+pub fn fix_body(region: Str, industry: Str = "Tech", employees: Int = 50) -> Text {
+  account_body("Acme Corp", region, industry, employees)
 }
 
 pub fn refusal_of(reply: Reply) -> Text { "{reply.status()} {reply.text_at("code")}" }

@@ -40,12 +40,12 @@ test "the ledger is ordered by day, then deal, then as booked" {
         == [(2, 100), (1, 100), (2, -100), (2, 5), (3, 100), (3, -70)]
     }
 
-    expect follow("{days}&limit=2&person_id={bo}") == [(2, 100), (2, -100), (2, 5)]
+    expect follow("{days}&limit=2&person_id={cy}") == [(2, 100), (2, -100), (2, 5)]
     expect follow("first_day=2027-02-03&last_day=2027-02-03") == [(2, 1)]
 
     reply = admin().get("/ledger?{days}")
     expect reply.json_at("items.0")
-      == `{"deal_id":2,"booked_on":"2027-02-01","basis":"territory","person_id":3,"territory":"East","cents":100}`
+      == `{"deal_id":2,"booked_on":"2027-02-01","basis":"territory","person_id":4,"territory":"East","cents":100}`
     expect reply.json_at("items.5")
       == `{"deal_id":3,"booked_on":"2027-02-02","reason":"Typo","basis":"unassigned","cents":-70}`
     expect admin().get("/ledger?first_day=2027-02-02&last_day=2027-02-01").status() == 400
@@ -64,7 +64,7 @@ test "its pages have each booked line once, for any days, person and limit" (see
   set_time_limit(120s)
   with_server(() => {
     draw_first_map()
-    _ = add("/redraws", west_goes_to(cy, "2027-02-02"))
+    _ = add("/redraws", west_goes_to(bo, "2027-02-02"))
     var rng = random.new(seed), booked = List<Booked>()
     for _ in 0..10 {
       id = add_deal([in_california, in_california, in_new_york, in_texas][rng.below(4)], 100)
@@ -79,7 +79,7 @@ test "its pages have each booked line once, for any days, person and limit" (see
 
     booked.sort_by(line => (line.day[..], line.deal_id))
     for limit in [1, 2, 3] {
-      for person in [0, [ann, bo, cy][rng.below(3)]] {
+      for person in [0, [ann, cy, bo][rng.below(3)]] {
         (first, last) = ("2027-02-0{rng.between(1, 3)}", "2027-02-0{rng.between(3, 6)}")
         whose = if person == 0 { "" } else { "&person_id={person}" }
         expected = booked.filter(

@@ -4,7 +4,9 @@ import json { Json }
 import keys
 import random { Rng }
 import server/scenarios
-import ./fixtures { add, add_deal, add_representative, admin, refusal_of, target_body, with_server }
+import ./fixtures {
+  add, add_deal, add_representative, admin, names, refusal_of, target_body, with_server,
+}
 import ./rules/scope { Profile, Scope }
 import ./rules/world {
   Cell, Holder, Line, Order, Step, World, area_names, credits_of, date_of, id_of, last_day,

@@ -5,7 +5,7 @@ import keys
 import tasks
 import server/scenarios { Reply, set_peer }
 import ./fixtures {
-  add, add_deal, admin, ann, correct, cy, draw_first_map, fix_body, handover, in_california,
+  add, add_deal, admin, ann, bo, correct, draw_first_map, fix_body, handover, in_california,
   refusal_of, spelled, west_goes_to, win, with_server,
 }
 
@@ -30,7 +30,7 @@ test "however a win overlaps a backdated redraw or withdrawal, the credits agree
   with_server(() => {
     draw_first_map()
     deal = add_deal(in_california, 100, "2027-02-05")
-    late = west_goes_to(cy, "2027-02-01")
+    late = west_goes_to(bo, "2027-02-01")
     published: Int? = if is_withdrawal { add("/redraws", late) } else { none }
 
     set_peer("sql", :slow(round_trip))
@@ -48,7 +48,7 @@ test "however a win overlaps a backdated redraw or withdrawal, the credits agree
 
     is_handed_over = is_changed != is_withdrawal
     expect admin().get("/redraws").int_at("items.size") == if is_handed_over { 2 } else { 1 }
-    expect won.reply.int_at("credits.0.person_id") == if is_handed_over { cy } else { ann }
+    expect won.reply.int_at("credits.0.person_id") == if is_handed_over { bo } else { ann }
     expect admin().get("/deals/{deal}/credits").body == won.reply.body
 
     // The cases run from wholly before the win to wholly after it. If not, raise the constant.
@@ -118,7 +118,7 @@ test "however a win or a correction overlaps a restating redraw, the deal ends u
       }),
       () => send_after(
         round_trip * lead + round_trip / 2,
-        () => admin().post("/redraws?{restating}", west_goes_to(cy, "2027-02-01")),
+        () => admin().post("/redraws?{restating}", west_goes_to(bo, "2027-02-01")),
       ),
     )
     set_peer("sql", :ok)
@@ -130,11 +130,11 @@ test "however a win or a correction overlaps a restating redraw, the deal ends u
   })
 }
 
-// Cy took West two days before the win, so Ann keeps 40%.
+// Bo took West two days before the win, so Ann keeps 40%.
 fn expect_handed_over(deal: Int, value: Int) {
   saved = admin().get("/deals/{deal}/credits")
   expect saved.int_at("value_cents") == value and saved.int_at("credits.size") == 2
-  expect saved.int_at("credits.0.person_id") == ann and saved.int_at("credits.1.person_id") == cy
+  expect saved.int_at("credits.0.person_id") == ann and saved.int_at("credits.1.person_id") == bo
   expect saved.int_at("credits.0.cents") == value * 4 / 10
   expect saved.int_at("credits.1.cents") == value * 6 / 10
 }
@@ -150,7 +150,7 @@ test "when two corrections, a win and a restating redraw arrive at once, both de
     set_peer("sql", :slow(round_trip))
     sent = tasks.map_index(4, i => send_after(gap * i, () => match i {
       0 => correct(won, 1_000, "2027-03-01")
-      1 => admin().post("/redraws?{restating}", west_goes_to(cy, "2027-02-01"))
+      1 => admin().post("/redraws?{restating}", west_goes_to(bo, "2027-02-01"))
       2 => correct(won, 2_000, "2027-03-01")
       else => win(open, "2027-02-03")
     }))
@@ -170,7 +170,7 @@ test "a redraw and its adjustments are saved once or not at all, whatever fails"
     deal = add_deal(in_california, 1_000)
     expect win(deal, "2027-02-03").status() == 200
 
-    (client, late) = (admin().with_header("idempotency-key", "k"), west_goes_to(cy, "2027-02-01"))
+    (client, late) = (admin().with_header("idempotency-key", "k"), west_goes_to(bo, "2027-02-01"))
     _ = simulate(() => client.post("/redraws?{restating}", late))
     expect client.post("/redraws?{restating}", late).status() == 201
     expect admin().get("/redraws").int_at("items.size") == 2
@@ -209,7 +209,7 @@ test "however a win overlaps a fix, the credits agree with the account" {
     expect won.reply.status() == 200
     is_fixed = fixed.reply.status() == 204
     if is_fixed {
-      expect listed() == "Acme Corp in ny" and credited(deal) == ["Bo 100 East"]
+      expect listed() == "Acme Corp in ny" and credited(deal) == ["Cy 100 East"]
     } else {
       expect query == "" and refusal_of(fixed.reply) == "409 settled"
       expect listed() == "Acme in ca" and credited(deal) == ["Ann 100 West"]
@@ -233,7 +233,7 @@ test "however a restating fix overlaps a correction or a late redraw, the deal e
     (fixed, other) = tasks.all(
       () => send_after(round_trip * most_to_restate, () => fix(fix_body("NY"), restating)),
       () => send_after(round_trip * lead + round_trip / 2, () => if is_redraw {
-        admin().post("/redraws?{restating}", handover("East", cy, "2027-01-10"))
+        admin().post("/redraws?{restating}", handover("East", bo, "2027-01-10"))
       } else {
         correct(deal, 7, "2027-03-01")
       }),
@@ -241,7 +241,7 @@ test "however a restating fix overlaps a correction or a late redraw, the deal e
     set_peer("sql", :ok)
 
     expect fixed.reply.status() == 204 and other.reply.status() == if is_redraw { 201 } else { 200 }
-    expect credited(deal) == [if is_redraw { "Cy 100 East" } else { "Bo 7 East" }]
+    expect credited(deal) == [if is_redraw { "Bo 100 East" } else { "Cy 7 East" }]
     if lead == 0 { expect other.answered_at < fixed.sent_at }
     if lead == 2 * most_to_restate { expect fixed.answered_at < other.sent_at }
   })
@@ -278,7 +278,7 @@ test "a fix and its adjustments are saved once or not at all, whatever fails" {
 
     // A repeat finds nothing to do if the profile was saved, so it can't make up for lost lines.
     expect fix(fix_body("NY"), restating).status() == 204
-    expect listed() == "Acme Corp in ny" and credited(deal) == ["Bo 100 East"]
+    expect listed() == "Acme Corp in ny" and credited(deal) == ["Cy 100 East"]
     expect admin().get("/deals/{deal}/credits").int_at("adjustments.size") == 1
   })
 }

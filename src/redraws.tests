@@ -4,7 +4,7 @@ import server/db
 import server/scenarios
 import server/test_db
 import ./fixtures {
-  add, add_deal, add_representative, admin, ann, cy, draw_first_map, in_california, refusal_of,
+  add, add_deal, add_representative, admin, ann, bo, draw_first_map, in_california, refusal_of,
   west_goes_to, win, with_server,
 }
 import ./rules/samples { redraw_of }
@@ -19,8 +19,8 @@ test "a redraw reads back as it was published" {
       {"starts_on":"2027-04-01","grace":{"days":30,"percent":80},"retired":["East"],
        "territories":[{"name":"Big","covers":{"regions":["ny","a,\"b\""],"min_employees":500}},
                       {"name":"Shops","covers":{"regions":["ny"],"industries":["retail"],"max_employees":9}}],
-       "assignments":[{"territory":"Big","person_id":3},{"territory":"West","person_id":null}],
-       "exceptions":[{"account_id":1,"person_id":4},{"account_id":2,"person_id":null}]}
+       "assignments":[{"territory":"Big","person_id":4},{"territory":"West","person_id":null}],
+       "exceptions":[{"account_id":1,"person_id":3},{"account_id":2,"person_id":null}]}
       `
     id = add("/redraws", sent)
     expect redraw_of(admin().get("/redraws/{id}").body) == redraw_of(sent)
@@ -64,9 +64,9 @@ test "a redraw can't change a won deal unasked, even on its closing day" {
     expect win(add_deal(in_california, 100), "2027-02-10").status() == 200
     expect admin().post("/deals/{add_deal(in_california, 100)}/lose", "\{}").status() == 204
 
-    reply = admin().post("/redraws", west_goes_to(cy, "2027-02-10"))
+    reply = admin().post("/redraws", west_goes_to(bo, "2027-02-10"))
     expect refusal_of(reply) == "409 settled" and reply.text_at("details.through") == "2027-02-10"
-    _ = add("/redraws", west_goes_to(cy, "2027-02-11"))
+    _ = add("/redraws", west_goes_to(bo, "2027-02-11"))
   })
 }
 
@@ -77,19 +77,19 @@ test "when a win races a backdated redraw, the credits agree with the map" {
     replies = simulate(only: [], () => tasks.map_index(2, i => if i == 0 {
       win(id, "2027-02-10")
     } else {
-      admin().post("/redraws", west_goes_to(cy, "2027-02-01"))
+      admin().post("/redraws", west_goes_to(bo, "2027-02-01"))
     }))
 
     is_published = replies[1].status() == 201
     expect is_published or refusal_of(replies[1]) == "409 settled"
-    expect replies[0].int_at("credits.0.person_id") == if is_published { cy } else { ann }
+    expect replies[0].int_at("credits.0.person_id") == if is_published { bo } else { ann }
   })
 }
 
 test "a redraw can be withdrawn until a deal is won under it" {
   with_server(() => {
     draw_first_map()
-    id = add("/redraws", west_goes_to(cy, "2027-02-01"))
+    id = add("/redraws", west_goes_to(bo, "2027-02-01"))
     expect admin().get("/redraws").int_at("items.1.id") == id
     expect admin().delete("/redraws/{id}").status() == 204
     expect admin().delete("/redraws/{id}").status() == 404
@@ -102,7 +102,7 @@ test "a redraw can be withdrawn until a deal is won under it" {
 test "a redraw that a later one needs is kept" {
   with_server(() => {
     draw_first_map()
-    _ = add("/redraws", west_goes_to(cy, "2027-02-01"))
+    _ = add("/redraws", west_goes_to(bo, "2027-02-01"))
     expect refusal_of(admin().delete("/redraws/1")) == "409 unknown_territory"
     expect admin().get("/redraws").int_at("items.size") == 2
   })

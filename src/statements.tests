@@ -9,11 +9,11 @@ import ./fixtures {
 with scenarios
 with keys.Keys, keys.KeyChecks = fixtures.server_keys()
 
-// West's target is 100 a day. Ann has it in January, and Cy from then on.
+// West's target is 100 a day. Ann has it in January, and Bo from then on.
 fn first_quarter() {
   draw_first_map()
   _ = add("/targets", target_body("West", "2027-01-01", "2027-03-31", 9_000))
-  _ = add("/redraws", west_goes_to(cy, "2027-02-01"))
+  _ = add("/redraws", west_goes_to(bo, "2027-02-01"))
   expect win(add_deal(in_california, 70), "2027-01-31").status() == 200
   expect win(add_deal(in_california, 1_000), "2027-02-03").status() == 200
   expect win(add_deal(in_texas, 5), "2027-02-28").status() == 200
@@ -33,9 +33,9 @@ fn totals(path: Str) -> List<Text> {
 test "a statement has a person's credits and their prorated target" {
   with_server(() => {
     first_quarter()
-    expect totals(whole_quarter) == ["null 5 0 0", "{ann} 470 400 3100", "{cy} 600 0 5900"]
+    expect totals(whole_quarter) == ["null 5 0 0", "{ann} 470 400 3100", "{bo} 600 0 5900"]
     expect totals("/statements?first_day=2027-02-03&last_day=2027-02-27")
-      == ["{ann} 400 400 0", "{cy} 600 0 2500"]
+      == ["{ann} 400 400 0", "{bo} 600 0 2500"]
     expect admin().get(whole_quarter).json_at("statements.1.targets")
       == `[{"territory":"West","period":{"first_day":"2027-01-01","last_day":"2027-01-31"},"days":31,"cents":3100}]`
     expect admin().get("/statements?first_day=2027-01-02&last_day=2027-01-01").status() == 400
@@ -45,9 +45,9 @@ test "a statement has a person's credits and their prorated target" {
 test "a representative sees only their own statement" {
   with_server(() => {
     first_quarter()
-    own = signed_in(cy).get(whole_quarter)
-    expect own.int_at("statements.size") == 1 and own.int_at("statements.0.person_id") == cy
-    expect signed_in(bo).get(whole_quarter).int_at("statements.size") == 0
+    own = signed_in(bo).get(whole_quarter)
+    expect own.int_at("statements.size") == 1 and own.int_at("statements.0.person_id") == bo
+    expect signed_in(cy).get(whole_quarter).int_at("statements.size") == 0
   })
 }
 
@@ -55,21 +55,21 @@ test "the deals behind a statement can be listed" {
   with_server(() => {
     first_quarter()
     expect admin().get("/deals?credited_to={ann}").int_at("items.size") == 2
-    expect admin().get("/deals?credited_to={cy}").int_at("items.0.value_cents") == 1_000
+    expect admin().get("/deals?credited_to={bo}").int_at("items.0.value_cents") == 1_000
   })
 }
 
-// Ann has West in January and Cy has it from then on, with a target for each. Bo has East.
+// Ann has West in January and Bo has it from then on, with a target for each. Cy has East.
 fn two_holders() {
   draw_first_map()
-  _ = add("/redraws", west_goes_to(cy, "2027-02-01"))
+  _ = add("/redraws", west_goes_to(bo, "2027-02-01"))
   _ = add("/targets", target_body("West", "2027-01-01", "2027-01-31", 3_100))
   _ = add("/targets", target_body("East", "2027-01-01", "2027-03-31", 900))
   expect win(add_deal(in_california, 1_000), "2027-02-03").status() == 200
   _ = add_deal(in_california, 70)
 }
 
-fn set_cys_target(cents: Int) -> scenarios.Reply {
+fn set_bos_target(cents: Int) -> scenarios.Reply {
   admin().post("/targets", target_body("West", "2027-02-01", "2027-03-31", cents))
 }
 
@@ -89,19 +89,19 @@ const admins_writes: List<Str> = [
   "POST /deals/:id/corrections",
 ]
 
-// Ann's and Bo's replies have to be the same whether Cy's target is 5,900 or `otherwise`.
+// Ann's and Cy's replies have to be the same whether Bo's target is 5,900 or `otherwise`.
 fn expect_hidden(otherwise: Int?) {
   two_worlds.run(with_server, worlds => {
     two_holders()
-    (owner, outsiders) = (signed_in(cy), [signed_in(ann), signed_in(bo), anonymous()])
+    (owner, outsiders) = (signed_in(bo), [signed_in(ann), signed_in(cy), anonymous()])
     _ = match otherwise {
       some(cents) => worlds.secretly_either(
         owner,
         outsiders,
-        () => set_cys_target(5_900),
-        () => set_cys_target(cents),
+        () => set_bos_target(5_900),
+        () => set_bos_target(cents),
       )
-      none => worlds.secretly(owner, outsiders, () => set_cys_target(5_900))
+      none => worlds.secretly(owner, outsiders, () => set_bos_target(5_900))
     }
 
     worlds.also_get([whole_quarter, "/statements?first_day=2027-02-01&last_day=2027-02-01"])

@@ -11,10 +11,10 @@ test "the map is shown as it is on a day, which is today by default" {
     _ = add("/redraws", west_goes_to(none, "2027-03-01"))
     _ = add(
       "/redraws",
-      `{"starts_on":"2027-03-02","retired":["East"],"exceptions":[{"account_id":2,"person_id":4}]}`,
+      `{"starts_on":"2027-03-02","retired":["East"],"exceptions":[{"account_id":2,"person_id":3}]}`,
     )
 
-    expect admin().get("/map?on=2026-12-31").int_at("territories.size") == 0
+    expect admin().get("/map?on=2025-12-31").int_at("territories.size") == 0
     expect admin().get("/map?on=2027-02-28").int_at("territories.1.person_id") == 2
 
     today = admin().get("/map")
@@ -23,7 +23,7 @@ test "the map is shown as it is on a day, which is today by default" {
 
     tomorrow = admin().get("/map?on=2027-03-02")
     expect tomorrow.int_at("territories.size") == 1
-    expect tomorrow.json_at("exceptions") == `[{"account_id":2,"person_id":4}]`
+    expect tomorrow.json_at("exceptions") == `[{"account_id":2,"person_id":3}]`
     expect admin().get("/map?on=0000-01-01").status() == 400
   })
 }
@@ -32,14 +32,14 @@ test "an account's owners are listed with the reason for each" {
   with_server(() => {
     draw_first_map()
     _ = add("/redraws", west_goes_to(none, "2027-02-01"))
-    _ = add("/redraws", `{"starts_on":"2027-04-01","exceptions":[{"account_id":1,"person_id":4}]}`)
+    _ = add("/redraws", `{"starts_on":"2027-04-01","exceptions":[{"account_id":1,"person_id":3}]}`)
 
     owners = admin().get("/accounts/{in_california}/owners")
     expect owners.json_at("owners.0")
-      == `{"starts_on":"2027-01-01","basis":"territory","person_id":2,"territory":"West"}`
+      == `{"starts_on":"2026-01-01","basis":"territory","person_id":2,"territory":"West"}`
     expect owners.json_at("owners.1") == `{"starts_on":"2027-02-01","basis":"unassigned"}`
     expect owners.json_at("owners.2")
-      == `{"starts_on":"2027-04-01","basis":"exception","person_id":4}`
+      == `{"starts_on":"2027-04-01","basis":"exception","person_id":3}`
     expect admin().get("/accounts/99/owners").status() == 404
   })
 }
@@ -54,7 +54,7 @@ test "an account's owners include territories that take any region, and those th
     large = `
       {"starts_on":"2027-03-01","retired":["West","East"],
        "territories":[{"name":"Large","covers":{"min_employees":50}}],
-       "assignments":[{"territory":"Large","person_id":4}]}
+       "assignments":[{"territory":"Large","person_id":3}]}
       `
     _ = add("/redraws", large)
     _ = add("/redraws", `{"starts_on":"2027-04-01","retired":["Large"]}`)
