@@ -3,9 +3,10 @@ import json
 import keys
 import server/scenarios { Reply }
 import server/test_db
+import ./drafts { handover, redraw_on }
 import ./fixtures {
-  add, add_account, add_deal, admin, ann, bo, fix_body, handover, names, refusal_of, signed_in,
-  spelled, win, with_acme,
+  add_account, add_deal, add_redraw, admin, ann, bo, fix_body, in_california, names, refusal_of,
+  signed_in, spelled, win, with_acme,
 }
 
 with scenarios
@@ -86,7 +87,7 @@ test "a new region counts from the start, and isn't a handover or a redraw" {
 
 test "a fixed account has the handovers of its right territory" {
   with_acme(() => {
-    _ = add("/redraws", handover("East", bo, "2026-07-01"))
+    _ = add_redraw(handover("East", bo, "2026-07-01"))
     expect fix(to_new_york).status() == 204
     expect forecast() == ["Cy 300000 East since 2026-07-01", "Bo 600000 East"]
   })
@@ -94,13 +95,7 @@ test "a fixed account has the handovers of its right territory" {
 
 test "a reclassification still takes over from its own day" {
   with_acme(() => {
-    _ = add(
-      "/redraws",
-      `
-        {"starts_on":"2026-07-01","reclassified":[
-          {"account_id":1,"profile":{"region":"CA","industry":"tech","employees":50}}]}
-        `,
-    )
+    _ = add_redraw(redraw_on("2026-07-01").reclassify(in_california, "CA"))
     expect fix(to_new_york, "?replace_first=true").status() == 204
     expect owners() == ["Cy East from 2026-01-01", "Ann West from 2026-07-01"]
     expect forecast() == ["Cy 300000 East since 2026-07-01", "Ann 600000 West"]
@@ -112,13 +107,9 @@ test "a reclassification still takes over from its own day" {
   })
 }
 
-fn name_for_bo() {
-  _ = add("/redraws", `{"starts_on":"2026-03-01","exceptions":[{"account_id":1,"person_id":3}]}`)
-}
-
 test "a fixed account keeps its exception" {
   with_acme(() => {
-    name_for_bo()
+    _ = add_redraw(redraw_on("2026-03-01").name_account(in_california, bo))
     expect fix(to_new_york).status() == 204
     expect owners() == ["Cy East from 2026-01-01", "Bo exception from 2026-03-01"]
     expect forecast() == ["Bo 900000 exception"]
@@ -181,7 +172,7 @@ test "a fix that changes no won deal goes through, and books nothing" {
 
 test "nor does another territory matter to a deal that was won by exception" {
   with_acme(() => {
-    name_for_bo()
+    _ = add_redraw(redraw_on("2026-03-01").name_account(in_california, bo))
     won = win(1, "2026-07-31").body
     expect fix(to_new_york).status() == 204 and credits(1).body == won
   })
@@ -189,14 +180,9 @@ test "nor does another territory matter to a deal that was won by exception" {
 
 // ## Reclassified accounts
 
-fn reclassify_to_new_york(starts_on: Str) -> Int {
-  moved = to_new_york.replace(`{"profile"`, `{"account_id":1,"profile"`)
-  add("/redraws", "\{\"starts_on\":\"{starts_on}\",\"reclassified\":[{moved}]}")
-}
-
 test "sending back the listed profile of a reclassified account can't take away a grace share" {
   with_acme(() => {
-    _ = reclassify_to_new_york("2026-07-01")
+    _ = add_redraw(redraw_on("2026-07-01").reclassify(in_california, "NY"))
     shared: List<Text> = ["Ann 300000 West since 2026-07-01", "Cy 600000 East"]
     rows = test_db.read_rows()
     for (employees, query) in [(50, ""), (300, ""), (50, "?replace_first=false")] {
@@ -218,7 +204,7 @@ test "sending back the listed profile of a reclassified account can't take away 
 
 test "replacing the first profile and restating each have to be asked for, in that order" {
   with_acme(() => {
-    _ = reclassify_to_new_york("2026-07-01")
+    _ = add_redraw(redraw_on("2026-07-01").reclassify(in_california, "NY"))
     expect win(1, "2026-07-31").status() == 200
     for query in ["", "?restate=true&reason=Typo"] {
       expect refusal_of(fix(to_new_york, query)) == "409 reclassified"
@@ -233,8 +219,8 @@ test "replacing the first profile and restating each have to be asked for, in th
 
 test "a reclassification only guards the first profile from its own day, and until it's withdrawn" {
   with_acme(() => {
-    _ = reclassify_to_new_york(each("2099-01-01", "2027-03-02"))
-    today = reclassify_to_new_york("2027-03-01")
+    _ = add_redraw(redraw_on(each("2099-01-01", "2027-03-02")).reclassify(in_california, "NY"))
+    today = add_redraw(redraw_on("2027-03-01").reclassify(in_california, "NY"))
     expect refusal_of(fix(to_new_york)) == "409 reclassified"
 
     expect admin().delete("/redraws/{today}").status() == 204
@@ -262,6 +248,6 @@ test "a misplaced or misspelled day is refused, and doesn't become today" {
     ledger = admin().get("/ledger?first_day=2026-01-01&last_day=2026-12-31&personid=2")
     expect refusal_of(ledger) == "400 unknown_name" and ledger.text_at("field") == "personid"
     expect admin().get("/healthz?x=1").status() == 200
-    _ = add("/redraws?reason=Later", `{"starts_on":"2099-01-01"}`)
+    _ = add_redraw(redraw_on("2099-01-01"), "reason=Later")
   })
 }

@@ -1,7 +1,9 @@
 import keys
 import server/scenarios
+import ./drafts { redraw_on }
 import ./fixtures {
-  add, add_deal, admin, ann, cy, draw_first_map, in_california, refusal_of, win, with_server,
+  add_deal, add_redraw, admin, ann, cy, draw_first_map, in_california, post_redraw, refusal_of, win,
+  with_server,
 }
 
 with scenarios
@@ -28,17 +30,11 @@ test "an account needs a whole profile" {
   })
 }
 
-fn moves_to_new_york(account_ids: [Int], starts_on: Str) -> Text {
-  profile = `{"region":"NY","industry":"tech","employees":50}`
-  changes = account_ids.map(id => `{"profile":` + profile + `,"account_id":` + "{id}}")
-  `{"reclassified":[` + changes.join(",") + `],"starts_on":"` + starts_on + `"}`
-}
-
 test "an account that moves into another territory is handed over" {
   with_server(() => {
     draw_first_map()
     id = add_deal(in_california, 1_000)
-    _ = add("/redraws", moves_to_new_york([in_california], "2027-02-01"))
+    _ = add_redraw(redraw_on("2027-02-01").reclassify(in_california, "NY"))
     expect admin().get("/accounts").text_at("items.0.profile.region") == "ny"
 
     won = win(id, "2027-02-01")
@@ -50,11 +46,12 @@ test "an account that moves into another territory is handed over" {
 test "a move waits for its day, and names one account that exists" {
   with_server(() => {
     draw_first_map()
-    _ = add("/redraws", moves_to_new_york([in_california], "2027-03-02"))
+    _ = add_redraw(redraw_on("2027-03-02").reclassify(in_california, "NY"))
     expect admin().get("/accounts").text_at("items.0.profile.region") == "ca"
 
-    for (ids, refusal) in [([1, 99], "409 unknown_account"), ([1, 1], "400 repeated_account")] {
-      expect refusal_of(admin().post("/redraws", moves_to_new_york(ids, "2027-04-01"))) == refusal
+    for (second, refusal) in [(99, "409 unknown_account"), (1, "400 repeated_account")] {
+      moves = redraw_on("2027-04-01").reclassify(1, "NY").reclassify(second, "NY")
+      expect refusal_of(post_redraw(moves)) == refusal
     }
   })
 }

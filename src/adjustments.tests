@@ -4,8 +4,10 @@ import server/scenarios { Reply }
 import server/test_db
 import ./database
 import ./main
+import ./drafts { handover, redraw_on }
 import ./fixtures {
-  add, add_deal, admin, ann, bo, correct, handover, names, refusal_of, spelled, win, with_acme,
+  add_deal, add_redraw, admin, ann, bo, correct, cy, in_california, names, post_preview,
+  post_redraw, refusal_of, spelled, win, with_acme,
 }
 
 with scenarios
@@ -15,7 +17,7 @@ with keys.Keys, keys.KeyChecks = fixtures.server_keys()
 // 300,000 and Bo has 600,000.
 fn with_won_deal(scene: fn()) {
   with_acme(() => {
-    _ = add("/redraws", handover("West", bo, "2026-07-01"))
+    _ = add_redraw(handover("West", bo, "2026-07-01"))
     expect win(1, "2026-07-31").status() == 200
     scene()
   })
@@ -149,11 +151,11 @@ const restating: Str = "restate=true&reason=Signed%20in%20July&booked_on=2026-08
 
 test "a late redraw or withdrawal that changes no won deal goes through, and books nothing" {
   with_won_deal(() => {
-    id = add("/redraws", handover("East", 3, "2026-07-10"))
+    id = add_redraw(handover("East", bo, "2026-07-10"))
     expect admin().delete("/redraws/{id}").status() == 204
-    _ = add(
-      "/redraws?restate=true&reason=Early&booked_on=2026-01-01",
-      handover("East", 3, "2026-07-10"),
+    _ = add_redraw(
+      handover("East", bo, "2026-07-10"),
+      "restate=true&reason=Early&booked_on=2026-01-01",
     )
     expect credits().json_at("adjustments") == "[]"
   })
@@ -161,17 +163,17 @@ test "a late redraw or withdrawal that changes no won deal goes through, and boo
 
 test "a late handover is refused until it restates the deal, on a day that isn't too early" {
   with_won_deal(() => {
-    (late, map) = (handover("West", 4, "2026-07-16"), admin().get("/map").body)
+    (late, map) = (handover("West", cy, "2026-07-16"), admin().get("/map").body)
     for query in ["", "restate=false&reason=Late", "reason=Late"] {
-      refused = admin().post("/redraws?{query}", late)
+      refused = post_redraw(late, query)
       expect refusal_of(refused) == "409 settled" and refused.text_at("details.deals") == "1"
     }
 
-    expect refusal_of(admin().post("/redraws?restate=true&reason=Late&booked_on=2026-07-30", late))
+    expect refusal_of(post_redraw(late, "restate=true&reason=Late&booked_on=2026-07-30"))
       == "409 too_early"
     expect admin().get("/map").body == map and credits().json_at("adjustments") == "[]"
 
-    _ = add("/redraws?{restating}", late)
+    _ = add_redraw(late, restating)
     expect spelled(credits(), "adjustments.0.lines")
       == ["Bo -600000 West", "Bo 218750 West since 2026-07-16", "Cy 381250 West"]
   })
@@ -180,7 +182,7 @@ test "a late handover is refused until it restates the deal, on a day that isn't
 test "a preview shows what restating would book, and books nothing" {
   with_won_deal(() => {
     rows = test_db.read_rows()
-    said = admin().post("/previews", handover("West", 4, "2026-07-16"))
+    said = post_preview(handover("West", cy, "2026-07-16"))
     expect said.json_at("restated_deal_ids") == "[1]" and said.json_at("changed_deal_ids") == "[]"
 
     people = List.filled_by(said.int_at("people.size"), at => {
@@ -206,10 +208,7 @@ test "withdrawing a handover gives the deal back" {
 
 test "a late exception is in the ledger with its reason" {
   with_won_deal(() => {
-    _ = add(
-      "/redraws?{restating}",
-      `{"starts_on":"2026-07-20","exceptions":[{"account_id":1,"person_id":4}]}`,
-    )
+    _ = add_redraw(redraw_on("2026-07-20").name_account(in_california, cy), restating)
     path = "/ledger?first_day=2026-07-01&last_day=2026-08-31"
     listed = admin().get(path)
     expect spelled(listed, "items") == [
@@ -238,13 +237,9 @@ test "a late exception is in the ledger with its reason" {
 
 test "another territory is another line, though nobody's total changes" {
   with_won_deal(() => {
-    renamed = `
-      {"starts_on":"2026-07-01","retired":["West"],
-       "territories":[{"name":"Pacific","covers":{"regions":["CA"]}}],
-       "assignments":[{"territory":"Pacific","person_id":3}]}
-      `
-    expect refusal_of(admin().post("/redraws", renamed)) == "409 settled"
-    _ = add("/redraws?{restating}", renamed)
+    renamed = redraw_on("2026-07-01").retire("West").draw("Pacific", ["CA"]).assign("Pacific", bo)
+    expect refusal_of(post_redraw(renamed)) == "409 settled"
+    _ = add_redraw(renamed, restating)
     expect spelled(credits(), "adjustments.0.lines") == ["Bo -600000 West", "Bo 600000 Pacific"]
     expect statements("08") == ["Bo 0 0 0"]
   })
@@ -253,21 +248,20 @@ test "another territory is another line, though nobody's total changes" {
 test "other refusals come before settled, and one deal that's too early stops them all" {
   with_won_deal(() => {
     expect win(add_deal(1, 5, "2026-05-10"), "2026-08-06").status() == 200
-    (late, rows) = (handover("West", 4, "2026-07-16"), test_db.read_rows())
-    north =
-      `{"starts_on":"2026-07-10","territories":[{"name":"North","covers":{"regions":["CA"]}}]}`
+    (late, rows) = (handover("West", cy, "2026-07-16"), test_db.read_rows())
+    north = redraw_on("2026-07-10").draw("North", ["CA"])
     for query in ["", restating] {
-      expect refusal_of(admin().post("/redraws?{query}", north)) == "409 overlap"
+      expect refusal_of(post_redraw(north, query)) == "409 overlap"
       expect refusal_of(admin().delete("/redraws/1?{query}")) == "409 unknown_territory"
     }
 
     for query in ["", "&reason=", "&reason=%20", "&reason=a%00", "&reason=a&booked_on=2027-03-02"] {
-      expect admin().post("/redraws?restate=true{query}", late).status() == 400
+      expect post_redraw(late, "restate=true{query}").status() == 400
       expect admin().delete("/redraws/2?restate=true{query}").status() == 400
     }
 
-    expect admin().post("/redraws", late).text_at("details.deals") == "2"
-    expect refusal_of(admin().post("/redraws?{restating}", late)) == "409 too_early"
+    expect post_redraw(late).text_at("details.deals") == "2"
+    expect refusal_of(post_redraw(late, restating)) == "409 too_early"
     expect test_db.read_rows() == rows
   })
 }

@@ -3,8 +3,9 @@ import tasks
 import server/db
 import server/scenarios
 import server/test_db
+import ./drafts { handover, redraw_on }
 import ./fixtures {
-  add, add_deal, admin, bo, cy, draw_first_map, in_california, in_texas, refusal_of, west_goes_to,
+  add_deal, add_redraw, admin, bo, cy, draw_first_map, in_california, in_texas, refusal_of,
   with_server,
 }
 
@@ -15,7 +16,7 @@ test "a won deal is shared with the previous representative, to the cent" {
   with_server(() => {
     draw_first_map()
     id = add_deal(in_california, 1001)
-    _ = add("/redraws", west_goes_to(bo, "2027-02-01"))
+    _ = add_redraw(handover("West", bo, "2027-02-01").grace_days(10))
 
     won = fixtures.win(id, "2027-02-03")
     expect won.json_at("credits.0")
@@ -38,7 +39,7 @@ test "a named account's deal goes wholly to its representative" {
   with_server(() => {
     draw_first_map()
     id = add_deal(in_california, 500)
-    _ = add("/redraws", `{"starts_on":"2027-02-01","exceptions":[{"account_id":1,"person_id":3}]}`)
+    _ = add_redraw(redraw_on("2027-02-01").name_account(in_california, bo))
     expect fixtures.win(id, "2027-02-01").json_at("credits")
       == `[{"basis":"exception","person_id":3,"cents":500}]`
   })
@@ -48,7 +49,7 @@ test "an open deal has a forecast for any day, and only a won deal has credits" 
   with_server(() => {
     draw_first_map()
     id = add_deal(in_california, 1000)
-    _ = add("/redraws", west_goes_to(bo, "2027-04-01"))
+    _ = add_redraw(handover("West", bo, "2027-04-01").grace_days(10))
     expect admin().get("/deals/{id}/forecast").int_at("credits.0.cents") == 1000
     expect admin().get("/deals/{id}/forecast?closed_on=2027-04-06").int_at("credits.0.cents") == 250
     expect refusal_of(admin().get("/deals/{id}/forecast?closed_on=2027-01-01"))

@@ -1,9 +1,10 @@
 import json
 import keys
 import server/scenarios
+import ./drafts { redraw_on }
 import ./fixtures {
-  add, add_account, add_deal, admin, ann, correct, deal_body, draw_first_map, in_california,
-  in_new_york, refusal_of, win, with_server,
+  add, add_account, add_deal, add_redraw, admin, ann, correct, deal_body, draw_first_map,
+  in_california, in_new_york, refusal_of, win, with_server,
 }
 
 with scenarios
@@ -81,10 +82,7 @@ fn listed_ids(query: Str) -> List<Int> {
 test "someone's deals are each listed once, whatever the other filters and the limit" {
   with_server(() => {
     draw_first_map()
-    _ = add(
-      "/redraws",
-      `{"starts_on":"2027-01-01","territories":[{"name":"West","covers":{"regions":["CA","NV"]}}]}`,
-    )
+    _ = add_redraw(redraw_on("2027-01-01").draw("West", ["CA", "NV"]))
     nevada = add_account("NV")
     for account in [in_california, in_new_york, nevada, nevada, in_california, in_california] {
       expect win(add_deal(account, 100), "2027-02-01").status() == 200

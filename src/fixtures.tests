@@ -6,11 +6,8 @@ import server/db { Schema }
 import server/scenarios { Reply, TestClient, as_user }
 import server/test_db
 import ./database
+import ./drafts { Draft, redraw_on }
 import ./main
-import ./rules/grace { Grace }
-import ./rules/redraw { Assignment, Redraw }
-import ./rules/samples { on }
-import ./rules/values { PersonId }
 
 const admin_token: Str = "the admin's token for tests"
 
@@ -61,15 +58,8 @@ pub fn draw_first_map() {
   expect add_account("CA", "Acme") == in_california
   expect add_account("NY", "Birch") == in_new_york
   expect add_account("TX", "Cedar") == in_texas
-  _ = add(
-    "/redraws",
-    `
-      {"starts_on":"2026-01-01",
-       "territories":[{"name":"West","covers":{"regions":["CA"]}},
-                      {"name":"East","covers":{"regions":["NY"]}}],
-       "assignments":[{"territory":"West","person_id":2},{"territory":"East","person_id":4}]}
-      `,
-  )
+  drawn = redraw_on("2026-01-01").draw("West", ["CA"]).draw("East", ["NY"])
+  _ = add_redraw(drawn.assign("West", ann).assign("East", cy))
 }
 
 // The first map, and Acme's open deal, which is deal 1.
@@ -81,19 +71,15 @@ pub fn with_acme(scene: fn()) {
   })
 }
 
-// A redraw that gives West to someone else, with half kept for ten days.
-pub fn west_goes_to(person_id: Int?, starts_on: Str) -> Text {
-  assignment = Assignment { territory: "West", person_id: person_id.map(id => PersonId(id)) }
-  json.encode(Redraw {
-    starts_on: on(starts_on),
-    grace: Grace { days: 10 },
-    assignments: [assignment],
-  })
+pub fn post_redraw(draft: Draft, query: Str = "") -> Reply {
+  admin().post("/redraws?{query}", draft.body())
 }
 
-pub fn handover(territory: Str, person_id: Int, starts_on: Str) -> Text {
-  given = json.object().put("territory", territory).put("person_id", person_id).finish()
-  "\{\"starts_on\":\"{starts_on}\",\"assignments\":[{given}]}"
+// Publishes a redraw that has to be accepted, and returns its id.
+pub fn add_redraw(draft: Draft, query: Str = "") -> Int { add("/redraws?{query}", draft.body()) }
+
+pub fn post_preview(draft: Draft, query: Str = "") -> Reply {
+  admin().post("/previews?{query}", draft.body())
 }
 
 pub fn account_body(name: Str, region: Str, industry: Str = "Tech", employees: Int = 50) -> Text {

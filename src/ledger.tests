@@ -2,9 +2,10 @@ import json
 import keys
 import random
 import server/scenarios
+import ./drafts { handover }
 import ./fixtures {
-  add, add_deal, admin, ann, bo, correct, cy, draw_first_map, in_california, in_new_york, in_texas,
-  west_goes_to, win, with_server,
+  add_deal, add_redraw, admin, ann, bo, correct, cy, draw_first_map, in_california, in_new_york,
+  in_texas, win, with_server,
 }
 
 with scenarios
@@ -64,7 +65,7 @@ test "its pages have each booked line once, for any days, person and limit" (see
   set_time_limit(120s)
   with_server(() => {
     draw_first_map()
-    _ = add("/redraws", west_goes_to(bo, "2027-02-02"))
+    _ = add_redraw(handover("West", bo, "2027-02-02"))
     var rng = random.new(seed), booked = List<Booked>()
     for _ in 0..10 {
       id = add_deal([in_california, in_california, in_new_york, in_texas][rng.below(4)], 100)

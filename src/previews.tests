@@ -1,9 +1,10 @@
 import keys
 import server/scenarios
 import server/test_db
+import ./drafts { Draft, handover, redraw_on }
 import ./fixtures {
-  add, add_deal, admin, ann, bo, draw_first_map, in_california, refusal_of, signed_in, target_body,
-  west_goes_to, win, with_server,
+  add, add_deal, admin, ann, bo, cy, draw_first_map, in_california, in_new_york, post_preview,
+  post_redraw, refusal_of, signed_in, target_body, win, with_server,
 }
 
 with scenarios
@@ -18,7 +19,8 @@ test "a preview says who gains and who loses, and saves nothing" {
     _ = add("/targets", target_body("West", "2027-03-01", "2027-04-30", 6_100))
 
     rows = test_db.read_rows()
-    reply = admin().post("/previews", west_goes_to(bo, "2027-04-01"))
+    proposed = handover("West", bo, "2027-04-01").grace_days(10)
+    reply = post_preview(proposed)
     expect test_db.read_rows() == rows
     expect reply.text_at("closed_on") == "2027-04-01"
       and reply.json_at("changed_deal_ids") == "[{id}]"
@@ -29,7 +31,7 @@ test "a preview says who gains and who loses, and saves nothing" {
       == `{"credit_cents":500,"pipeline_cents":0,"target_cents":3100}`
     expect reply.int_at("people.1.person_id") == bo and reply.text_at("people.1.effect") == "helped"
 
-    later = admin().post("/previews?closed_on=2027-04-09", west_goes_to(bo, "2027-04-01"))
+    later = post_preview(proposed, "closed_on=2027-04-09")
     expect later.int_at("people.0.after.credit_cents") == 100
   })
 }
@@ -38,23 +40,19 @@ test "a preview is refused for whatever else would stop the redraw, but never as
   with_server(() => {
     draw_first_map()
     expect win(add_deal(in_california, 7), "2027-02-01").status() == 200
-    overlapping = `{"starts_on":"2027-04-01","territories":[{"name":"All","covers":{}}]}`
-    expect refusal_of(admin().post("/previews", overlapping)) == "409 overlap"
-    expect admin().post("/previews", west_goes_to(bo, "2027-02-01")).status() == 200
-    expect refusal_of(admin().post("/previews", west_goes_to(99, "2027-04-01")))
-      == "409 unknown_person"
+    overlapping = redraw_on("2027-04-01").draw("All", [])
+    expect refusal_of(post_preview(overlapping)) == "409 overlap"
+    expect post_preview(handover("West", bo, "2027-02-01")).status() == 200
+    expect refusal_of(post_preview(handover("West", 99, "2027-04-01"))) == "409 unknown_person"
   })
 }
 
 test "a preview refuses a name or a label that the database can't store" {
   with_server(() => {
-    for territory in [
-      `{"name":"a\u0000b","covers":{}}`,
-      `{"name":"West","covers":{"regions":["a\u0000b"]}}`,
-    ] {
-      proposed = `{"starts_on":"2027-04-01","territories":[` + territory + "]}"
-      said = admin().post("/previews", proposed)
-      expect said.status() == 400 and said.body == admin().post("/redraws", proposed).body
+    for (name, region) in [("a\u{0}b", "CA"), ("West", "a\u{0}b")] {
+      proposed = redraw_on("2027-04-01").draw(name, [region])
+      said = post_preview(proposed)
+      expect said.status() == 400 and said.body == post_redraw(proposed).body
     }
   })
 }
@@ -62,10 +60,10 @@ test "a preview refuses a name or a label that the database can't store" {
 test "a preview is for administrators, and doesn't look back" {
   with_server(() => {
     draw_first_map()
-    proposed = west_goes_to(bo, "2027-02-01")
-    expect signed_in(ann).post("/previews", proposed).status() == 403
-    expect admin().post("/previews", proposed).text_at("closed_on") == "2027-03-01"
-    expect refusal_of(admin().post("/previews?closed_on=2027-02-28", proposed)) == "400 past_date"
+    proposed = handover("West", bo, "2027-02-01")
+    expect signed_in(ann).post("/previews", proposed.body()).status() == 403
+    expect post_preview(proposed).text_at("closed_on") == "2027-03-01"
+    expect refusal_of(post_preview(proposed, "closed_on=2027-02-28")) == "400 past_date"
   })
 }
 
@@ -73,14 +71,12 @@ type Few = Int where 0 <= it <= 3
 data Move { wait: Few, west: Few, named: Few, grace_weeks: Few }
 type Moves = List<Move> where it.size <= 3
 
-fn person_or_nobody(choice: Few) -> Text { ["null", "2", "3", "4"][choice] }
+fn person_or_nobody(choice: Few) -> Int? { [ann, bo, cy].get(choice - 1) }
 
-fn body_of(move: Move) -> Text {
-  """
-    \{"starts_on":"2027-03-0{move.wait * 2 + 1}","grace":\{"days":{move.grace_weeks * 7}},
-     "assignments":[\{"territory":"West","person_id":{person_or_nobody(move.west)}}],
-     "exceptions":[\{"account_id":2,"person_id":{person_or_nobody(move.named)}}]}
-    """
+fn draft_of(move: Move) -> Draft {
+  handover("West", person_or_nobody(move.west), "2027-03-0{move.wait * 2 + 1}")
+    .name_account(in_new_york, person_or_nobody(move.named))
+    .grace_days(move.grace_weeks * 7)
 }
 
 // What the other routes say of each person: their forecast credit, and their target.
@@ -113,8 +109,8 @@ test "publishing a redraw does what its preview said" (moves: Moves) {
 
     var expected = standings(deal_ids)
     for move in moves {
-      said = admin().post("/previews?closed_on=2027-03-06", body_of(move))
-      published = admin().post("/redraws", body_of(move))
+      said = post_preview(draft_of(move), "closed_on=2027-03-06")
+      published = post_redraw(draft_of(move))
       if published.status() != 201 {
         expect refusal_of(published) == "409 other_grace" and said.body == published.body
         continue

@@ -2,9 +2,10 @@
 import keys
 import server/scenarios { Reply, anonymous }
 import server/test_db
+import ./drafts { handover }
 import ./fixtures {
-  add, add_deal, admin, ann, bo, deal_body, draw_first_map, fix_body, in_california, refusal_of,
-  signed_in, target_body, west_goes_to, win, with_server,
+  add, add_deal, add_redraw, admin, ann, bo, deal_body, draw_first_map, fix_body, in_california,
+  refusal_of, signed_in, target_body, win, with_server,
 }
 
 with scenarios
@@ -21,7 +22,7 @@ fn sample(request: Str, takes: Str = "", body: Str = "") -> Sample {
 // There's one for each route but /healthz.
 fn samples() -> List<Sample> {
   (year, restating) = ("first_day=2027-01-01&last_day=2027-12-31", "restate reason booked_on")
-  redraw = west_goes_to(bo, "2027-04-01")
+  redraw = handover("West", bo, "2027-04-01").body()
   [
     sample("GET /people", "after limit"),
     sample("GET /accounts", "after limit"),
@@ -62,7 +63,7 @@ fn Sample.send(self, pair: Str) -> Reply {
 fn with_rows(scene: fn()) {
   with_server(() => {
     draw_first_map()
-    _ = add("/redraws", west_goes_to(bo, "2027-05-01"))
+    _ = add_redraw(handover("West", bo, "2027-05-01"))
     _ = add("/targets", target_body("West", "2027-01-01", "2027-12-31", 5))
     for _ in 0..3 { _ = add_deal(in_california, 100) }
     expect win(1, "2027-02-01").status() == 200

@@ -4,9 +4,10 @@
 import keys
 import tasks
 import server/scenarios { Reply, set_peer }
+import ./drafts { Draft, handover }
 import ./fixtures {
-  add, add_deal, admin, ann, bo, correct, draw_first_map, fix_body, handover, in_california,
-  refusal_of, spelled, west_goes_to, win, with_server,
+  add_deal, add_redraw, admin, ann, bo, correct, draw_first_map, fix_body, in_california,
+  post_redraw, refusal_of, spelled, win, with_server,
 }
 
 with scenarios
@@ -30,15 +31,15 @@ test "however a win overlaps a backdated redraw or withdrawal, the credits agree
   with_server(() => {
     draw_first_map()
     deal = add_deal(in_california, 100, "2027-02-05")
-    late = west_goes_to(bo, "2027-02-01")
-    published: Int? = if is_withdrawal { add("/redraws", late) } else { none }
+    late = handover("West", bo, "2027-02-01")
+    published: Int? = if is_withdrawal { add_redraw(late) } else { none }
 
     set_peer("sql", :slow(round_trip))
     (won, change) = tasks.all(
       () => send_after(round_trip * most_round_trips, () => win(deal, "2027-02-10")),
       () => send_after(round_trip * lead + round_trip / 2, () => match published {
         some(id) => admin().delete("/redraws/{id}")
-        none => admin().post("/redraws", late)
+        none => post_redraw(late)
       }),
     )
     set_peer("sql", :ok)
@@ -96,6 +97,9 @@ test "however a win overlaps another win, a loss or a revaluation, the deal is c
   })
 }
 
+// Ann keeps 40% of a deal that's won two days later.
+fn late_handover() -> Draft { handover("West", bo, "2027-02-01").grace_days(10) }
+
 const restating: Str = "restate=true&reason=Late"
 
 // A correction takes longer than a win, and so does a redraw that restates.
@@ -118,7 +122,7 @@ test "however a win or a correction overlaps a restating redraw, the deal ends u
       }),
       () => send_after(
         round_trip * lead + round_trip / 2,
-        () => admin().post("/redraws?{restating}", west_goes_to(bo, "2027-02-01")),
+        () => post_redraw(late_handover(), restating),
       ),
     )
     set_peer("sql", :ok)
@@ -130,7 +134,7 @@ test "however a win or a correction overlaps a restating redraw, the deal ends u
   })
 }
 
-// Bo took West two days before the win, so Ann keeps 40%.
+// The deal was won on February 3, under `late_handover`.
 fn expect_handed_over(deal: Int, value: Int) {
   saved = admin().get("/deals/{deal}/credits")
   expect saved.int_at("value_cents") == value and saved.int_at("credits.size") == 2
@@ -150,7 +154,7 @@ test "when two corrections, a win and a restating redraw arrive at once, both de
     set_peer("sql", :slow(round_trip))
     sent = tasks.map_index(4, i => send_after(gap * i, () => match i {
       0 => correct(won, 1_000, "2027-03-01")
-      1 => admin().post("/redraws?{restating}", west_goes_to(bo, "2027-02-01"))
+      1 => post_redraw(late_handover(), restating)
       2 => correct(won, 2_000, "2027-03-01")
       else => win(open, "2027-02-03")
     }))
@@ -170,7 +174,7 @@ test "a redraw and its adjustments are saved once or not at all, whatever fails"
     deal = add_deal(in_california, 1_000)
     expect win(deal, "2027-02-03").status() == 200
 
-    (client, late) = (admin().with_header("idempotency-key", "k"), west_goes_to(bo, "2027-02-01"))
+    (client, late) = (admin().with_header("idempotency-key", "k"), late_handover().body())
     _ = simulate(() => client.post("/redraws?{restating}", late))
     expect client.post("/redraws?{restating}", late).status() == 201
     expect admin().get("/redraws").int_at("items.size") == 2
@@ -233,7 +237,7 @@ test "however a restating fix overlaps a correction or a late redraw, the deal e
     (fixed, other) = tasks.all(
       () => send_after(round_trip * most_to_restate, () => fix(fix_body("NY"), restating)),
       () => send_after(round_trip * lead + round_trip / 2, () => if is_redraw {
-        admin().post("/redraws?{restating}", handover("East", bo, "2027-01-10"))
+        post_redraw(handover("East", bo, "2027-01-10"), restating)
       } else {
         correct(deal, 7, "2027-03-01")
       }),

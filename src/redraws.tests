@@ -1,11 +1,13 @@
+import json
 import keys
 import tasks
 import server/db
 import server/scenarios
 import server/test_db
+import ./drafts { handover, redraw_on }
 import ./fixtures {
-  add, add_deal, add_representative, admin, ann, bo, draw_first_map, in_california, refusal_of,
-  west_goes_to, win, with_server,
+  add, add_deal, add_redraw, admin, ann, bo, draw_first_map, in_california, names, post_preview,
+  post_redraw, refusal_of, win, with_server,
 }
 import ./rules/samples { redraw_of }
 
@@ -28,14 +30,10 @@ test "a redraw reads back as it was published" {
   })
 }
 
-fn covering_texas(name: Str) -> Text {
-  `{"starts_on":"2027-04-01","territories":[{"covers":{"regions":["tx"]},"name":"` + name + `"}]}`
-}
-
 test "a refusal says which territories overlap, and when" {
   with_server(() => {
-    _ = add("/redraws", covering_texas("South"))
-    reply = admin().post("/redraws", covering_texas("Gulf"))
+    _ = add_redraw(redraw_on("2027-04-01").draw("South", ["TX"]))
+    reply = post_redraw(redraw_on("2027-04-01").draw("Gulf", ["TX"]))
     expect refusal_of(reply) == "409 overlap"
     expect reply.json_at("details") == `{"territory":"Gulf","other":"South","on":"2027-04-01"}`
   })
@@ -44,16 +42,16 @@ test "a refusal says which territories overlap, and when" {
 test "a redraw can only name people and accounts that exist" {
   with_server(() => {
     draw_first_map()
-    expect refusal_of(admin().post("/redraws", west_goes_to(99, "2027-04-01")))
-      == "409 unknown_person"
-    unknown = `{"starts_on":"2027-04-01","exceptions":[{"account_id":99,"person_id":2}]}`
-    expect refusal_of(admin().post("/redraws", unknown)) == "409 unknown_account"
+    expect refusal_of(post_redraw(handover("West", 99, "2027-04-01"))) == "409 unknown_person"
+    unknown = redraw_on("2027-04-01").name_account(99, ann)
+    expect refusal_of(post_redraw(unknown)) == "409 unknown_account"
   })
 }
 
 test "when two administrators draw over the same region at once, only one gets it" {
   with_server(() => {
-    statuses = tasks.map_index(2, i => admin().post("/redraws", covering_texas("T{i}")).status())
+    statuses =
+      tasks.map_index(2, i => post_redraw(redraw_on("2027-04-01").draw("T{i}", ["TX"])).status())
     expect statuses.sorted() == [201, 409]
   })
 }
@@ -64,9 +62,9 @@ test "a redraw can't change a won deal unasked, even on its closing day" {
     expect win(add_deal(in_california, 100), "2027-02-10").status() == 200
     expect admin().post("/deals/{add_deal(in_california, 100)}/lose", "\{}").status() == 204
 
-    reply = admin().post("/redraws", west_goes_to(bo, "2027-02-10"))
+    reply = post_redraw(handover("West", bo, "2027-02-10"))
     expect refusal_of(reply) == "409 settled" and reply.text_at("details.through") == "2027-02-10"
-    _ = add("/redraws", west_goes_to(bo, "2027-02-11"))
+    _ = add_redraw(handover("West", bo, "2027-02-11"))
   })
 }
 
@@ -77,7 +75,7 @@ test "when a win races a backdated redraw, the credits agree with the map" {
     replies = simulate(only: [], () => tasks.map_index(2, i => if i == 0 {
       win(id, "2027-02-10")
     } else {
-      admin().post("/redraws", west_goes_to(bo, "2027-02-01"))
+      post_redraw(handover("West", bo, "2027-02-01"))
     }))
 
     is_published = replies[1].status() == 201
@@ -89,7 +87,7 @@ test "when a win races a backdated redraw, the credits agree with the map" {
 test "a redraw can be withdrawn until a deal is won under it" {
   with_server(() => {
     draw_first_map()
-    id = add("/redraws", west_goes_to(bo, "2027-02-01"))
+    id = add_redraw(handover("West", bo, "2027-02-01"))
     expect admin().get("/redraws").int_at("items.1.id") == id
     expect admin().delete("/redraws/{id}").status() == 204
     expect admin().delete("/redraws/{id}").status() == 404
@@ -102,31 +100,26 @@ test "a redraw can be withdrawn until a deal is won under it" {
 test "a redraw that a later one needs is kept" {
   with_server(() => {
     draw_first_map()
-    _ = add("/redraws", west_goes_to(bo, "2027-02-01"))
+    _ = add_redraw(handover("West", bo, "2027-02-01"))
     expect refusal_of(admin().delete("/redraws/1")) == "409 unknown_territory"
     expect admin().get("/redraws").int_at("items.size") == 2
   })
 }
 
-fn drawing(name: Str, regions: Str, starts_on: Str) -> Text {
-  territory = "\{\"name\":\"{name}\",\"covers\":\{\"regions\":{regions}}}"
-  "\{\"starts_on\":\"{starts_on}\",\"territories\":[{territory}]}"
+// Spells each territory as in "West ca,nv Ann".
+fn map_on(day: Str) -> List<Text> {
+  reply = json.parse(admin().get("/map?on={day}").body)
+  reply.at("territories").items().map(held => {
+    regions = held.at("covers").at("regions").items().map(region => copy region.text())
+    "{held.at("name").text()} {regions.join(",")} {names[held.at("person_id").opt_int() else 0]}"
+  })
 }
 
-fn retiring_west(starts_on: Str) -> Text { `{"retired":["West"],"starts_on":"` + starts_on + `"}` }
-
-// Ann has West, which covers CA, and redraw 2 gives it NV too from April 1.
+// Redraw 2 gives West NV too, from April 1.
 fn with_west_due_to_grow(scene: fn()) {
   with_server(() => {
-    _ = add_representative("Ann")
-    _ = add(
-      "/redraws",
-      `
-        {"starts_on":"2026-01-01","territories":[{"name":"West","covers":{"regions":["CA"]}}],
-         "assignments":[{"territory":"West","person_id":2}]}
-        `,
-    )
-    _ = add("/redraws", drawing("West", `["CA","NV"]`, "2027-04-01"))
+    draw_first_map()
+    _ = add_redraw(redraw_on("2027-04-01").draw("West", ["CA", "NV"]))
     scene()
   })
 }
@@ -134,37 +127,34 @@ fn with_west_due_to_grow(scene: fn()) {
 test "a territory can't be retired while a later redraw would bring it back" {
   with_west_due_to_grow(() => {
     published = admin().get("/redraws").body
-    for path in ["/redraws", "/previews"] {
-      reply = admin().post(path, retiring_west("2027-02-01"))
+    retiring = redraw_on("2027-02-01").retire("West")
+    for reply in [post_redraw(retiring), post_preview(retiring)] {
       expect refusal_of(reply) == "409 unknown_territory"
       expect reply.json_at("details") == `{"territory":"West","on":"2027-04-01"}`
     }
 
     expect admin().get("/redraws").body == published
     expect admin().delete("/redraws/2").status() == 204
-    _ = add("/redraws", retiring_west("2027-02-01"))
-    _ = add("/redraws", drawing("Pacific", `["CA"]`, "2027-02-01"))
+    _ = add_redraw(retiring)
+    _ = add_redraw(redraw_on("2027-02-01").draw("Pacific", ["CA"]))
   })
 }
 
 test "it can once it's retired on that day too, and can then be drawn again" {
   with_west_due_to_grow(() => {
-    for day in ["2027-04-01", "2027-02-01"] { _ = add("/redraws", retiring_west(day)) }
-    for day in ["2027-02-01", "2027-04-01"] {
-      expect admin().get("/map?on={day}").int_at("territories.size") == 0
-    }
+    for day in ["2027-04-01", "2027-02-01"] { _ = add_redraw(redraw_on(day).retire("West")) }
+    for day in ["2027-02-01", "2027-04-01"] { expect map_on(day) == ["East ny Cy"] }
 
-    _ = add("/redraws", drawing("West", `["CA"]`, "2027-06-01"))
-    drawn = admin().get("/map?on=2027-06-01")
-    expect drawn.text_at("territories.0.name") == "West"
-      and drawn.json_at("territories.0.person_id") == "null"
+    _ = add_redraw(redraw_on("2027-06-01").draw("West", ["CA"]))
+    expect map_on("2027-06-01") == ["East ny Cy", "West ca nobody"]
+    expect admin().get("/map?on=2027-06-01").json_at("territories.1.person_id") == "null"
   })
 }
 
 test "the database refuses to edit a redraw's day" {
   with_server(() => {
     draw_first_map()
-    next_day = add("/redraws", west_goes_to(ann, "2027-02-11"))
+    next_day = add_redraw(handover("West", ann, "2027-02-11"))
     expect win(add_deal(in_california, 100), "2027-02-10").status() == 200
     expect admin().post("/deals/{add_deal(in_california, 100)}/lose", "\{}").status() == 204
 

@@ -1,9 +1,10 @@
 import keys
 import server/scenarios { anonymous }
 import server/two_worlds
+import ./drafts { handover }
 import ./fixtures {
-  add, add_deal, admin, ann, bo, cy, draw_first_map, in_california, in_texas, signed_in,
-  target_body, west_goes_to, win, with_server,
+  add, add_deal, add_redraw, admin, ann, bo, cy, draw_first_map, in_california, in_texas, signed_in,
+  target_body, win, with_server,
 }
 
 with scenarios
@@ -13,7 +14,7 @@ with keys.Keys, keys.KeyChecks = fixtures.server_keys()
 fn first_quarter() {
   draw_first_map()
   _ = add("/targets", target_body("West", "2027-01-01", "2027-03-31", 9_000))
-  _ = add("/redraws", west_goes_to(bo, "2027-02-01"))
+  _ = add_redraw(handover("West", bo, "2027-02-01").grace_days(10))
   expect win(add_deal(in_california, 70), "2027-01-31").status() == 200
   expect win(add_deal(in_california, 1_000), "2027-02-03").status() == 200
   expect win(add_deal(in_texas, 5), "2027-02-28").status() == 200
@@ -62,7 +63,7 @@ test "the deals behind a statement can be listed" {
 // Ann has West in January and Bo has it from then on, with a target for each. Cy has East.
 fn two_holders() {
   draw_first_map()
-  _ = add("/redraws", west_goes_to(bo, "2027-02-01"))
+  _ = add_redraw(handover("West", bo, "2027-02-01").grace_days(10))
   _ = add("/targets", target_body("West", "2027-01-01", "2027-01-31", 3_100))
   _ = add("/targets", target_body("East", "2027-01-01", "2027-03-31", 900))
   expect win(add_deal(in_california, 1_000), "2027-02-03").status() == 200
@@ -109,7 +110,7 @@ fn expect_hidden(otherwise: Int?) {
 
     // A preview has everyone's targets, and isn't a GET.
     for outsider in outsiders {
-      _ = outsider.post("/previews", west_goes_to(ann, "2027-03-01"))
+      _ = outsider.post("/previews", handover("West", ann, "2027-03-01").body())
     }
   }, except: admins_writes)
 }

@@ -1,6 +1,9 @@
 import keys
 import server/scenarios
-import ./fixtures { add, admin, draw_first_map, in_california, west_goes_to, with_server }
+import ./drafts { handover, redraw_on }
+import ./fixtures {
+  add, add_redraw, admin, bo, draw_first_map, in_california, in_new_york, with_server,
+}
 
 with scenarios
 with keys.Keys, keys.KeyChecks = fixtures.server_keys()
@@ -8,11 +11,8 @@ with keys.Keys, keys.KeyChecks = fixtures.server_keys()
 test "the map is shown as it is on a day, which is today by default" {
   with_server(() => {
     draw_first_map()
-    _ = add("/redraws", west_goes_to(none, "2027-03-01"))
-    _ = add(
-      "/redraws",
-      `{"starts_on":"2027-03-02","retired":["East"],"exceptions":[{"account_id":2,"person_id":3}]}`,
-    )
+    _ = add_redraw(handover("West", none, "2027-03-01"))
+    _ = add_redraw(redraw_on("2027-03-02").retire("East").name_account(in_new_york, bo))
 
     expect admin().get("/map?on=2025-12-31").int_at("territories.size") == 0
     expect admin().get("/map?on=2027-02-28").int_at("territories.1.person_id") == 2
@@ -31,8 +31,8 @@ test "the map is shown as it is on a day, which is today by default" {
 test "an account's owners are listed with the reason for each" {
   with_server(() => {
     draw_first_map()
-    _ = add("/redraws", west_goes_to(none, "2027-02-01"))
-    _ = add("/redraws", `{"starts_on":"2027-04-01","exceptions":[{"account_id":1,"person_id":3}]}`)
+    _ = add_redraw(handover("West", none, "2027-02-01"))
+    _ = add_redraw(redraw_on("2027-04-01").name_account(in_california, bo))
 
     owners = admin().get("/accounts/{in_california}/owners")
     expect owners.json_at("owners.0")
@@ -47,17 +47,14 @@ test "an account's owners are listed with the reason for each" {
 test "an account's owners include territories that take any region, and those that it has left" {
   with_server(() => {
     draw_first_map()
-    _ = add(
-      "/redraws",
-      `{"starts_on":"2027-02-01","territories":[{"name":"West","covers":{"regions":["NV"]}}]}`,
-    )
+    _ = add_redraw(redraw_on("2027-02-01").draw("West", ["NV"]))
     large = `
       {"starts_on":"2027-03-01","retired":["West","East"],
        "territories":[{"name":"Large","covers":{"min_employees":50}}],
        "assignments":[{"territory":"Large","person_id":3}]}
       `
     _ = add("/redraws", large)
-    _ = add("/redraws", `{"starts_on":"2027-04-01","retired":["Large"]}`)
+    _ = add_redraw(redraw_on("2027-04-01").retire("Large"))
 
     owners = admin().get("/accounts/{in_california}/owners")
     bases = List.filled_by(owners.int_at("owners.size"), at => owners.text_at("owners.{at}.basis"))
