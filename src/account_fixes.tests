@@ -1,28 +1,18 @@
 // Fixing an account that was entered wrongly.
 import json
 import keys
-import server/scenarios { Reply }
+import server/scenarios
 import server/test_db
 import ./drafts { handover, redraw_on }
 import ./fixtures {
-  add_account, add_deal, add_redraw, admin, ann, bo, fix_body, in_california, names, refusal_of,
-  signed_in, spelled, win, with_acme,
+  add_account, add_deal, add_redraw, admin, ann, bo, fix_acme, fix_body, get_credits, in_california,
+  in_new_york, listed_account, names, refusal_of, restating, signed_in, spelled, win, with_acme,
 }
 
 with scenarios
 with keys.Keys, keys.KeyChecks = fixtures.server_keys()
 
-fn fix(body: Str, query: Str = "") -> Reply { admin().patch("/accounts/1{query}", body) }
-
 const to_new_york: Str = `{"profile":{"region":"NY","industry":"tech","employees":50}}`
-
-// Spells an account as in "Acme ca tech 50".
-fn listed(at: Int = 0) -> Text {
-  page = admin().get("/accounts")
-  ["name", "profile.region", "profile.industry", "profile.employees"]
-    .map(field => page.text_at("items.{at}.{field}"))
-    .join(" ")
-}
 
 // Spells each as in "Ann West from 2026-01-01".
 fn owners() -> List<Text> {
@@ -39,8 +29,9 @@ fn forecast() -> List<Text> {
 
 test "a new name leaves the profile, the deals and other accounts alone" {
   with_acme(() => {
-    expect fix(`{"name":"Acme Corp"}`).status() == 204
-    expect listed() == "Acme Corp ca tech 50" and listed(1) == "Birch ny tech 50"
+    expect fix_acme(`{"name":"Acme Corp"}`).status() == 204
+    expect listed_account(in_california) == "Acme Corp ca tech 50"
+      and listed_account(in_new_york) == "Birch ny tech 50"
     expect forecast() == ["Ann 900000 West"]
   })
 }
@@ -63,24 +54,25 @@ test "a fix needs an administrator, an account and a sound body, or it changes n
       fix_body(" "),
       fix_body("NY").replace("Acme Corp", ""),
     ] {
-      expect fix(body).status() == 400
+      expect fix_acme(body).status() == 400
     }
 
-    expect listed() == "Acme ca tech 50" and test_db.read_rows() == rows
+    expect listed_account(in_california) == "Acme ca tech 50" and test_db.read_rows() == rows
   })
 }
 
 test "a new region counts from the start, and isn't a handover or a redraw" {
   with_acme(() => {
-    _ = add_account("CA")
+    other = add_account("CA")
     redraws = admin().get("/redraws").body
-    expect fix(to_new_york).status() == 204
-    expect listed() == "Acme ny tech 50" and listed(3) == "Acme ca tech 50"
+    expect fix_acme(to_new_york).status() == 204
+    expect listed_account(in_california) == "Acme ny tech 50"
+      and listed_account(other) == "Acme ca tech 50"
     expect owners() == ["Cy East from 2026-01-01"] and forecast() == ["Cy 900000 East"]
     expect admin().get("/redraws").body == redraws
 
     rows = test_db.read_rows()
-    expect fix(to_new_york).status() == 204 and fix(`{"name":"Acme"}`).status() == 204
+    expect fix_acme(to_new_york).status() == 204 and fix_acme(`{"name":"Acme"}`).status() == 204
     expect test_db.read_rows() == rows
   })
 }
@@ -88,7 +80,7 @@ test "a new region counts from the start, and isn't a handover or a redraw" {
 test "a fixed account has the handovers of its right territory" {
   with_acme(() => {
     _ = add_redraw(handover("East", bo, "2026-07-01"))
-    expect fix(to_new_york).status() == 204
+    expect fix_acme(to_new_york).status() == 204
     expect forecast() == ["Cy 300000 East since 2026-07-01", "Bo 600000 East"]
   })
 }
@@ -96,13 +88,13 @@ test "a fixed account has the handovers of its right territory" {
 test "a reclassification still takes over from its own day" {
   with_acme(() => {
     _ = add_redraw(redraw_on("2026-07-01").reclassify(in_california, "CA"))
-    expect fix(to_new_york, "?replace_first=true").status() == 204
+    expect fix_acme(to_new_york, "replace_first=true").status() == 204
     expect owners() == ["Cy East from 2026-01-01", "Ann West from 2026-07-01"]
     expect forecast() == ["Cy 300000 East since 2026-07-01", "Ann 600000 West"]
-    expect listed() == "Acme ca tech 50"
+    expect listed_account(in_california) == "Acme ca tech 50"
 
     // A new name keeps the first profile, and not the one that's listed.
-    expect fix(`{"name":"Acme Corp"}`).status() == 204
+    expect fix_acme(`{"name":"Acme Corp"}`).status() == 204
     expect owners() == ["Cy East from 2026-01-01", "Ann West from 2026-07-01"]
   })
 }
@@ -110,7 +102,7 @@ test "a reclassification still takes over from its own day" {
 test "a fixed account keeps its exception" {
   with_acme(() => {
     _ = add_redraw(redraw_on("2026-03-01").name_account(in_california, bo))
-    expect fix(to_new_york).status() == 204
+    expect fix_acme(to_new_york).status() == 204
     expect owners() == ["Cy East from 2026-01-01", "Bo exception from 2026-03-01"]
     expect forecast() == ["Bo 900000 exception"]
   })
@@ -118,17 +110,13 @@ test "a fixed account keeps its exception" {
 
 test "a name and a profile are fixed together, even to one that no territory covers" {
   with_acme(() => {
-    expect fix(fix_body(" TX ")).status() == 204
-    expect listed() == "Acme Corp tx tech 50"
+    expect fix_acme(fix_body(" TX ")).status() == 204
+    expect listed_account(in_california) == "Acme Corp tx tech 50"
     expect owners().is_empty() and forecast() == ["nobody 900000 unassigned"]
   })
 }
 
 // ## Won deals
-
-const restating: Str = "?restate=true&reason=Wrong%20region&booked_on=2026-08-05"
-
-fn credits(deal: Int) -> Reply { admin().get("/deals/{deal}/credits") }
 
 test "a fix that would change a won deal is refused whole, until it restates the deal" {
   with_acme(() => {
@@ -137,27 +125,31 @@ test "a fix that would change a won deal is refused whole, until it restates the
     untouched = win(other, "2026-09-01").body
 
     (moved, rows) = (fix_body("NY", employees: 7), test_db.read_rows())
-    for query in ["", "?restate=false&reason=Typo", "?reason=Typo"] {
-      refused = fix(moved, query)
+    for query in ["", "restate=false&reason=Typo", "reason=Typo"] {
+      refused = fix_acme(moved, query)
       expect refusal_of(refused) == "409 settled" and refused.text_at("details.deals") == "1"
       expect refused.text_at("details.through") == "2026-07-31"
     }
 
-    expect fix(moved, "?restate=true").status() == 400
+    expect fix_acme(moved, "restate=true").status() == 400
     for (day, refusal) in [("2026-07-30", "409 too_early"), ("2027-03-02", "400 future_date")] {
-      expect refusal_of(fix(moved, "?restate=true&reason=Typo&booked_on={day}")) == refusal
+      expect refusal_of(fix_acme(moved, "restate=true&reason=Typo&booked_on={day}")) == refusal
     }
 
     expect test_db.read_rows() == rows
 
     // The second time books nothing more.
-    for _ in 0..2 { expect fix(moved, restating).status() == 204 }
-    saved = credits(1)
-    expect listed() == "Acme Corp ny tech 7" and saved.int_at("adjustments.size") == 1
+    for _ in 0..2 {
+      expect fix_acme(moved, restating("2026-08-05")).status() == 204
+    }
+
+    saved = get_credits(1)
+    expect listed_account(in_california) == "Acme Corp ny tech 7"
+      and saved.int_at("adjustments.size") == 1
     expect spelled(saved, "adjustments.0.lines") == ["Ann -900000 West", "Cy 900000 East"]
     expect saved.text_at("adjustments.0.booked_on") == "2026-08-05"
-    expect saved.text_at("adjustments.0.reason") == "Wrong region"
-    expect credits(other).body == untouched
+    expect saved.text_at("adjustments.0.reason") == "Signed late"
+    expect get_credits(other).body == untouched
   })
 }
 
@@ -165,8 +157,8 @@ test "a fix that changes no won deal goes through, and books nothing" {
   with_acme(() => {
     won = win(1, "2026-07-31").body
     expect admin().post("/deals/{add_deal(1, 5)}/lose", "\{}").status() == 204
-    expect fix(fix_body("CA", "Retail", 7)).status() == 204
-    expect listed() == "Acme Corp ca retail 7" and credits(1).body == won
+    expect fix_acme(fix_body("CA", "Retail", 7)).status() == 204
+    expect listed_account(in_california) == "Acme Corp ca retail 7" and get_credits(1).body == won
   })
 }
 
@@ -174,7 +166,7 @@ test "nor does another territory matter to a deal that was won by exception" {
   with_acme(() => {
     _ = add_redraw(redraw_on("2026-03-01").name_account(in_california, bo))
     won = win(1, "2026-07-31").body
-    expect fix(to_new_york).status() == 204 and credits(1).body == won
+    expect fix_acme(to_new_york).status() == 204 and get_credits(1).body == won
   })
 }
 
@@ -185,19 +177,19 @@ test "sending back the listed profile of a reclassified account can't take away 
     _ = add_redraw(redraw_on("2026-07-01").reclassify(in_california, "NY"))
     shared: List<Text> = ["Ann 300000 West since 2026-07-01", "Cy 600000 East"]
     rows = test_db.read_rows()
-    for (employees, query) in [(50, ""), (300, ""), (50, "?replace_first=false")] {
-      refused = fix(fix_body("NY", "tech", employees), query)
+    for (employees, query) in [(50, ""), (300, ""), (50, "replace_first=false")] {
+      refused = fix_acme(fix_body("NY", "tech", employees), query)
       expect refusal_of(refused) == "409 reclassified"
       expect refused.json_at("details") == `{"region":"ca","industry":"tech","employees":"50"}`
-      expect listed() == "Acme ny tech 50" and forecast() == shared
+      expect listed_account(in_california) == "Acme ny tech 50" and forecast() == shared
     }
 
     expect test_db.read_rows() == rows
-    expect fix(`{"name":"Acme Inc"}`).status() == 204 and forecast() == shared
-    expect fix(fix_body("CA")).status() == 204 and forecast() == shared
-    expect listed() == "Acme Corp ny tech 50"
+    expect fix_acme(`{"name":"Acme Inc"}`).status() == 204 and forecast() == shared
+    expect fix_acme(fix_body("CA")).status() == 204 and forecast() == shared
+    expect listed_account(in_california) == "Acme Corp ny tech 50"
 
-    expect fix(to_new_york, "?replace_first=true").status() == 204
+    expect fix_acme(to_new_york, "replace_first=true").status() == 204
     expect forecast() == ["Cy 900000 East"]
   })
 }
@@ -206,13 +198,13 @@ test "replacing the first profile and restating each have to be asked for, in th
   with_acme(() => {
     _ = add_redraw(redraw_on("2026-07-01").reclassify(in_california, "NY"))
     expect win(1, "2026-07-31").status() == 200
-    for query in ["", "?restate=true&reason=Typo"] {
-      expect refusal_of(fix(to_new_york, query)) == "409 reclassified"
+    for query in ["", "restate=true&reason=Typo"] {
+      expect refusal_of(fix_acme(to_new_york, query)) == "409 reclassified"
     }
 
-    expect refusal_of(fix(to_new_york, "?replace_first=true")) == "409 settled"
-    expect fix(to_new_york, "?replace_first=true&restate=true&reason=Typo").status() == 204
-    expect spelled(credits(1), "adjustments.0.lines")
+    expect refusal_of(fix_acme(to_new_york, "replace_first=true")) == "409 settled"
+    expect fix_acme(to_new_york, "replace_first=true&restate=true&reason=Typo").status() == 204
+    expect spelled(get_credits(1), "adjustments.0.lines")
       == ["Ann -300000 West since 2026-07-01", "Cy 300000 East"]
   })
 }
@@ -221,10 +213,10 @@ test "a reclassification only guards the first profile from its own day, and unt
   with_acme(() => {
     _ = add_redraw(redraw_on(each("2099-01-01", "2027-03-02")).reclassify(in_california, "NY"))
     today = add_redraw(redraw_on("2027-03-01").reclassify(in_california, "NY"))
-    expect refusal_of(fix(to_new_york)) == "409 reclassified"
+    expect refusal_of(fix_acme(to_new_york)) == "409 reclassified"
 
     expect admin().delete("/redraws/{today}").status() == 204
-    expect fix(to_new_york).status() == 204 and forecast() == ["Cy 900000 East"]
+    expect fix_acme(to_new_york).status() == 204 and forecast() == ["Cy 900000 East"]
   })
 }
 
@@ -237,13 +229,14 @@ test "a misplaced or misspelled day is refused, and doesn't become today" {
     expect admin().get("/deals/1").text_at("status") == "open"
     expect win(1, "2026-07-31").status() == 200
 
-    misspelled = fix(to_new_york, "?restate=true&reason=Typo&bookedon=2026-08-05")
+    misspelled = fix_acme(to_new_york, "restate=true&reason=Typo&bookedon=2026-08-05")
     expect refusal_of(misspelled) == "400 unknown_name"
       and misspelled.text_at("field") == "bookedon"
-    expect listed() == "Acme ca tech 50" and credits(1).int_at("adjustments.size") == 0
+    expect listed_account(in_california) == "Acme ca tech 50"
+      and get_credits(1).int_at("adjustments.size") == 0
 
-    expect fix(to_new_york, "?restate=true&reason=Typo&booked_on=2026-08-05").status() == 204
-    expect credits(1).text_at("adjustments.0.booked_on") == "2026-08-05"
+    expect fix_acme(to_new_york, "restate=true&reason=Typo&booked_on=2026-08-05").status() == 204
+    expect get_credits(1).text_at("adjustments.0.booked_on") == "2026-08-05"
 
     ledger = admin().get("/ledger?first_day=2026-01-01&last_day=2026-12-31&personid=2")
     expect refusal_of(ledger) == "400 unknown_name" and ledger.text_at("field") == "personid"

@@ -1,13 +1,13 @@
 import keys
 import server/db { Schema }
-import server/scenarios { Reply }
+import server/scenarios
 import server/test_db
 import ./database
 import ./main
 import ./drafts { handover, redraw_on }
 import ./fixtures {
-  add_deal, add_redraw, admin, ann, bo, correct, cy, in_california, names, post_preview,
-  post_redraw, refusal_of, spelled, win, with_acme,
+  add_deal, add_redraw, admin, ann, bo, correct, cy, get_credits, in_california, names,
+  post_preview, post_redraw, refusal_of, restating, spelled, win, with_acme,
 }
 
 with scenarios
@@ -23,8 +23,6 @@ fn with_won_deal(scene: fn()) {
   })
 }
 
-fn credits() -> Reply { admin().get("/deals/1/credits") }
-
 // Each person's credited, grace and adjusted cents, in a month of 31 days.
 fn statements(month: Str) -> List<Text> {
   reply = admin().get("/statements?first_day=2026-{month}-01&last_day=2026-{month}-31")
@@ -39,10 +37,10 @@ fn statements(month: Str) -> List<Text> {
 
 test "a correction is booked on its own day, and leaves the paid month alone" {
   with_won_deal(() => {
-    expect credits().json_at("adjustments") == "[]"
+    expect get_credits(1).json_at("adjustments") == "[]"
 
     reply = correct(1, 90_001, "2026-08-05")
-    expect reply.status() == 200 and reply.body == credits().body
+    expect reply.status() == 200 and reply.body == get_credits(1).body
     expect spelled(reply, "adjustments.0.lines")
       == ["Ann -270000 West since 2026-07-01", "Bo -539999 West"]
     expect reply.text_at("adjustments.0.booked_on") == "2026-08-05"
@@ -71,7 +69,7 @@ test "a canceled deal stays won, and can be corrected again on its own terms" {
     expect spelled(restored, "adjustments.1.lines")
       == ["Ann 300000 West since 2026-07-01", "Bo 600000 West"]
     expect refusal_of(correct(1, 800_000, "2026-11-30")) == "409 too_early"
-    expect credits().body == restored.body
+    expect get_credits(1).body == restored.body
     expect correct(1, 800_000, "2026-12-01").int_at("adjustments.size") == 3
   })
 }
@@ -138,7 +136,7 @@ test "a database from before adjustments still opens, and its deals can be corre
         """,
     ],
     () => {
-      expect spelled(credits(), "credits") == ["nobody 70 unassigned"]
+      expect spelled(get_credits(1), "credits") == ["nobody 70 unassigned"]
       expect spelled(correct(1, 7, "2026-08-05"), "adjustments.0.lines")
         == ["nobody -63 unassigned"]
     },
@@ -147,17 +145,12 @@ test "a database from before adjustments still opens, and its deals can be corre
 
 // ## Late redraws
 
-const restating: Str = "restate=true&reason=Signed%20in%20July&booked_on=2026-08-05"
-
 test "a late redraw or withdrawal that changes no won deal goes through, and books nothing" {
   with_won_deal(() => {
     id = add_redraw(handover("East", bo, "2026-07-10"))
     expect admin().delete("/redraws/{id}").status() == 204
-    _ = add_redraw(
-      handover("East", bo, "2026-07-10"),
-      "restate=true&reason=Early&booked_on=2026-01-01",
-    )
-    expect credits().json_at("adjustments") == "[]"
+    _ = add_redraw(handover("East", bo, "2026-07-10"), restating("2026-01-01"))
+    expect get_credits(1).json_at("adjustments") == "[]"
   })
 }
 
@@ -169,12 +162,11 @@ test "a late handover is refused until it restates the deal, on a day that isn't
       expect refusal_of(refused) == "409 settled" and refused.text_at("details.deals") == "1"
     }
 
-    expect refusal_of(post_redraw(late, "restate=true&reason=Late&booked_on=2026-07-30"))
-      == "409 too_early"
-    expect admin().get("/map").body == map and credits().json_at("adjustments") == "[]"
+    expect refusal_of(post_redraw(late, restating("2026-07-30"))) == "409 too_early"
+    expect admin().get("/map").body == map and get_credits(1).json_at("adjustments") == "[]"
 
-    _ = add_redraw(late, restating)
-    expect spelled(credits(), "adjustments.0.lines")
+    _ = add_redraw(late, restating("2026-08-05"))
+    expect spelled(get_credits(1), "adjustments.0.lines")
       == ["Bo -600000 West", "Bo 218750 West since 2026-07-16", "Cy 381250 West"]
   })
 }
@@ -199,8 +191,8 @@ test "a preview shows what restating would book, and books nothing" {
 test "withdrawing a handover gives the deal back" {
   with_won_deal(() => {
     expect refusal_of(admin().delete("/redraws/2")) == "409 settled"
-    expect admin().delete("/redraws/2?{restating}").status() == 204
-    expect spelled(credits(), "adjustments.0.lines")
+    expect admin().delete("/redraws/2?{restating("2026-08-05")}").status() == 204
+    expect spelled(get_credits(1), "adjustments.0.lines")
       == ["Ann -300000 West since 2026-07-01", "Bo -600000 West", "Ann 900000 West"]
     expect statements("08") == ["Ann 600000 -300000 600000", "Bo -600000 0 -600000"]
   })
@@ -208,7 +200,7 @@ test "withdrawing a handover gives the deal back" {
 
 test "a late exception is in the ledger with its reason" {
   with_won_deal(() => {
-    _ = add_redraw(redraw_on("2026-07-20").name_account(in_california, cy), restating)
+    _ = add_redraw(redraw_on("2026-07-20").name_account(in_california, cy), restating("2026-08-05"))
     path = "/ledger?first_day=2026-07-01&last_day=2026-08-31"
     listed = admin().get(path)
     expect spelled(listed, "items") == [
@@ -222,7 +214,7 @@ test "a late exception is in the ledger with its reason" {
     for at in 0..5 {
       expect listed.text_at("items.{at}.booked_on")
         == if at < 2 { "2026-07-31" } else { "2026-08-05" }
-      expect listed.json_at("items.{at}").contains(`"reason":"Signed in July"`) == (at >= 2)
+      expect listed.json_at("items.{at}").contains(`"reason":"Signed late"`) == (at >= 2)
     }
 
     first = admin().get("{path}&limit=2")
@@ -239,8 +231,9 @@ test "another territory is another line, though nobody's total changes" {
   with_won_deal(() => {
     renamed = redraw_on("2026-07-01").retire("West").draw("Pacific", ["CA"]).assign("Pacific", bo)
     expect refusal_of(post_redraw(renamed)) == "409 settled"
-    _ = add_redraw(renamed, restating)
-    expect spelled(credits(), "adjustments.0.lines") == ["Bo -600000 West", "Bo 600000 Pacific"]
+    _ = add_redraw(renamed, restating("2026-08-05"))
+    expect spelled(get_credits(1), "adjustments.0.lines")
+      == ["Bo -600000 West", "Bo 600000 Pacific"]
     expect statements("08") == ["Bo 0 0 0"]
   })
 }
@@ -250,7 +243,7 @@ test "other refusals come before settled, and one deal that's too early stops th
     expect win(add_deal(1, 5, "2026-05-10"), "2026-08-06").status() == 200
     (late, rows) = (handover("West", cy, "2026-07-16"), test_db.read_rows())
     north = redraw_on("2026-07-10").draw("North", ["CA"])
-    for query in ["", restating] {
+    for query in ["", restating("2026-08-05")] {
       expect refusal_of(post_redraw(north, query)) == "409 overlap"
       expect refusal_of(admin().delete("/redraws/1?{query}")) == "409 unknown_territory"
     }
@@ -261,7 +254,7 @@ test "other refusals come before settled, and one deal that's too early stops th
     }
 
     expect post_redraw(late).text_at("details.deals") == "2"
-    expect refusal_of(post_redraw(late, restating)) == "409 too_early"
+    expect refusal_of(post_redraw(late, restating("2026-08-05"))) == "409 too_early"
     expect test_db.read_rows() == rows
   })
 }

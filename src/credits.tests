@@ -5,8 +5,8 @@ import server/scenarios
 import server/test_db
 import ./drafts { handover, redraw_on }
 import ./fixtures {
-  add_deal, add_redraw, admin, bo, cy, draw_first_map, in_california, in_texas, refusal_of,
-  with_server,
+  add_deal, add_redraw, admin, bo, cy, draw_first_map, get_credits, in_california, in_texas,
+  refusal_of, with_server,
 }
 
 with scenarios
@@ -23,7 +23,7 @@ test "a won deal is shared with the previous representative, to the cent" {
       == `{"basis":"territory","person_id":2,"territory":"West","handed_over_on":"2027-02-01","cents":400}`
     expect won.json_at("credits.1")
       == `{"basis":"territory","person_id":3,"territory":"West","cents":601}`
-    expect admin().get("/deals/{id}/credits").body == won.body
+    expect get_credits(id).body == won.body
   })
 }
 
@@ -54,11 +54,11 @@ test "an open deal has a forecast for any day, and only a won deal has credits" 
     expect admin().get("/deals/{id}/forecast?closed_on=2027-04-06").int_at("credits.0.cents") == 250
     expect refusal_of(admin().get("/deals/{id}/forecast?closed_on=2027-01-01"))
       == "409 before_opening"
-    expect refusal_of(admin().get("/deals/{id}/credits")) == "409 not_won"
+    expect refusal_of(get_credits(id)) == "409 not_won"
 
     expect admin().post("/deals/{id}/lose", "\{}").status() == 204
     expect refusal_of(admin().get("/deals/{id}/forecast")) == "409 closed"
-    expect refusal_of(admin().get("/deals/{id}/credits")) == "409 not_won"
+    expect refusal_of(get_credits(id)) == "409 not_won"
   })
 }
 
@@ -74,7 +74,7 @@ test "when a deal is won twice and revalued at once, it's credited once, at its 
 
     expect statuses[..2].sorted() == [200, 409]
 
-    saved = admin().get("/deals/{id}/credits")
+    saved = get_credits(id)
     expect saved.int_at("credits.size") == 1
     expect saved.int_at("credits.0.cents") == if statuses[2] == 204 { 7 } else { 1000 }
   })
@@ -89,7 +89,7 @@ test "a deal is credited once, whatever fails while it's being won" {
 
     won = client.post("/deals/{id}/win", "\{}")
     expect won.int_at("credits.0.cents") == 1000
-    expect admin().get("/deals/{id}/credits").body == won.body
+    expect get_credits(id).body == won.body
   })
 }
 

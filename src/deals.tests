@@ -1,9 +1,8 @@
-import json
 import keys
 import server/scenarios
 import ./drafts { redraw_on }
 import ./fixtures {
-  add, add_account, add_deal, add_redraw, admin, ann, correct, deal_body, draw_first_map,
+  add, add_account, add_deal, add_redraw, admin, ann, correct, deal_body, draw_first_map, follow,
   in_california, in_new_york, refusal_of, win, with_server,
 }
 
@@ -68,16 +67,7 @@ test "a retry doesn't open a deal twice, even if a reply is lost" {
   })
 }
 
-data Listed is Json { items: List<Added>, next: Text? }
-
-fn listed_ids(query: Str) -> List<Int> {
-  var ids = List<Int>(), after = ""
-  loop {
-    page = json.decode<Listed>(admin().get("/deals?{query}&after={after}").body)
-    ids.append(page.items.map(deal => deal.id))
-    after = page.next else return ids
-  }
-}
+fn listed_ids(query: Str) -> List<Int> { follow<Added>("/deals?{query}").map(deal => deal.id) }
 
 test "someone's deals are each listed once, whatever the other filters and the limit" {
   with_server(() => {

@@ -1,6 +1,6 @@
 // Helpers for the tests that run the real server beside an empty database, on a simulated network
 // and clock. The clock starts on 2027-03-01.
-import json
+import json { Json }
 import keys { FakeKeys }
 import server/db { Schema }
 import server/scenarios { Reply, TestClient, as_user }
@@ -8,6 +8,8 @@ import server/test_db
 import ./database
 import ./drafts { Draft, redraw_on }
 import ./main
+
+// ## The server and its callers
 
 const admin_token: Str = "the admin's token for tests"
 
@@ -24,24 +26,11 @@ fn with_token(name: Str, token: Str) -> TestClient {
 
 pub fn admin() -> TestClient { with_token("admin", admin_token) }
 
-// Sends a request that has to add a row, and returns the row's id.
-pub fn add(path: Str, body: Str) -> Int {
-  reply = admin().post(path, body)
-  expect reply.status() == 201
-  reply.int_at("id")
-}
-
-pub fn add_representative(name: Str) -> Int {
-  add("/people", json.object().put("name", name).put("role", "representative").finish())
-}
-
 pub fn signed_in(person_id: Int) -> TestClient {
   with_token("person {person_id}", admin().post("/people/{person_id}/token", "").text_at("token"))
 }
 
-pub fn add_account(region: Str, name: Str = "Acme") -> Int {
-  add("/accounts", account_body(name, region))
-}
+// ## The company
 
 // The ids that `draw_first_map` gives out.
 pub const ann = 2
@@ -50,6 +39,9 @@ pub const cy = 4
 pub const in_california = 1
 pub const in_new_york = 2
 pub const in_texas = 3
+
+// By person id, once Ann, Bo and Cy have been added.
+pub const names: List<Text> = ["nobody", "admin", "Ann", "Bo", "Cy"]
 
 // From 2026-01-01, Ann has West, where Acme is, and Cy has East, where Birch is. Bo has nothing,
 // and no territory covers Cedar, in Texas.
@@ -71,6 +63,39 @@ pub fn with_acme(scene: fn()) {
   })
 }
 
+// ## Requests
+// A `query` has no question mark.
+
+// Sends a request that has to add a row, and returns the row's id.
+pub fn add(path: Str, body: Str) -> Int {
+  reply = admin().post(path, body)
+  expect reply.status() == 201
+  reply.int_at("id")
+}
+
+pub fn add_representative(name: Str) -> Int {
+  add("/people", json.object().put("name", name).put("role", "representative").finish())
+}
+
+pub fn account_body(name: Str, region: Str, industry: Str = "Tech", employees: Int = 50) -> Text {
+  profile =
+    json.object().put("region", region).put("industry", industry).put("employees", employees)
+  json.object().put("name", name).object("profile", profile).finish()
+}
+
+pub fn add_account(region: Str, name: Str = "Acme") -> Int {
+  add("/accounts", account_body(name, region))
+}
+
+// The body of a fix, which also renames the account.
+pub fn fix_body(region: Str, industry: Str = "Tech", employees: Int = 50) -> Text {
+  account_body("Acme Corp", region, industry, employees)
+}
+
+pub fn fix_acme(body: Str, query: Str = "") -> Reply {
+  admin().patch("/accounts/{in_california}?{query}", body)
+}
+
 pub fn post_redraw(draft: Draft, query: Str = "") -> Reply {
   admin().post("/redraws?{query}", draft.body())
 }
@@ -82,30 +107,9 @@ pub fn post_preview(draft: Draft, query: Str = "") -> Reply {
   admin().post("/previews?{query}", draft.body())
 }
 
-pub fn account_body(name: Str, region: Str, industry: Str = "Tech", employees: Int = 50) -> Text {
-  profile =
-    json.object().put("region", region).put("industry", industry).put("employees", employees)
-  json.object().put("name", name).object("profile", profile).finish()
-}
-
-// The body of a fix, which also renames the account.
-pub fn fix_body(region: Str, industry: Str = "Tech", employees: Int = 50) -> Text {
-  account_body("Acme Corp", region, industry, employees)
-}
-
-pub fn refusal_of(reply: Reply) -> Text { "{reply.status()} {reply.text_at("code")}" }
-
-// By person id, once Ann, Bo and Cy have been added.
-pub const names: List<Text> = ["nobody", "admin", "Ann", "Bo", "Cy"]
-
-// Spells each line as in "Ann -5 West since 2026-07-01".
-pub fn spelled(reply: Reply, path: Str) -> List<Text> {
-  lines = json.parse(reply.json_at(path))
-  lines.root().items().map(line => {
-    through = line.at("territory").opt_text() else line.at("basis").text()
-    since = line.at("handed_over_on").opt_text().map(day => " since {day}") else ""
-    "{names[line.at("person_id").opt_int() else 0]} {line.at("cents").int()} {through}{since}"
-  })
+// The query that asks for won deals to be adjusted, by default today.
+pub fn restating(booked_on: Str? = none) -> Text {
+  "restate=true&reason=Signed%20late" + (booked_on.map(day => "&booked_on={day}") else "")
 }
 
 pub fn deal_body(account_id: Int, value_cents: Int, opened_on: Str) -> Text {
@@ -134,4 +138,41 @@ pub fn correct(deal_id: Int, value_cents: Int, booked_on: Str) -> Reply {
 pub fn target_body(territory: Str, first_day: Str, last_day: Str, cents: Int) -> Text {
   period = json.object().put("first_day", first_day).put("last_day", last_day)
   json.object().put("territory", territory).object("period", period).put("cents", cents).finish()
+}
+
+// ## Replies
+
+pub fn refusal_of(reply: Reply) -> Text { "{reply.status()} {reply.text_at("code")}" }
+
+// Spells each line as in "Ann -5 West since 2026-07-01".
+pub fn spelled(reply: Reply, path: Str) -> List<Text> {
+  lines = json.parse(reply.json_at(path))
+  lines.root().items().map(line => {
+    through = line.at("territory").opt_text() else line.at("basis").text()
+    since = line.at("handed_over_on").opt_text().map(day => " since {day}") else ""
+    "{names[line.at("person_id").opt_int() else 0]} {line.at("cents").int()} {through}{since}"
+  })
+}
+
+pub fn get_credits(deal_id: Int) -> Reply { admin().get("/deals/{deal_id}/credits") }
+
+// Spells an account as the list shows it, as in "Acme ca tech 50".
+pub fn listed_account(id: Int) -> Text {
+  page = admin().get("/accounts")
+  ["name", "profile.region", "profile.industry", "profile.employees"]
+    .map(field => page.text_at("items.{id - 1}.{field}"))
+    .join(" ")
+}
+
+data Listed<T> { items: List<T>, next: Text? }
+Listed<T: Json> is Json
+
+// Follows a list, whose query has begun, through all of its pages.
+pub fn follow<T: Json + Owned>(target: Str) -> List<T> {
+  var items = List<T>(), after = ""
+  loop {
+    page = json.decode<Listed<T>>(admin().get("{target}&after={after}").body)
+    items.append(take page.items)
+    after = page.next else return items
+  }
 }

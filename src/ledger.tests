@@ -4,24 +4,18 @@ import random
 import server/scenarios
 import ./drafts { handover }
 import ./fixtures {
-  add_deal, add_redraw, admin, ann, bo, correct, cy, draw_first_map, in_california, in_new_york,
-  in_texas, win, with_server,
+  add_deal, add_redraw, admin, ann, bo, correct, cy, draw_first_map, follow, in_california,
+  in_new_york, in_texas, win, with_server,
 }
 
 with scenarios
 with keys.Keys, keys.KeyChecks = fixtures.server_keys()
 
 data Line is Json { deal_id: Int, cents: Int }
-data Listed is Json { items: List<Line>, next: Text? }
 
-// Follows the pages to the end, and returns each line's deal and cents.
-fn follow(query: Str) -> List<(Int, Int)> {
-  var lines = List<(Int, Int)>(), after = ""
-  loop {
-    page = json.decode<Listed>(admin().get("/ledger?{query}&after={after}").body)
-    lines.append(page.items.map(line => (line.deal_id, line.cents)))
-    after = page.next else return lines
-  }
+// Each line's deal and cents, from all of the pages.
+fn listed_cents(query: Str) -> List<(Int, Int)> {
+  follow<Line>("/ledger?{query}").map(line => (line.deal_id, line.cents))
 }
 
 test "the ledger is ordered by day, then deal, then as booked" {
@@ -37,12 +31,12 @@ test "the ledger is ordered by day, then deal, then as booked" {
 
     days = "first_day=2027-02-01&last_day=2027-02-02"
     for limit in [1, 2, 100] {
-      expect follow("{days}&limit={limit}")
+      expect listed_cents("{days}&limit={limit}")
         == [(2, 100), (1, 100), (2, -100), (2, 5), (3, 100), (3, -70)]
     }
 
-    expect follow("{days}&limit=2&person_id={cy}") == [(2, 100), (2, -100), (2, 5)]
-    expect follow("first_day=2027-02-03&last_day=2027-02-03") == [(2, 1)]
+    expect listed_cents("{days}&limit=2&person_id={cy}") == [(2, 100), (2, -100), (2, 5)]
+    expect listed_cents("first_day=2027-02-03&last_day=2027-02-03") == [(2, 1)]
 
     reply = admin().get("/ledger?{days}")
     expect reply.json_at("items.0")
@@ -86,7 +80,7 @@ test "its pages have each booked line once, for any days, person and limit" (see
         expected = booked.filter(
           line => first <= line.day <= last and (person == 0 or line.paid.person_id == person)
         )
-        expect follow("first_day={first}&last_day={last}&limit={limit}{whose}")
+        expect listed_cents("first_day={first}&last_day={last}&limit={limit}{whose}")
           == expected.map(line => (line.deal_id, line.paid.cents))
       }
     }

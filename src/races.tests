@@ -6,8 +6,8 @@ import tasks
 import server/scenarios { Reply, set_peer }
 import ./drafts { Draft, handover }
 import ./fixtures {
-  add_deal, add_redraw, admin, ann, bo, correct, draw_first_map, fix_body, in_california,
-  post_redraw, refusal_of, spelled, win, with_server,
+  add_deal, add_redraw, admin, ann, bo, correct, draw_first_map, fix_acme, fix_body, get_credits,
+  in_california, listed_account, post_redraw, refusal_of, restating, spelled, win, with_server,
 }
 
 with scenarios
@@ -50,7 +50,7 @@ test "however a win overlaps a backdated redraw or withdrawal, the credits agree
     is_handed_over = is_changed != is_withdrawal
     expect admin().get("/redraws").int_at("items.size") == if is_handed_over { 2 } else { 1 }
     expect won.reply.int_at("credits.0.person_id") == if is_handed_over { bo } else { ann }
-    expect admin().get("/deals/{deal}/credits").body == won.reply.body
+    expect get_credits(deal).body == won.reply.body
 
     // The cases run from wholly before the win to wholly after it. If not, raise the constant.
     if lead == 0 { expect is_changed and change.answered_at < won.sent_at }
@@ -79,7 +79,7 @@ test "however a win overlaps another win, a loss or a revaluation, the deal is c
     is_first = other.reply.status() == if rival == "win" { 200 } else { 204 }
     expect is_first or refusal_of(other.reply) == "409 closed"
 
-    saved = admin().get("/deals/{deal}/credits")
+    saved = get_credits(deal)
     if is_first and rival != "revalue" {
       expect refusal_of(won.reply) == "409 closed"
       expect if rival == "win" {
@@ -99,8 +99,6 @@ test "however a win overlaps another win, a loss or a revaluation, the deal is c
 
 // Ann keeps 40% of a deal that's won two days later.
 fn late_handover() -> Draft { handover("West", bo, "2027-02-01").grace_days(10) }
-
-const restating: Str = "restate=true&reason=Late"
 
 // A correction takes longer than a win, and so does a redraw that restates.
 const most_to_restate = 36
@@ -122,7 +120,7 @@ test "however a win or a correction overlaps a restating redraw, the deal ends u
       }),
       () => send_after(
         round_trip * lead + round_trip / 2,
-        () => post_redraw(late_handover(), restating),
+        () => post_redraw(late_handover(), restating()),
       ),
     )
     set_peer("sql", :ok)
@@ -136,7 +134,7 @@ test "however a win or a correction overlaps a restating redraw, the deal ends u
 
 // The deal was won on February 3, under `late_handover`.
 fn expect_handed_over(deal: Int, value: Int) {
-  saved = admin().get("/deals/{deal}/credits")
+  saved = get_credits(deal)
   expect saved.int_at("value_cents") == value and saved.int_at("credits.size") == 2
   expect saved.int_at("credits.0.person_id") == ann and saved.int_at("credits.1.person_id") == bo
   expect saved.int_at("credits.0.cents") == value * 4 / 10
@@ -154,7 +152,7 @@ test "when two corrections, a win and a restating redraw arrive at once, both de
     set_peer("sql", :slow(round_trip))
     sent = tasks.map_index(4, i => send_after(gap * i, () => match i {
       0 => correct(won, 1_000, "2027-03-01")
-      1 => post_redraw(late_handover(), restating)
+      1 => post_redraw(late_handover(), restating())
       2 => correct(won, 2_000, "2027-03-01")
       else => win(open, "2027-02-03")
     }))
@@ -175,30 +173,21 @@ test "a redraw and its adjustments are saved once or not at all, whatever fails"
     expect win(deal, "2027-02-03").status() == 200
 
     (client, late) = (admin().with_header("idempotency-key", "k"), late_handover().body())
-    _ = simulate(() => client.post("/redraws?{restating}", late))
-    expect client.post("/redraws?{restating}", late).status() == 201
+    _ = simulate(() => client.post("/redraws?{restating()}", late))
+    expect client.post("/redraws?{restating()}", late).status() == 201
     expect admin().get("/redraws").int_at("items.size") == 2
-    expect admin().get("/deals/{deal}/credits").int_at("adjustments.size") == 1
+    expect get_credits(deal).int_at("adjustments.size") == 1
     expect_handed_over(deal, 1_000)
   })
 }
 
 // ## Fixes of accounts
 
-fn fix(body: Str, query: Str = "") -> Reply {
-  admin().patch("/accounts/{in_california}?{query}", body)
-}
-
-fn listed() -> Text {
-  page = admin().get("/accounts")
-  "{page.text_at("items.0.name")} in {page.text_at("items.0.profile.region")}"
-}
-
-fn credited(deal: Int) -> List<Text> { spelled(admin().get("/deals/{deal}/credits"), "credits") }
+fn credited(deal: Int) -> List<Text> { spelled(get_credits(deal), "credits") }
 
 test "however a win overlaps a fix, the credits agree with the account" {
   set_time_limit(120s)
-  (lead, query) = (each(0..=2 * most_round_trips), each("", restating))
+  (lead, query) = (each(0..=2 * most_round_trips), each("", restating()))
   with_server(() => {
     draw_first_map()
     deal = add_deal(in_california, 100)
@@ -206,17 +195,19 @@ test "however a win overlaps a fix, the credits agree with the account" {
     set_peer("sql", :slow(round_trip))
     (won, fixed) = tasks.all(
       () => send_after(round_trip * most_round_trips, () => win(deal, "2027-02-03")),
-      () => send_after(round_trip * lead + round_trip / 2, () => fix(fix_body("NY"), query)),
+      () => send_after(round_trip * lead + round_trip / 2, () => fix_acme(fix_body("NY"), query)),
     )
     set_peer("sql", :ok)
 
     expect won.reply.status() == 200
     is_fixed = fixed.reply.status() == 204
     if is_fixed {
-      expect listed() == "Acme Corp in ny" and credited(deal) == ["Cy 100 East"]
+      expect listed_account(in_california) == "Acme Corp ny tech 50"
+        and credited(deal) == ["Cy 100 East"]
     } else {
       expect query == "" and refusal_of(fixed.reply) == "409 settled"
-      expect listed() == "Acme in ca" and credited(deal) == ["Ann 100 West"]
+      expect listed_account(in_california) == "Acme ca tech 50"
+        and credited(deal) == ["Ann 100 West"]
     }
 
     if lead == 0 { expect is_fixed and fixed.answered_at < won.sent_at }
@@ -235,9 +226,9 @@ test "however a restating fix overlaps a correction or a late redraw, the deal e
 
     set_peer("sql", :slow(round_trip))
     (fixed, other) = tasks.all(
-      () => send_after(round_trip * most_to_restate, () => fix(fix_body("NY"), restating)),
+      () => send_after(round_trip * most_to_restate, () => fix_acme(fix_body("NY"), restating())),
       () => send_after(round_trip * lead + round_trip / 2, () => if is_redraw {
-        post_redraw(handover("East", bo, "2027-01-10"), restating)
+        post_redraw(handover("East", bo, "2027-01-10"), restating())
       } else {
         correct(deal, 7, "2027-03-01")
       }),
@@ -258,16 +249,16 @@ test "when a new name and a new profile arrive at once, neither undoes the other
     draw_first_map()
     set_peer("sql", :slow(round_trip))
     (renamed, moved) = tasks.all(
-      () => send_after(round_trip * 6, () => fix(`{"name":"Acme Corp"}`)),
+      () => send_after(round_trip * 6, () => fix_acme(`{"name":"Acme Corp"}`)),
       () => send_after(
         round_trip * lead + round_trip / 2,
-        () => fix(`{"profile":{"region":"NY","industry":"tech","employees":50}}`),
+        () => fix_acme(`{"profile":{"region":"NY","industry":"tech","employees":50}}`),
       ),
     )
     set_peer("sql", :ok)
 
     expect renamed.reply.status() == 204 and moved.reply.status() == 204
-    expect listed() == "Acme Corp in ny"
+    expect listed_account(in_california) == "Acme Corp ny tech 50"
   })
 }
 
@@ -278,11 +269,12 @@ test "a fix and its adjustments are saved once or not at all, whatever fails" {
     deal = add_deal(in_california, 100)
     expect win(deal, "2027-02-03").status() == 200
 
-    _ = simulate(() => fix(fix_body("NY"), restating))
+    _ = simulate(() => fix_acme(fix_body("NY"), restating()))
 
     // A repeat finds nothing to do if the profile was saved, so it can't make up for lost lines.
-    expect fix(fix_body("NY"), restating).status() == 204
-    expect listed() == "Acme Corp in ny" and credited(deal) == ["Cy 100 East"]
-    expect admin().get("/deals/{deal}/credits").int_at("adjustments.size") == 1
+    expect fix_acme(fix_body("NY"), restating()).status() == 204
+    expect listed_account(in_california) == "Acme Corp ny tech 50"
+      and credited(deal) == ["Cy 100 East"]
+    expect get_credits(deal).int_at("adjustments.size") == 1
   })
 }
