@@ -1,12 +1,12 @@
 // Fixing an account that was entered wrongly.
-import json
 import keys
 import server/scenarios
 import server/test_db
 import ./drafts { handover, redraw_on }
 import ./fixtures {
   add_account, add_deal, add_redraw, admin, ann, bo, fix_acme, fix_body, get_credits, in_california,
-  in_new_york, listed_account, names, refusal_of, restating, signed_in, spelled, win, with_acme,
+  in_new_york, july_forecast, listed_account, owners_listed, refusal_of, restating, signed_in,
+  spelled, win, with_acme,
 }
 
 with scenarios
@@ -14,25 +14,12 @@ with keys.Keys, keys.KeyChecks = fixtures.server_keys()
 
 const to_new_york: Str = `{"profile":{"region":"NY","industry":"tech","employees":50}}`
 
-// Spells each as in "Ann West from 2026-01-01".
-fn owners() -> List<Text> {
-  reply = json.parse(admin().get("/accounts/1/owners").body)
-  reply.at("owners").items().map(owner => {
-    through = owner.at("territory").opt_text() else owner.at("basis").text()
-    "{names[owner.at("person_id").int()]} {through} from {owner.at("starts_on").text()}"
-  })
-}
-
-fn forecast() -> List<Text> {
-  spelled(admin().get("/deals/1/forecast?closed_on=2026-07-31"), "credits")
-}
-
 test "a new name leaves the profile, the deals and other accounts alone" {
   with_acme(() => {
     expect fix_acme(`{"name":"Acme Corp"}`).status() == 204
     expect listed_account(in_california) == "Acme Corp ca tech 50"
       and listed_account(in_new_york) == "Birch ny tech 50"
-    expect forecast() == ["Ann 900000 West"]
+    expect july_forecast() == ["Ann 900000 West"]
   })
 }
 
@@ -68,7 +55,8 @@ test "a new region counts from the start, and isn't a handover or a redraw" {
     expect fix_acme(to_new_york).status() == 204
     expect listed_account(in_california) == "Acme ny tech 50"
       and listed_account(other) == "Acme ca tech 50"
-    expect owners() == ["Cy East from 2026-01-01"] and forecast() == ["Cy 900000 East"]
+    expect owners_listed(in_california) == ["Cy East from 2026-01-01"]
+      and july_forecast() == ["Cy 900000 East"]
     expect admin().get("/redraws").body == redraws
 
     rows = test_db.read_rows()
@@ -81,7 +69,7 @@ test "a fixed account has the handovers of its right territory" {
   with_acme(() => {
     _ = add_redraw(handover("East", bo, "2026-07-01"))
     expect fix_acme(to_new_york).status() == 204
-    expect forecast() == ["Cy 300000 East since 2026-07-01", "Bo 600000 East"]
+    expect july_forecast() == ["Cy 300000 East since 2026-07-01", "Bo 600000 East"]
   })
 }
 
@@ -89,13 +77,13 @@ test "a reclassification still takes over from its own day" {
   with_acme(() => {
     _ = add_redraw(redraw_on("2026-07-01").reclassify(in_california, "CA"))
     expect fix_acme(to_new_york, "replace_first=true").status() == 204
-    expect owners() == ["Cy East from 2026-01-01", "Ann West from 2026-07-01"]
-    expect forecast() == ["Cy 300000 East since 2026-07-01", "Ann 600000 West"]
+    expect owners_listed(in_california) == ["Cy East from 2026-01-01", "Ann West from 2026-07-01"]
+    expect july_forecast() == ["Cy 300000 East since 2026-07-01", "Ann 600000 West"]
     expect listed_account(in_california) == "Acme ca tech 50"
 
     // A new name keeps the first profile, and not the one that's listed.
     expect fix_acme(`{"name":"Acme Corp"}`).status() == 204
-    expect owners() == ["Cy East from 2026-01-01", "Ann West from 2026-07-01"]
+    expect owners_listed(in_california) == ["Cy East from 2026-01-01", "Ann West from 2026-07-01"]
   })
 }
 
@@ -103,8 +91,9 @@ test "a fixed account keeps its exception" {
   with_acme(() => {
     _ = add_redraw(redraw_on("2026-03-01").name_account(in_california, bo))
     expect fix_acme(to_new_york).status() == 204
-    expect owners() == ["Cy East from 2026-01-01", "Bo exception from 2026-03-01"]
-    expect forecast() == ["Bo 900000 exception"]
+    expect owners_listed(in_california)
+      == ["Cy East from 2026-01-01", "Bo exception from 2026-03-01"]
+    expect july_forecast() == ["Bo 900000 exception"]
   })
 }
 
@@ -112,7 +101,8 @@ test "a name and a profile are fixed together, even to one that no territory cov
   with_acme(() => {
     expect fix_acme(fix_body(" TX ")).status() == 204
     expect listed_account(in_california) == "Acme Corp tx tech 50"
-    expect owners().is_empty() and forecast() == ["nobody 900000 unassigned"]
+    expect owners_listed(in_california).is_empty()
+      and july_forecast() == ["nobody 900000 unassigned"]
   })
 }
 
@@ -153,6 +143,19 @@ test "a fix that would change a won deal is refused whole, until it restates the
   })
 }
 
+test "even a new name needs a reason and a day that has come, but only if it asks to restate" {
+  with_acme(() => {
+    renamed = `{"name":"Acme Corp"}`
+    unexplained = fix_acme(renamed, "restate=true")
+    expect unexplained.status() == 400 and unexplained.text_at("field") == "reason"
+    expect refusal_of(fix_acme(renamed, restating("2099-01-01"))) == "400 future_date"
+    expect listed_account(in_california) == "Acme ca tech 50"
+
+    expect fix_acme(renamed, "booked_on=2099-01-01").status() == 204
+    expect listed_account(in_california) == "Acme Corp ca tech 50"
+  })
+}
+
 test "a fix that changes no won deal goes through, and books nothing" {
   with_acme(() => {
     won = win(1, "2026-07-31").body
@@ -181,16 +184,16 @@ test "sending back the listed profile of a reclassified account can't take away 
       refused = fix_acme(fix_body("NY", "tech", employees), query)
       expect refusal_of(refused) == "409 reclassified"
       expect refused.json_at("details") == `{"region":"ca","industry":"tech","employees":"50"}`
-      expect listed_account(in_california) == "Acme ny tech 50" and forecast() == shared
+      expect listed_account(in_california) == "Acme ny tech 50" and july_forecast() == shared
     }
 
     expect test_db.read_rows() == rows
-    expect fix_acme(`{"name":"Acme Inc"}`).status() == 204 and forecast() == shared
-    expect fix_acme(fix_body("CA")).status() == 204 and forecast() == shared
+    expect fix_acme(`{"name":"Acme Inc"}`).status() == 204 and july_forecast() == shared
+    expect fix_acme(fix_body("CA")).status() == 204 and july_forecast() == shared
     expect listed_account(in_california) == "Acme Corp ny tech 50"
 
     expect fix_acme(to_new_york, "replace_first=true").status() == 204
-    expect forecast() == ["Cy 900000 East"]
+    expect july_forecast() == ["Cy 900000 East"]
   })
 }
 
@@ -216,7 +219,7 @@ test "a reclassification only guards the first profile from its own day, and unt
     expect refusal_of(fix_acme(to_new_york)) == "409 reclassified"
 
     expect admin().delete("/redraws/{today}").status() == 204
-    expect fix_acme(to_new_york).status() == 204 and forecast() == ["Cy 900000 East"]
+    expect fix_acme(to_new_york).status() == 204 and july_forecast() == ["Cy 900000 East"]
   })
 }
 

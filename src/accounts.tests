@@ -2,8 +2,8 @@ import keys
 import server/scenarios
 import ./drafts { redraw_on }
 import ./fixtures {
-  add_deal, add_redraw, admin, ann, cy, draw_first_map, in_california, post_redraw, refusal_of, win,
-  with_server,
+  add_deal, add_redraw, admin, ann, bo, cy, draw_first_map, in_california, listed_account,
+  owners_listed, post_redraw, refusal_of, win, with_acme, with_server,
 }
 
 with scenarios
@@ -14,6 +14,15 @@ test "an account is saved with its region and industry in lower case" {
     _ = fixtures.add_account(" CA")
     expect admin().get("/accounts").json_at("items.0.profile")
       == `{"region":"ca","industry":"tech","employees":50}`
+  })
+}
+
+test "an account finds its territory, though its region has a ß and outer spaces" {
+  with_acme(() => {
+    _ = add_redraw(redraw_on("2026-02-01").draw("Mitte", ["GIESSEN"]).assign("Mitte", bo))
+    id = fixtures.add_account(" Gießen ", "Dorn")
+    expect listed_account(id) == "Dorn giessen tech 50"
+    expect owners_listed(id) == ["Bo Mitte from 2026-02-01"]
   })
 }
 

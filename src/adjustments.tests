@@ -6,8 +6,8 @@ import ./database
 import ./main
 import ./drafts { handover, redraw_on }
 import ./fixtures {
-  add_deal, add_redraw, admin, ann, bo, correct, cy, get_credits, in_california, names,
-  post_preview, post_redraw, refusal_of, restating, spelled, win, with_acme,
+  add_deal, add_redraw, admin, ann, bo, correct, cy, fields_of, get_credits, in_california,
+  in_new_york, names, post_preview, post_redraw, refusal_of, restating, spelled, win, with_acme,
 }
 
 with scenarios
@@ -171,18 +171,45 @@ test "a late handover is refused until it restates the deal, on a day that isn't
   })
 }
 
+test "a later win that needs no adjusting is in `through`, but doesn't make a day too early" {
+  with_acme(() => {
+    birch = add_deal(in_new_york, 500, "2026-05-10")
+    expect win(1, "2026-07-31").status() == 200 and win(birch, "2026-09-01").status() == 200
+
+    late = handover("West", bo, "2026-07-01")
+    refused = post_redraw(late)
+    expect refusal_of(refused) == "409 settled"
+    expect refused.json_at("details") == `{"deals":"1","through":"2026-09-01"}`
+
+    _ = add_redraw(late, restating("2026-08-05"))
+    expect spelled(get_credits(1), "adjustments.0.lines")
+      == ["Ann -900000 West", "Ann 300000 West since 2026-07-01", "Bo 600000 West"]
+    expect get_credits(birch).json_at("adjustments") == "[]"
+  })
+}
+
+test "a line of no cents needs no restating, and goes once the deal is corrected" {
+  with_acme(() => {
+    expect admin().patch("/deals/1", `{"value_cents":0}`).status() == 204
+    expect spelled(win(1, "2026-07-31"), "credits") == ["Ann 0 West"]
+    _ = add_redraw(handover("West", bo, "2026-07-01"))
+    expect spelled(get_credits(1), "credits") == ["Ann 0 West"]
+
+    corrected = correct(1, 900_000, "2026-08-05")
+    expect corrected.int_at("adjustments.size") == 1
+    for path in ["adjustments.0.lines", "credits"] {
+      expect spelled(corrected, path) == ["Ann 300000 West since 2026-07-01", "Bo 600000 West"]
+    }
+  })
+}
+
 test "a preview shows what restating would book, and books nothing" {
   with_won_deal(() => {
     rows = test_db.read_rows()
     said = post_preview(handover("West", cy, "2026-07-16"))
     expect said.json_at("restated_deal_ids") == "[1]" and said.json_at("changed_deal_ids") == "[]"
 
-    people = List.filled_by(said.int_at("people.size"), at => {
-      ["person_id", "adjusted_cents", "effect"]
-        .map(field => said.json_at("people.{at}.{field}"))
-        .join(" ")
-    })
-
+    people = fields_of(said, "people", ["person_id", "adjusted_cents", "effect"])
     expect people == [`3 -381250 "hurt"`, `4 381250 "helped"`]
     expect test_db.read_rows() == rows
   })

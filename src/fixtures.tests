@@ -154,6 +154,14 @@ pub fn spelled(reply: Reply, path: Str) -> List<Text> {
   })
 }
 
+// Spells each item of the list at `path` as these fields' JSON, with spaces between.
+pub fn fields_of(reply: Reply, path: Str, fields: [Str]) -> List<Text> {
+  List.filled_by(
+    reply.int_at("{path}.size"),
+    at => fields.map(field => reply.json_at("{path}.{at}.{field}")).join(" "),
+  )
+}
+
 pub fn get_credits(deal_id: Int) -> Reply { admin().get("/deals/{deal_id}/credits") }
 
 // Spells an account as the list shows it, as in "Acme ca tech 50".
@@ -162,6 +170,20 @@ pub fn listed_account(id: Int) -> Text {
   ["name", "profile.region", "profile.industry", "profile.employees"]
     .map(field => page.text_at("items.{id - 1}.{field}"))
     .join(" ")
+}
+
+// Spells each owner as in "Ann West from 2026-01-01".
+pub fn owners_listed(account_id: Int) -> List<Text> {
+  reply = json.parse(admin().get("/accounts/{account_id}/owners").body)
+  reply.at("owners").items().map(owner => {
+    through = owner.at("territory").opt_text() else owner.at("basis").text()
+    "{names[owner.at("person_id").int()]} {through} from {owner.at("starts_on").text()}"
+  })
+}
+
+// The lines of Acme's deal, if it were won on 2026-07-31.
+pub fn july_forecast() -> List<Text> {
+  spelled(admin().get("/deals/1/forecast?closed_on=2026-07-31"), "credits")
 }
 
 data Listed<T> { items: List<T>, next: Text? }

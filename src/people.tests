@@ -1,6 +1,8 @@
 import keys
 import server/scenarios { anonymous }
-import ./fixtures { add_representative, admin, signed_in, with_server }
+import ./fixtures {
+  add, add_representative, admin, signed_in, spelled, win, with_acme, with_server,
+}
 
 with scenarios
 with keys.Keys, keys.KeyChecks = fixtures.server_keys()
@@ -34,5 +36,15 @@ test "a revoked token stops working" {
     ann = signed_in(id)
     expect admin().delete("/people/{id}/token").status() == 204
     expect ann.get("/people").status() == 401
+  })
+}
+
+test "another administrator can revoke tokens, but that ends neither ADMIN_TOKEN nor a territory" {
+  with_acme(() => {
+    di = signed_in(add("/people", `{"name":"Di","role":"admin"}`))
+    revoked = signed_in(fixtures.ann)
+    for id in [fixtures.ann, 1] { expect di.delete("/people/{id}/token").status() == 204 }
+    expect revoked.get("/people").status() == 401
+    expect spelled(win(1, "2026-07-31"), "credits") == ["Ann 900000 West"]
   })
 }

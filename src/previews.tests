@@ -3,8 +3,8 @@ import server/scenarios
 import server/test_db
 import ./drafts { Draft, handover, redraw_on }
 import ./fixtures {
-  add, add_deal, admin, ann, bo, cy, draw_first_map, in_california, in_new_york, post_preview,
-  post_redraw, refusal_of, signed_in, target_body, win, with_server,
+  add, add_deal, admin, ann, bo, cy, draw_first_map, fields_of, in_california, in_new_york,
+  post_preview, post_redraw, refusal_of, signed_in, target_body, win, with_acme, with_server,
 }
 
 with scenarios
@@ -33,6 +33,29 @@ test "a preview says who gains and who loses, and saves nothing" {
 
     later = post_preview(proposed, "closed_on=2027-04-09")
     expect later.int_at("people.0.after.credit_cents") == 100
+  })
+}
+
+test "someone who gains on open deals and loses on won ones, or the reverse, is mixed" {
+  with_acme(() => {
+    birch = add_deal(in_new_york, 1_000_000, "2026-05-10")
+    won = add_deal(in_california, 300_000, "2026-05-10")
+    expect win(won, "2026-07-31").status() == 200
+
+    swapped = handover("West", cy, "2026-07-01").assign("East", ann)
+    said = post_preview(swapped, "closed_on=2099-01-01")
+    fields = [
+      "person_id", "before.credit_cents", "after.credit_cents", "before.pipeline_cents",
+      "after.pipeline_cents", "adjusted_cents", "effect",
+    ]
+
+    expect fields_of(said, "people", fields) == [
+      "{ann} 900000 1000000 900000 1000000 -200000 \"mixed\"",
+      "{cy} 1000000 900000 1000000 900000 200000 \"mixed\"",
+    ]
+
+    expect said.json_at("changed_deal_ids") == "[1,{birch}]"
+    expect said.json_at("restated_deal_ids") == "[{won}]"
   })
 }
 

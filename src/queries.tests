@@ -5,7 +5,7 @@ import server/test_db
 import ./drafts { handover }
 import ./fixtures {
   add, add_deal, add_redraw, admin, ann, bo, deal_body, draw_first_map, fix_body, in_california,
-  refusal_of, signed_in, target_body, win, with_server,
+  refusal_of, signed_in, target_body, win, with_acme, with_server,
 }
 
 with scenarios
@@ -125,5 +125,17 @@ test "a caller is refused before their query is, and a refusal doesn't use up a 
       expect refusal_of(keyed.post("/deals/2/win?x=1", "\{}")) == "400 unknown_name"
       expect keyed.post("/deals/2/win", "\{}").status() == 200
     }
+  })
+}
+
+// Spells a refusal as in "400 unknown_name x".
+fn refused_field(reply: Reply) -> Text { "{refusal_of(reply)} {reply.text_at("field")}" }
+
+test "a query is refused before an id or a body is" {
+  with_acme(() => {
+    expect refused_field(admin().get("/deals/999?x=1")) == "400 unknown_name x"
+    expect admin().get("/deals/999").status() == 404
+    expect refused_field(admin().post("/deals/1/win?x=1", `{"y":1}`)) == "400 unknown_name x"
+    expect refused_field(admin().post("/deals/1/win", `{"y":1}`)) == "400 unknown_name y"
   })
 }

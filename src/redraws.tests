@@ -7,7 +7,7 @@ import server/test_db
 import ./drafts { handover, redraw_on }
 import ./fixtures {
   add, add_deal, add_redraw, admin, ann, bo, draw_first_map, in_california, names, post_preview,
-  post_redraw, refusal_of, win, with_server,
+  post_redraw, refusal_of, win, with_acme, with_server,
 }
 import ./rules/samples { redraw_of }
 
@@ -148,6 +148,18 @@ test "it can once it's retired on that day too, and can then be drawn again" {
     _ = add_redraw(redraw_on("2027-06-01").draw("West", ["CA"]))
     expect map_on("2027-06-01") == ["East ny Cy", "West ca nobody"]
     expect admin().get("/map?on=2027-06-01").json_at("territories.1.person_id") == "null"
+  })
+}
+
+test "withdrawing a retirement may bring a territory back, vacant" {
+  with_acme(() => {
+    _ = add_redraw(redraw_on("2026-09-01").draw("West", ["CA", "NV"]))
+    in_september = add_redraw(redraw_on("2026-09-01").retire("West"))
+    _ = add_redraw(redraw_on("2026-07-01").retire("West"))
+
+    expect admin().delete("/redraws/{in_september}").status() == 204
+    expect map_on("2026-08-31") == ["East ny Cy"]
+    expect map_on("2026-09-01") == ["East ny Cy", "West ca,nv nobody"]
   })
 }
 

@@ -1,10 +1,10 @@
 import keys
 import server/scenarios { anonymous }
 import server/two_worlds
-import ./drafts { handover }
+import ./drafts { handover, redraw_on }
 import ./fixtures {
-  add, add_deal, add_redraw, admin, ann, bo, cy, draw_first_map, in_california, in_texas, signed_in,
-  target_body, win, with_server,
+  add, add_deal, add_redraw, admin, ann, bo, cy, draw_first_map, fields_of, in_california, in_texas,
+  july_forecast, signed_in, target_body, win, with_acme, with_server,
 }
 
 with scenarios
@@ -23,12 +23,8 @@ fn first_quarter() {
 const whole_quarter: Str = "/statements?first_day=2027-01-01&last_day=2027-03-31"
 
 fn totals(path: Str) -> List<Text> {
-  reply = admin().get(path)
   fields = ["person_id", "credited_cents", "grace_cents", "target_cents"]
-  List.filled_by(
-    reply.int_at("statements.size"),
-    at => fields.map(field => reply.json_at("statements.{at}.{field}")).join(" "),
-  )
+  fields_of(admin().get(path), "statements", fields)
 }
 
 test "a statement has a person's credits and their prorated target" {
@@ -40,6 +36,23 @@ test "a statement has a person's credits and their prorated target" {
     expect admin().get(whole_quarter).json_at("statements.1.targets")
       == `[{"territory":"West","period":{"first_day":"2027-01-01","last_day":"2027-01-31"},"days":31,"cents":3100}]`
     expect admin().get("/statements?first_day=2027-01-02&last_day=2027-01-01").status() == 400
+  })
+}
+
+test "a retired territory's target doesn't follow its holder, unless the redraw is withdrawn" {
+  with_acme(() => {
+    _ = add("/targets", target_body("West", "2026-01-01", "2026-12-31", 36_500_000))
+    renamed = redraw_on("2026-07-01").retire("West").draw("Pacific", ["CA"]).assign("Pacific", ann)
+    id = add_redraw(renamed)
+    expect july_forecast() == ["Ann 900000 Pacific"]
+
+    year = "/statements?first_day=2026-01-01&last_day=2026-12-31"
+    expect totals(year) == ["null 0 0 18400000", "{ann} 0 0 18100000"]
+    expect fields_of(admin().get(year), "statements", ["targets.0.days"]) == ["184", "181"]
+
+    expect admin().delete("/redraws/{id}").status() == 204
+    expect totals(year) == ["{ann} 0 0 36500000"]
+    expect admin().get("/redraws/{id}").status() == 404
   })
 }
 
