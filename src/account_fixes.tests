@@ -222,28 +222,3 @@ test "a reclassification only guards the first profile from its own day, and unt
     expect fix_acme(to_new_york).status() == 204 and july_forecast() == ["Cy 900000 East"]
   })
 }
-
-// ## Query names
-
-test "a misplaced or misspelled day is refused, and doesn't become today" {
-  with_acme(() => {
-    misplaced = admin().post("/deals/1/win?closed_on=2026-07-31", "\{}")
-    expect refusal_of(misplaced) == "400 unknown_name" and misplaced.text_at("field") == "closed_on"
-    expect admin().get("/deals/1").text_at("status") == "open"
-    expect win(1, "2026-07-31").status() == 200
-
-    misspelled = fix_acme(to_new_york, "restate=true&reason=Typo&bookedon=2026-08-05")
-    expect refusal_of(misspelled) == "400 unknown_name"
-      and misspelled.text_at("field") == "bookedon"
-    expect listed_account(in_california) == "Acme ca tech 50"
-      and get_credits(1).int_at("adjustments.size") == 0
-
-    expect fix_acme(to_new_york, "restate=true&reason=Typo&booked_on=2026-08-05").status() == 204
-    expect get_credits(1).text_at("adjustments.0.booked_on") == "2026-08-05"
-
-    ledger = admin().get("/ledger?first_day=2026-01-01&last_day=2026-12-31&personid=2")
-    expect refusal_of(ledger) == "400 unknown_name" and ledger.text_at("field") == "personid"
-    expect admin().get("/healthz?x=1").status() == 200
-    _ = add_redraw(redraw_on("2099-01-01"), "reason=Later")
-  })
-}

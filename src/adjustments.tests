@@ -121,11 +121,18 @@ test "the database keeps what's booked, and a won deal's value in step with it" 
   })
 }
 
+fn steps_before_adjustments() -> List<db.Step> {
+  steps = database.Migrations.steps
+  at = steps.find_where(
+    step => step.statement().with_placeholders().contains("add column adjustment")
+  )
+  copy steps[..at else panic("a step adds that column")]
+}
+
 test "a database from before adjustments still opens, and its deals can be corrected" {
-  old_steps = database.Migrations.steps[..17]
   test_db.run(
     main.main,
-    old_steps,
+    steps_before_adjustments(),
     inserts: [
       """
         insert into account (name, region, industry, employees) values ('Acme', 'ca', 'tech', 5);

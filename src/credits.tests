@@ -93,7 +93,7 @@ test "a deal is credited once, whatever fails while it's being won" {
   })
 }
 
-test "the database refuses credits that don't add up, and any change to a won deal" {
+test "the database refuses credits that don't add up, and keeps a win's lines and its day" {
   with_server(() => {
     draw_first_map()
     (won, _) = (add_deal(in_california, 1000), add_deal(in_california, 1000))

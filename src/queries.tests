@@ -2,10 +2,11 @@
 import keys
 import server/scenarios { Reply, anonymous }
 import server/test_db
-import ./drafts { handover }
+import ./drafts { handover, redraw_on }
 import ./fixtures {
-  add, add_deal, add_redraw, admin, ann, bo, deal_body, draw_first_map, fix_body, in_california,
-  refusal_of, signed_in, target_body, win, with_acme, with_server,
+  add, add_deal, add_redraw, admin, ann, bo, deal_body, draw_first_map, fix_acme, fix_body,
+  get_credits, in_california, listed_account, refusal_of, signed_in, target_body, win, with_acme,
+  with_server,
 }
 
 with scenarios
@@ -59,6 +60,9 @@ fn Sample.send(self, pair: Str) -> Reply {
   admin().call(@method, "{@target}{if @target.has('?') { "&" } else { "?" }}{pair}", @body)
 }
 
+// Spells a refusal as in "400 unknown_name x".
+fn refused_field(reply: Reply) -> Text { "{refusal_of(reply)} {reply.text_at("field")}" }
+
 // Deal 1 is won, and deals 2 and 3 are open.
 fn with_rows(scene: fn()) {
   with_server(() => {
@@ -105,8 +109,7 @@ test "a name is judged once it's decoded, with or without a value" {
       ("limit=1&a+%C3%A9=1&b=2", "a é"),
       ("%zz=1", "%zz"),
     ] {
-      reply = admin().get("/people?{query}")
-      expect refusal_of(reply) == "400 unknown_name" and reply.text_at("field") == name
+      expect refused_field(admin().get("/people?{query}")) == "400 unknown_name {name}"
     }
 
     for query in ["=1", "%ff=1", "%00=1"] {
@@ -128,14 +131,33 @@ test "a caller is refused before their query is, and a refusal doesn't use up a 
   })
 }
 
-// Spells a refusal as in "400 unknown_name x".
-fn refused_field(reply: Reply) -> Text { "{refusal_of(reply)} {reply.text_at("field")}" }
-
 test "a query is refused before an id or a body is" {
   with_acme(() => {
     expect refused_field(admin().get("/deals/999?x=1")) == "400 unknown_name x"
     expect admin().get("/deals/999").status() == 404
     expect refused_field(admin().post("/deals/1/win?x=1", `{"y":1}`)) == "400 unknown_name x"
     expect refused_field(admin().post("/deals/1/win", `{"y":1}`)) == "400 unknown_name y"
+  })
+}
+
+test "a misplaced or misspelled day is refused, and doesn't become today" {
+  with_acme(() => {
+    misplaced = admin().post("/deals/1/win?closed_on=2026-07-31", "\{}")
+    expect refused_field(misplaced) == "400 unknown_name closed_on"
+    expect admin().get("/deals/1").text_at("status") == "open"
+    expect win(1, "2026-07-31").status() == 200
+
+    misspelled = fix_acme(fix_body("NY"), "restate=true&reason=Typo&bookedon=2026-08-05")
+    expect refused_field(misspelled) == "400 unknown_name bookedon"
+    expect listed_account(in_california) == "Acme ca tech 50"
+      and get_credits(1).int_at("adjustments.size") == 0
+
+    expect fix_acme(fix_body("NY"), "restate=true&reason=Typo&booked_on=2026-08-05").status() == 204
+    expect get_credits(1).text_at("adjustments.0.booked_on") == "2026-08-05"
+
+    ledger = admin().get("/ledger?first_day=2026-01-01&last_day=2026-12-31&personid=2")
+    expect refused_field(ledger) == "400 unknown_name personid"
+    expect admin().get("/healthz?x=1").status() == 200
+    _ = add_redraw(redraw_on("2099-01-01"), "reason=Later")
   })
 }

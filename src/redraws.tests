@@ -84,7 +84,7 @@ test "when a win races a backdated redraw, the credits agree with the map" {
   })
 }
 
-test "a redraw can be withdrawn until a deal is won under it" {
+test "a redraw is only withdrawn once, and not if that would change a won deal unasked" {
   with_server(() => {
     draw_first_map()
     id = add_redraw(handover("West", bo, "2027-02-01"))
@@ -166,18 +166,9 @@ test "withdrawing a retirement may bring a territory back, vacant" {
 test "the database refuses to edit a redraw's day" {
   with_server(() => {
     draw_first_map()
-    next_day = add_redraw(handover("West", ann, "2027-02-11"))
-    expect win(add_deal(in_california, 100), "2027-02-10").status() == 200
-    expect admin().post("/deals/{add_deal(in_california, 100)}/lose", "\{}").status() == 204
-
     with db.Pool = db.new_pool(), db.Db = test_db.of_scene() {
-      expect db.execute("update redraw set starts_on = '2027-02-09' where id = {next_day}") fails _
-
-      expect db.execute(
-        "insert into redraw (starts_on, days, percent) values ('2027-02-11', 10, 50)"
-      ) == 1
-      expect db.execute("delete from redraw where id = {next_day}") == 1
-      expect db.execute("update account set name = 'Acme Inc' where id = {in_california}") == 1
+      expect db.execute("update redraw set starts_on = '2026-02-09' where id = 1") fails _
+      expect db.one<Text>("select starts_on from redraw where id = 1") == "2026-01-01"
     }
   })
 }
