@@ -1,4 +1,4 @@
-// Loads what has been booked for won deals, and books their adjustments.
+// Saves and loads the lines that are booked for won deals, and adjusts them.
 import error
 import sql { Row }
 import server/db { Tx }
@@ -150,6 +150,13 @@ pub fn book(admin: Admin, edit tx: Tx, dues: [Due], terms: Booking) {
   save_lines(admin, edit tx, dues.flat_map(due => due.rows(terms)))
 }
 
-fn save_lines(admin: Admin, edit tx: Tx, rows: [BookedLine]) {
-  _ = tx.insert_all(access.edit_credits(admin), rows)
+// Every line is saved here, whether it's a win's or an adjustment's.
+pub fn save_lines(admin: Admin, edit tx: Tx, rows: [BookedLine]) {
+  // Single rows go with the next read or the commit. `insert_all` costs two round trips of its own,
+  // which one deal's few lines aren't worth.
+  if rows.all(row => row.deal_id == rows[0].deal_id) {
+    for row in rows { tx.insert(access.edit_credits(admin), row) }
+  } else {
+    _ = tx.insert_all(access.edit_credits(admin), rows)
+  }
 }

@@ -1,7 +1,6 @@
 // Credits a deal when it's won, corrects its value afterward, and forecasts the credits of one
 // that's still open.
 import json { Json }
-import sql { Row }
 import server/db { Tx }
 import server/http
 import server/row_ids
@@ -61,8 +60,6 @@ fn work_out(edit tx: Tx, deal: Deal, closed_on: Day) -> Credits {
 
 fn closing_day(won: Deal) -> Day { won.closed_on else panic("a constraint requires the day") }
 
-data SavedCredit is Row { deal_id: Int, position: Int, credit: Credit }
-
 fn win(admin: Admin, edit tx: Tx, id: Int, closing: Closing) -> Credits {
   // The deal is credited as it was saved, for the day on which it was won.
   claim before work_out(_, credited, day) {
@@ -70,11 +67,12 @@ fn win(admin: Admin, edit tx: Tx, id: Int, closing: Closing) -> Credits {
   }
 
   // Each line that was worked out is saved once, in order and for this deal, and is in the reply.
-  claim before save_line(_, _, saved) {
+  claim before adjustments.save_lines(_, _, saved) {
     last work_out returned worked
-      and saved.deal_id == id
-      and saved.position == save_line.calls.size
-      and worked.credits.get(saved.position) == saved.credit
+      and saved.size == worked.credits.size
+      and every at, line in saved {
+        line.deal_id == id and line.position == at and line.credit == worked.credits[at]
+      }
   }
 
   claim if succeeds {
@@ -82,20 +80,13 @@ fn win(admin: Admin, edit tx: Tx, id: Int, closing: Closing) -> Credits {
       and result.value_cents == worked.value_cents
       and result.closed_on == worked.closed_on
       and result.credits == worked.credits
-      and save_line.calls.size == worked.credits.size
+      and adjustments.save_lines.calls.size == 1
   }
 
   deal = deals.close(admin, edit tx, id, :won, closing)
   earned = work_out(edit tx, deal, closing_day(deal))
-  for position, credit in earned.credits {
-    save_line(admin, edit tx, SavedCredit { deal_id: id, position, credit })
-  }
-
+  adjustments.save_lines(admin, edit tx, adjustment.first_lines(id, earned.credits))
   Credits { ..earned, adjustments: List<Adjustment>() }
-}
-
-fn save_line(admin: Admin, edit tx: Tx, line: SavedCredit) {
-  tx.insert(access.edit_credits(admin), line)
 }
 
 data Correction is Json { value_cents: Cents, reason: Name, booked_on: Day? }
@@ -144,7 +135,7 @@ fn show_credits(_: User, edit tx: Tx, id: Int) -> Credits {
 
 fn saved_credits(edit tx: Tx, deal: Deal) -> Credits {
   book = adjustments.load_book(edit tx, deal.id, closing_day(deal))
-  later = book.lines.filter(line => line.adjustment > 0)
+  later = book.lines.filter(line => line.is_adjustment())
   Credits {
     value_cents: deal.value_cents,
     closed_on: book.closed_on,

@@ -15,17 +15,24 @@ pub fn add_routes(edit router: http.Router<Text>) {
   routes.query(edit router, "GET /ledger", list_entries)
 }
 
-// Only an adjustment's lines have a reason.
-pub data Entry is Row { booked_on: Day, deal_id: Int, position: Int, reason: Text?, credit: Credit }
+pub data Entry is Row {
+  booked_on: Day,
+  deal_id: Int,
+  position: Int,
+  adjustment: Int,
+  reason: Text?,
+  credit: Credit,
+}
 
 fn entries() -> sql.Rows<Entry> {
   """
-    select closed_on as booked_on, deal_id, position, reason,
+    select closed_on as booked_on, deal_id, position, adjustment, reason,
       basis, person_id, territory, handed_over_on, cents
     from {access.credits()} join {access.deals()} on deal.id = credit.deal_id
     where adjustment = 0 and status = 'won'
     union all
-    select booked_on, deal_id, position, reason, basis, person_id, territory, handed_over_on, cents
+    select booked_on, deal_id, position, adjustment, reason,
+      basis, person_id, territory, handed_over_on, cents
     from {access.credits()} where adjustment > 0
     """
 }

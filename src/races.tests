@@ -187,15 +187,17 @@ test "a redraw and its adjustments are saved once or not at all, whatever fails"
   set_time_limit(120s)
   with_server(() => {
     draw_first_map()
-    deal = add_deal(in_california, 1_000)
-    expect win(deal, "2027-02-03").status() == 200
+    deals = [add_deal(in_california, 1_000), add_deal(in_california, 1_000)]
+    for deal in deals { expect win(deal, "2027-02-03").status() == 200 }
 
     (client, late) = (admin().with_header("idempotency-key", "k"), late_handover().body())
     _ = simulate(() => client.post("/redraws?{restating()}", late))
     expect client.post("/redraws?{restating()}", late).status() == 201
     expect admin().get("/redraws").int_at("items.size") == 2
-    expect get_credits(deal).int_at("adjustments.size") == 1
-    expect_handed_over(deal, 1_000)
+    for deal in deals {
+      expect get_credits(deal).int_at("adjustments.size") == 1
+      expect_handed_over(deal, 1_000)
+    }
   })
 }
 

@@ -123,7 +123,7 @@ fn earned_during(edit tx: Tx, period: Period) -> List<Earned> {
       person_id,
       sum(cents)::bigint as credited_cents,
       coalesce(sum(cents) filter (where handed_over_on is not null), 0)::bigint as grace_cents,
-      coalesce(sum(cents) filter (where reason is not null), 0)::bigint as adjusted_cents
+      coalesce(sum(cents) filter (where adjustment > 0), 0)::bigint as adjusted_cents
     from {ledger.during(period)} entry
     group by person_id
     """)

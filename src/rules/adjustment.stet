@@ -16,6 +16,28 @@ pub data BookedLine is Row {
   credit: Credit,
 }
 
+pub fn BookedLine.is_adjustment(self) -> Bool { @adjustment > 0 }
+
+// The lines with which a win opens a deal's book.
+pub fn first_lines(deal_id: Int, credits: [Credit]) -> List<BookedLine> {
+  claim result.size == credits.size
+  claim every at, line in result {
+    line.credit == credits[at]
+      and line.deal_id == deal_id
+      and line.position == at
+      and not line.is_adjustment()
+  }
+
+  List.filled_by(credits.size, position => BookedLine {
+    deal_id,
+    position,
+    adjustment: 0,
+    booked_on: none,
+    reason: none,
+    credit: credits[position],
+  })
+}
+
 // All that has been booked for a won deal, in order.
 pub data Book { deal_id: Int, closed_on: Day, lines: List<BookedLine> }
 
@@ -25,7 +47,7 @@ pub fn Book.present_credits(self) -> List<Credit> {
   claim every like: Credit { amount_in(result, like) == amount_in(@booked(), like) }
   claim total(result) == total(@booked())
 
-  if @lines.all(line => line.adjustment == 0) { @booked() } else { credit_lines.net(@booked()) }
+  if @lines.any(line => line.is_adjustment()) { credit_lines.net(@booked()) } else { @booked() }
 }
 
 // An adjustment that a deal needs, and where it would go in the deal's book.
