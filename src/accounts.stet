@@ -8,7 +8,6 @@ import server/row
 import ./access { Admin, User }
 import ./adjustments { Restating }
 import ./api { Added, Paging }
-import ./redraws
 import ./routes
 import ./rules/calendar
 import ./rules/credit { Timeline }
@@ -23,7 +22,7 @@ pub fn add_routes(edit router: http.Router<Text>) {
 
   // A fix may restate as many deals as a redraw does.
   router.with(
-    redraws.large_request,
+    api.large_request,
     group => routes.change(edit group, "PATCH /accounts/:id", fix_account),
   )
 }

@@ -3,6 +3,7 @@ import error
 import sql { Row }
 import server/db { Tx }
 import server/http
+import server/row
 import ./access { Admin }
 import ./api
 import ./rules/adjustment { Book, BookedLine, Booking, Due, WonDeal }
@@ -66,16 +67,18 @@ fn Reach.wanted(self, edit tx: Tx) -> Wanted {
   }
 }
 
+// Postgres takes a `max` from the end of an index, while for `exists` it may scan every deal.
+fn has_win_since(edit tx: Tx, day: Day) -> Bool {
+  row.required(tx.one<Bool>("""
+    select max(closed_on) is not null from {access.deals()}
+    where status = 'won' and closed_on >= {day}
+    """))
+}
+
 // Each account's deals come together.
 pub fn won_in(edit tx: Tx, reach: Reach) -> List<WonDeal> {
-  // Most redraws come after every win, and this tells so from the index alone.
-  if reach is :since(day) {
-    last_win = tx.one<Day>("""
-      select closed_on from {access.deals()} where status = 'won' and closed_on >= {day}
-      order by closed_on desc limit 1
-      """)
-    if last_win is none { return [] }
-  }
+  // Most redraws come after every win, and needn't pay for the joins.
+  if reach is :since(day) and not has_win_since(edit tx, day) { return [] }
 
   rows = tx.all<WonRow>("""
     select
@@ -91,14 +94,14 @@ pub fn won_in(edit tx: Tx, reach: Reach) -> List<WonDeal> {
     booked.get_or_insert(line.deal_id, []).push(line)
   }
 
-  rows.map(row => WonDeal {
-    account: row.account,
-    value_cents: row.value_cents,
-    opened_on: row.opened_on,
+  rows.map(won => WonDeal {
+    account: won.account,
+    value_cents: won.value_cents,
+    opened_on: won.opened_on,
     book: Book {
-      deal_id: row.deal_id,
-      closed_on: row.closed_on else panic("a constraint requires the day"),
-      lines: booked.swap_remove(row.deal_id) else panic("a win books at least one line"),
+      deal_id: won.deal_id,
+      closed_on: won.closed_on else panic("a constraint requires the day"),
+      lines: booked.swap_remove(won.deal_id) else panic("a win books at least one line"),
     },
   })
 }
@@ -154,8 +157,8 @@ pub fn book(admin: Admin, edit tx: Tx, dues: [Due], terms: Booking) {
 pub fn save_lines(admin: Admin, edit tx: Tx, rows: [BookedLine]) {
   // Single rows go with the next read or the commit. `insert_all` costs two round trips of its own,
   // which one deal's few lines aren't worth.
-  if rows.all(row => row.deal_id == rows[0].deal_id) {
-    for row in rows { tx.insert(access.edit_credits(admin), row) }
+  if rows.all(line => line.deal_id == rows[0].deal_id) {
+    for line in rows { tx.insert(access.edit_credits(admin), line) }
   } else {
     _ = tx.insert_all(access.edit_credits(admin), rows)
   }

@@ -6,11 +6,18 @@ import server/http
 import server/owned
 import ./rules/calendar { Day, Period }
 
+// For a route that may take, read or show a whole map, or restate many deals. With a map of the
+// largest size, that takes some seconds.
+pub const large_request = http.Options { max_body: 2_000_000, cpu: 15s, memory: 1 << 30 }
+
 // The reply to a request that adds a row.
 pub data Added is Json, Row { id: Int }
 
 // Reads a list's `after` and `limit` from the query string.
 pub type Paging = owned.Wanted<100>
+
+// The day on which a forecast or a preview supposes that open deals close.
+pub data IfClosed is http.Query { closed_on: Day? = none }
 
 pub data Window is http.Query { first_day: Day, last_day: Day }
 

@@ -7,7 +7,7 @@ import server/row_ids
 import ./access { Admin, User }
 import ./accounts
 import ./adjustments
-import ./api
+import ./api { IfClosed }
 import ./deals { Closing, Deal }
 import ./routes
 import ./rules/adjustment { BookedLine }
@@ -151,8 +151,6 @@ fn view_adjustment(lines: [BookedLine]) -> Adjustment {
     lines: lines.map(line => line.credit),
   }
 }
-
-pub data IfClosed is http.Query { closed_on: Day? = none }
 
 fn forecast(_: User, edit tx: Tx, id: Int, asked: IfClosed) -> Credits {
   deal = deals.find_open(edit tx, id)

@@ -6,7 +6,7 @@ import server/db { Tx }
 import server/http
 import ./access { Admin }
 import ./adjustments
-import ./credits { IfClosed }
+import ./api { IfClosed }
 import ./redraws
 import ./routes
 import ./rules/adjustment { WonDeal }
@@ -17,10 +17,9 @@ import ./rules/proration { Target }
 import ./rules/redraw { Redraw }
 import ./schedule
 import ./targets
-import ./api
 
 pub fn add_routes(edit router: http.Router<Text>) {
-  router.with(redraws.large_request, group => routes.read(edit group, "POST /previews", preview))
+  router.with(api.large_request, group => routes.read(edit group, "POST /previews", preview))
 }
 
 data PersonImpact is Json { impact: Flat<Impact>, effect: Effect }
@@ -32,10 +31,9 @@ data Preview is Json {
   restated_deal_ids: List<Int>,
 }
 
-// `map` is what publishing would vet the redraw against, and `plan` is what the comparison needs.
 data Inputs {
-  map: Plan,
-  plan: Plan,
+  for_vetting: Plan,    // just what publishing would vet the redraw against
+  for_comparing: Plan,  // everything, back to the oldest deal or target
   deals: List<OpenDeal>,
   won: List<WonDeal>,
   targets: List<Target>,
@@ -49,11 +47,11 @@ fn preview(_: Admin, request: http.Request, asked: IfClosed, proposed: Redraw) -
   // The comparison can be long, so it comes after the snapshot has given its connection back.
   inputs = db.snapshot(tx => read_inputs(edit tx, proposed))
   comparison = request.compute(() => {
-    redraws.vet(inputs.map, proposed)
-    var next = copy inputs.plan
+    redraws.vet(inputs.for_vetting, proposed)
+    var next = copy inputs.for_comparing
     next.apply(proposed)
     dues = adjustment.dues_under(next, inputs.won)
-    impact.compare(inputs.plan, next, inputs.deals, inputs.targets, closed_on, dues)
+    impact.compare(inputs.for_comparing, next, inputs.deals, inputs.targets, closed_on, dues)
   })
 
   people =
@@ -83,8 +81,8 @@ fn read_inputs(edit tx: Tx, proposed: Redraw) -> Inputs {
   for target in affected { first_day = min(first_day, target.period.first_day) }
 
   Inputs {
-    map: redraws.map_from(edit tx, proposed.starts_on),
-    plan: schedule.load_plan(edit tx, :everything, first_day.onward()),
+    for_vetting: redraws.map_from(edit tx, proposed.starts_on),
+    for_comparing: schedule.load_plan(edit tx, :everything, first_day.onward()),
     deals,
     won,
     targets: affected,

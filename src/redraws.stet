@@ -12,11 +12,8 @@ import ./rules/redraw { Redraw }
 import ./rules/vetting { Flaw }
 import ./schedule { Heading }
 
-// One redraw may replace the whole map, and vetting the largest takes some seconds.
-pub const large_request = http.Options { max_body: 2_000_000, cpu: 15s, memory: 1 << 30 }
-
 pub fn add_routes(edit router: http.Router<Text>) {
-  router.with(large_request, group => {
+  router.with(api.large_request, group => {
     routes.change(edit group, "POST /redraws", publish)
     routes.change(edit group, "DELETE /redraws/:id", withdraw)
   })

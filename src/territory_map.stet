@@ -6,7 +6,6 @@ import server/http
 import ./access { User }
 import ./accounts
 import ./api
-import ./redraws
 import ./routes
 import ./rules/calendar { Day }
 import ./rules/credit_lines { OwnerView, view_owner }
@@ -16,7 +15,7 @@ import ./rules/values { AccountId, PersonId }
 import ./schedule
 
 pub fn add_routes(edit router: http.Router<Text>) {
-  router.with(redraws.large_request, group => routes.query(edit group, "GET /map", show_map))
+  router.with(api.large_request, group => routes.query(edit group, "GET /map", show_map))
   routes.query(edit router, "GET /accounts/:id/owners", list_owners)
 }
 
