@@ -156,7 +156,7 @@ pub fn timeline(edit tx: Tx, id: AccountId) -> Timeline {
   }
 
   account = find(edit tx, id)
-  wanted = schedule.owners_of(edit tx, id)
+  wanted = schedule.wanted_for_account(edit tx, id)
   schedule.load_plan(edit tx, wanted, calendar.all_time).timeline(account)
 }
 

@@ -63,7 +63,7 @@ fn Reach.deals(self) -> sql.Fragment<DealFilter> {
 fn Reach.wanted(self, edit tx: Tx) -> Wanted {
   match self {
     :since(_) => :everything
-    :account(id) => schedule.owners_of(edit tx, id)
+    :account(id) => schedule.wanted_for_account(edit tx, id)
   }
 }
 

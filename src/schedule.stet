@@ -79,7 +79,7 @@ fn Wanted.accounts(self) -> sql.Fragment<AccountFilter> {
 
 // Only a territory that has ever covered one of the account's profiles can bear on who owns it. So
 // this has to find every one that `Scope.covers` would.
-pub fn owners_of(edit tx: Tx, id: AccountId) -> Wanted {
+pub fn wanted_for_account(edit tx: Tx, id: AccountId) -> Wanted {
   :owners_of(id, tx.all<Text>("""
     select distinct name from {access.territories()}, (
       select region, industry, employees from {access.accounts()} where id = {id}
@@ -100,26 +100,22 @@ pub fn load(edit tx: Tx, wanted: Wanted, days: Period) -> Map<Int, Redraw> {
     redraws[heading.id] = Redraw { starts_on: heading.starts_on, grace: heading.grace }
   }
 
+  borders = Source { table: access.territories(), subject: "name", filter: wanted.borders() }
+  holders = Source { table: access.assignments(), subject: "territory", filter: wanted.holdings() }
+  ended = Source { table: access.retirements(), subject: "territory", filter: wanted.holdings() }
+  named = Source { table: access.exceptions(), subject: "account_id", filter: wanted.accounts() }
+  moved = Source {
+    table: access.reclassifications(),
+    subject: "account_id",
+    filter: wanted.accounts(),
+  }
+
   // A retirement replaces both a territory's borders and its holder.
-  borders: sql.Rows<Mention<Text>> = """
-    select redraw_id, name as subject from {access.territories()} where {wanted.borders()}
-    union all select redraw_id, territory from {access.retirements()} where {wanted.holdings()}
-    """
-  territories = tx.all<Change<Territory>>("""
-    select * from {access.territories()}
-    where (redraw_id, name) in (select * from {in_force(borders, days)} kept) order by name
-    """)
+  endings = ended.mentions<Text>()
+  territories = borders.in_force<Territory, Text>(edit tx, days, also_replaced_by: endings)
   attach(edit redraws, territories, (redraw, change) => redraw.territories.push(change))
 
-  holders: sql.Rows<Mention<Text>> = """
-    select redraw_id, territory as subject from {access.assignments()} where {wanted.holdings()}
-    union all select redraw_id, territory from {access.retirements()} where {wanted.holdings()}
-    """
-  assigned = tx.all<Change<Assignment>>("""
-    select * from {access.assignments()}
-    where (redraw_id, territory) in (select * from {in_force(holders, days)} kept)
-    order by territory
-    """)
+  assigned = holders.in_force<Assignment, Text>(edit tx, days, also_replaced_by: endings)
   attach(edit redraws, assigned, (redraw, change) => redraw.assignments.push(change))
 
   // What an earlier retirement ended has been left out, so it has nothing to end.
@@ -131,44 +127,47 @@ pub fn load(edit tx: Tx, wanted: Wanted, days: Period) -> Map<Int, Redraw> {
     """)
   attach(edit redraws, retired, (redraw, change) => redraw.retired.push(change.territory))
 
-  named: sql.Rows<Mention<Int>> =
-    "select redraw_id, account_id as subject from {access.exceptions()} where {wanted.accounts()}"
-  exceptions = tx.all<Change<Exception>>("""
-    select * from {access.exceptions()}
-    where (redraw_id, account_id) in (select * from {in_force(named, days)} kept)
-    order by account_id
-    """)
+  exceptions = named.in_force<Exception, Int>(edit tx, days, also_replaced_by: none)
   attach(edit redraws, exceptions, (redraw, change) => redraw.exceptions.push(change))
 
-  moved: sql.Rows<Mention<Int>> = """
-    select redraw_id, account_id as subject from {access.reclassifications()}
-    where {wanted.accounts()}
-    """
-  reclassified = tx.all<Change<Reclassification>>("""
-    select * from {access.reclassifications()}
-    where (redraw_id, account_id) in (select * from {in_force(moved, days)} kept)
-    order by account_id
-    """)
+  reclassified = moved.in_force<Reclassification, Int>(edit tx, days, also_replaced_by: none)
   attach(edit redraws, reclassified, (redraw, change) => redraw.reclassified.push(change))
   redraws
 }
+
+// A table of one kind of change. `subject` is the column that names each change's territory or
+// account, and `filter` picks out those that are wanted.
+data Source<T, F> { table: sql.Rows<T>, subject: sql.Fragment<T>, filter: sql.Fragment<F> }
 
 // A redraw's change to one territory or account.
 data Mention<K> { redraw_id: Int, subject: K }
 Mention<K: Row> is Row
 
-data InForce<K> { redraw_id: Int, subject: K }
-InForce<K: Row> is Row
+fn Source.mentions<T: sql.Named, F: sql.Named, K: Row>(self) -> sql.Rows<Mention<K>> {
+  "select redraw_id, {@subject} as subject from {@table} where {@filter}"
+}
 
-// Keeps each subject's last change up to the first of `days`, and the last on each later one.
-fn in_force<K: Row>(mentions: sql.Rows<Mention<K>>, days: Period) -> sql.Rows<InForce<K>> {
-  """
-    select distinct on (subject, counts_from) redraw_id, subject from (
-      select redraw_id, subject, starts_on, greatest(starts_on, {days.first_day}) as counts_from
-      from {mentions} mention join {access.redraws()} on id = redraw_id
-      where starts_on <= {days.last_day}) dated
-    order by subject, counts_from, starts_on desc, redraw_id desc
-    """
+// Loads each subject's last change up to the first of `days`, and the last on each later one.
+fn Source.in_force<T: sql.Named, F: sql.Named, C: Row + Owned, K: Row>(
+  self,
+  edit tx: Tx,
+  days: Period,
+  also_replaced_by: sql.Rows<Mention<K>>?,
+) -> List<Change<C>> {
+  var mentions = @mentions<K>()
+  if also_replaced_by is some(others) {
+    mentions = "select * from {mentions} own union all select * from {others} other"
+  }
+
+  tx.all<Change<C>>("""
+    select * from {@table} where (redraw_id, {@subject}) in (
+      select distinct on (subject, counts_from) redraw_id, subject from (
+        select redraw_id, subject, starts_on, greatest(starts_on, {days.first_day}) as counts_from
+        from {mentions} mention join {access.redraws()} on id = redraw_id
+        where starts_on <= {days.last_day}) dated
+      order by subject, counts_from, starts_on desc, redraw_id desc)
+    order by {@subject}
+    """)
 }
 
 fn attach<T>(
