@@ -20,6 +20,7 @@ pub Day is FromText {
   }
 }
 
+pub const start_of_time = Day { number: -719_162 }
 const end_of_time = Day { number: 2_932_896 }
 
 pub fn Day.days_since(self, earlier: Day) -> Int { @number - earlier.number }
@@ -28,7 +29,7 @@ pub fn Day.days_since(self, earlier: Day) -> Int { @number - earlier.number }
 pub data Period is Json, Row { first_day: Day, last_day: Day }
   where first_day <= last_day, "can't end before it starts"
 
-pub const all_time = Period { first_day: Day { number: -719_162 }, last_day: end_of_time }
+pub const all_time = Period { first_day: start_of_time, last_day: end_of_time }
 
 pub fn Day.alone(self) -> Period { Period { first_day: self, last_day: self } }
 
@@ -53,6 +54,6 @@ pub fn day_of(moment: Moment) -> Day { Day { number: time.date(moment).day_numbe
 
 expect Day.read("1970-01-02") == Day { number: 1 }
 expect Day.read("0000-12-31") is none and Day.read("2027-02-29") is none
-expect "{Day { number: -719_162 }}" == "0001-01-01"
+expect "{start_of_time}" == "0001-01-01"
 
 test "a day reads back" (day: Day) { expect Day.read("{day}") == day }

@@ -176,7 +176,7 @@ pub fn Timeline.split(self, sale: Sale) -> Split {
   }
 
   var owner: Owner? = none, stakes = List<Stake>()
-  spec var as_of = Day { number: -719_162 }
+  spec var as_of = calendar.start_of_time  // then the first day of each tenure in turn
   for at, tenure in @tenures {
     invariant if at == 0 {
       owner is none and stakes.is_empty()

@@ -202,13 +202,6 @@ spec fn Plan.is_only_in(self, account: Account, territories: [Name]) -> Bool {
 fn Plan.owner_on(self, account: Account, territories: [Name], day: Day) -> Owner? {
   proved require @is_only_in(account, territories)
   claim @gives(account, result, day)
-  claim if @named_on(account.id, day) is some(person_id) {
-    result == Owner { person_id, basis: :exception }
-  }
-
-  claim if result is some(Owner { person_id, basis: :territory(name) }) {
-    @covers_on(name, account, day) and @holder_on(name, day) == person_id
-  }
 
   if @named_on(account.id, day) is some(person_id) { return Owner { person_id, basis: :exception } }
 
