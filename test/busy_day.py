@@ -4,6 +4,7 @@ import time
 from concurrent.futures import ThreadPoolExecutor
 
 import relay
+from company import add_account, open_deal, redraw, win
 from served import call, running, timed
 
 NAME = "A slow territory"
@@ -16,15 +17,11 @@ def delay(piece):
 
 
 with running(DATABASE_URL=relay.start(on_request=delay)), ThreadPoolExecutor(1) as pool:
-    profile = {"region": "ca", "industry": "tech", "employees": 5}
-    account = call("POST", "/accounts", {"name": "Acme", "profile": profile})["id"]
-    deal = {"account_id": account, "name": "Deal", "value_cents": 100, "opened_on": "2020-01-01"}
-
-    proposed = {"starts_on": "2021-01-01", "territories": [{"name": NAME, "covers": {}}]}
+    account = add_account()
+    proposed = redraw("2021-01-01", covers={NAME: {}})
     publishing = pool.submit(timed, "POST", "/redraws", proposed)
     while not publishing.done():
-        deal_id = call("POST", "/deals", deal)["id"]
-        call("POST", f"/deals/{deal_id}/win", {"closed_on": "2020-02-01"})
+        win(open_deal(account, "2020-01-01"), "2020-02-01")
         time.sleep(0.2)
 
     publishing.result()

@@ -2,60 +2,42 @@
 """Runs the built server with a map of the largest size, and wins deals while the map changes."""
 from concurrent.futures import ThreadPoolExecutor
 
+from company import (
+    MOST_CENTS, MOST_TERRITORIES, add_account, add_person, largest_map, open_deal, publish,
+    region_in, win,
+)
 from served import call, running, send, timed
 
-TERRITORIES, REGIONS_EACH, PEOPLE, DEALS = 2000, 100, 50, 1000
-MOST_CENTS = 10**12
-
-
-def region(territory, index):
-    return f"{territory * REGIONS_EACH + index:05x}"
-
-
-def whole_map(starts_on, people, shift):
-    """Each territory has the regions that the one `shift` places on had at first."""
-    numbers = range(TERRITORIES)
-    regions = [[region((t + shift) % TERRITORIES, r) for r in range(REGIONS_EACH)] for t in numbers]
-    return {
-        "starts_on": starts_on,
-        "territories": [{"name": f"T{t}", "covers": {"regions": regions[t]}} for t in numbers],
-        "assignments": [{"territory": f"T{t}", "person_id": people[t % PEOPLE]} for t in numbers],
-    }
-
-
-def open_deal(number):
-    profile = {"region": region(number % TERRITORIES, 0), "industry": "tech", "employees": number}
-    account = call("POST", "/accounts", {"name": f"Account {number}", "profile": profile})["id"]
-    deal = {"account_id": account, "name": "Deal", "opened_on": "2020-02-01"}
-    return call("POST", "/deals", {**deal, "value_cents": MOST_CENTS - number})["id"]
+PEOPLE, DEALS = 50, 1000
 
 
 def check():
-    person = {"name": "Someone", "role": "representative"}
-    people = [call("POST", "/people", person)["id"] for _ in range(PEOPLE)]
-    timed("POST", "/redraws", whole_map("2020-01-01", people, 0))
-    deals = [open_deal(number) for number in range(DEALS)]
+    people = [add_person() for _ in range(PEOPLE)]
+    timed("POST", "/redraws", largest_map("2020-01-01", people))
+    deals = [
+        open_deal(add_account(region=region_in(n), employees=n), "2020-02-01", MOST_CENTS - n)
+        for n in range(DEALS)
+    ]
     year = {"first_day": "2020-01-01", "last_day": "2020-12-31"}
     call("POST", "/targets", {"territory": "T0", "period": year, "cents": MOST_CENTS})
 
-    proposed = whole_map("2020-03-01", people, 1)
-    too_many = {**proposed, "territories": [{"name": "T", "covers": {}}] * (TERRITORIES + 1)}
+    proposed = largest_map("2020-03-01", people, shift=1)
+    too_many = {**proposed, "territories": [{"name": "T", "covers": {}}] * (MOST_TERRITORIES + 1)}
     assert send("POST", "/redraws", too_many)[1]["field"] == "territories"
     assert timed("POST", "/previews", proposed)["changed_deal_ids"] == deals
     redraw = timed("POST", "/redraws", proposed)["id"]
     timed("DELETE", f"/redraws/{redraw}")
-    call("POST", "/redraws", proposed)
-    assert len(timed("GET", "/map")["territories"]) == TERRITORIES
+    publish(proposed)
+    assert len(timed("GET", "/map")["territories"]) == MOST_TERRITORIES
     timed("GET", f"/deals/{deals[0]}/forecast")
 
     with ThreadPoolExecutor(8) as pool:
-        closing = {"closed_on": "2020-03-31"}
         vacated = {"starts_on": "2020-04-01", "assignments": [{"territory": "T0"}]}
-        wins = [pool.submit(call, "POST", f"/deals/{deal}/win", closing) for deal in deals[:4]]
-        change = pool.submit(call, "POST", "/redraws", vacated)
-        wins += [pool.submit(call, "POST", f"/deals/{deal}/win", closing) for deal in deals[4:24]]
+        wins = [pool.submit(win, deal, "2020-03-31") for deal in deals[:4]]
+        change = pool.submit(publish, vacated)
+        wins += [pool.submit(win, deal, "2020-03-31") for deal in deals[4:24]]
     change.result()
-    for won in (win.result() for win in wins):
+    for won in (sent.result() for sent in wins):
         share = won["value_cents"] * 50 * 60 // (100 * 90)
         assert [line["cents"] for line in won["credits"]] == [share, won["value_cents"] - share]
 

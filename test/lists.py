@@ -6,6 +6,7 @@ its length. This counts the rows that the database reads, which don't depend on 
 """
 import time
 
+from company import day, load_accounts, load_adjustments, load_people, load_won_deals
 from served import pages, run_sql, running
 
 ROWS, LIMIT = 10_000, 25
@@ -22,9 +23,12 @@ def rows_read():
           + (select sum(idx_tup_read) from pg_stat_user_indexes)"""))
 
 
-def find_rereading(tables, rows, lists):
-    """Adds some rows, and returns the lists that then read too many. Each has its right length."""
-    run_sql(f"{rows}; analyze {tables}")
+def find_rereading(tables, lists):
+    """Returns the lists that read too many rows, now that these tables have grown.
+
+    Each list comes with its right length.
+    """
+    run_sql(f"analyze {tables}")
     found = []
     for target, length in lists.items():
         before = rows_read()
@@ -45,23 +49,20 @@ with running():
     pass  # That has created the tables.
 
 series = f"generate_series(1, {ROWS}) n"
-slow = find_rereading("person, account, target", f"""
-    insert into person (name, role) select 'Someone', 'representative' from {series};
-    insert into account (name, region, industry, employees)
-    select 'Acme', 'ca', 'tech', n from {series};
+load_people(ROWS)
+load_accounts(ROWS, employees="n")
+run_sql(f"""
     insert into target (territory, first_day, last_day, cents)
-    select 'T' || n, '2020-01-01', '2020-12-31', n from {series}
-    """, {"/people?": ROWS + 1, "/accounts?": ROWS, "/targets?": ROWS})
+    select 'T' || n, '2020-01-01', '2020-12-31', n from {series}""")
+slow = find_rereading(
+    "person, account, target", {"/people?": ROWS + 1, "/accounts?": ROWS, "/targets?": ROWS}
+)
 
 # The deals of 2020 were won all through the year, and those of 2021 on one day.
-slow += find_rereading("deal, credit", f"""
-    insert into deal (account_id, name, value_cents, status, opened_on, closed_on)
-    select 1 + n % 2, 'Deal', 100, 'won', date '2020-01-01', date '2020-01-01' + n % 366
-    from {series}
-    union all select 3, 'Deal', 100, 'won', '2020-01-01', '2021-06-01' from {series};
-    insert into credit (deal_id, position, basis, person_id, territory, cents)
-    select id, 0, 'territory', 1 + account_id, 'West', 100 from deal
-    """, {
+terms = {"opened_on": day("2020-01-01"), "holder": "1 + account_id", "territory": "'West'"}
+load_won_deals(ROWS, account="1 + n % 2", closed_on=day("2020-01-01") + " + n % 366", **terms)
+load_won_deals(ROWS, account=3, closed_on=day("2021-06-01"), **terms)
+slow += find_rereading("deal, credit", {
     "/deals?": 2 * ROWS,
     "/deals?status=won": 2 * ROWS,
     "/deals?account_id=3": ROWS,
@@ -72,21 +73,16 @@ slow += find_rereading("deal, credit", f"""
 })
 
 # Person 2's deals were then restated to person 5, all on one day.
-slow += find_rereading("credit", """
-    insert into credit
-      (deal_id, position, basis, person_id, territory, cents, adjustment, booked_on, reason)
-    select id, position, 'territory', person_id, 'West', cents, 1, '2021-01-01', 'Late'
-    from deal, (values (1, 2, -100), (2, 5, 100)) line (position, person_id, cents)
-    where account_id = 1
-    """, {
+load_adjustments(former=2, successor=5, booked_on=day("2021-01-01"))
+slow += find_rereading("credit", {
     ledger("2020-01-01", "2021-12-31"): 3 * ROWS,
     ledger("2021-01-01", "2021-01-01"): ROWS,
     ledger("2020-01-01", "2021-12-31") + "&person_id=3": ROWS // 2,
     ledger("2020-01-01", "2021-12-31") + "&person_id=5": ROWS // 2,
 })
 
-slow += find_rereading("redraw", f"""
+run_sql(f"""
     insert into redraw (starts_on, days, percent)
-    select date '2022-01-01' + n % 1000, 90, 50 from {series}
-    """, {"/redraws?": ROWS})
+    select date '2022-01-01' + n % 1000, 90, 50 from {series}""")
+slow += find_rereading("redraw", {"/redraws?": ROWS})
 assert not slow, slow

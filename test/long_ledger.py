@@ -3,35 +3,32 @@
 import time
 from datetime import date, timedelta
 
-from served import call, pages, run_sql, running
+from company import add_person, day, load_accounts, load_won_deals, publish, redraw
+from served import pages, run_sql, running
 
 PEOPLE, ACCOUNTS, DEALS = 50, 20_000, 200_000
 MOST_TIMES_SLOWER = 4
 
 with running():
-    person = {"name": "Someone", "role": "representative"}
-    people = [call("POST", "/people", person)["id"] for _ in range(PEOPLE)]
-    call("POST", "/redraws", {
-        "starts_on": "2026-01-01",
-        "territories": [{"name": f"T{id}", "covers": {"regions": [f"r{id}"]}} for id in people],
-        "assignments": [{"territory": f"T{id}", "person_id": id} for id in people],
-    })
+    people = [add_person() for _ in range(PEOPLE)]
+    covers = {f"T{id}": {"regions": [f"r{id}"]} for id in people}
+    publish(redraw("2026-01-01", covers, holders={f"T{id}": id for id in people}))
 
-    # Winning this many through the API would take too long.
-    run_sql(f"""
-        insert into account (name, region, industry, employees)
-        select 'Acme', 'r' || 2 + n % {PEOPLE}, 'tech', 5 from generate_series(1, {ACCOUNTS}) n;
-        insert into deal (account_id, name, value_cents, status, opened_on, closed_on)
-        select 1 + n % {ACCOUNTS}, 'Deal', 100000, 'won', '2026-01-01', date '2026-01-01' + n % 365
-        from generate_series(1, {DEALS}) n;
-        insert into credit (deal_id, position, basis, person_id, territory, cents)
-        select id, 0, 'territory', holder, 'T' || holder, value_cents
-        from (select *, 2 + account_id % {PEOPLE} as holder from deal) won;
-        analyze deal, credit""")
+    load_accounts(ACCOUNTS, region=f"'r' || 2 + n % {PEOPLE}")
+    load_won_deals(
+        DEALS,
+        account=f"1 + n % {ACCOUNTS}",
+        opened_on=day("2026-01-01"),
+        closed_on=day("2026-01-01") + " + n % 365",
+        holder=f"2 + account_id % {PEOPLE}",
+        territory=f"'T' || 2 + account_id % {PEOPLE}",
+        cents=100_000,
+    )
+    run_sql("analyze deal, credit")
 
     start, by_day = time.time(), []
-    for day in (date(2026, 1, 1) + timedelta(n) for n in range(365)):
-        for items in pages(f"/ledger?first_day={day}&last_day={day}"):
+    for each in (date(2026, 1, 1) + timedelta(n) for n in range(365)):
+        for items in pages(f"/ledger?first_day={each}&last_day={each}"):
             by_day += items
     seconds = time.time() - start
 

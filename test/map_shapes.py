@@ -8,6 +8,7 @@ import itertools
 import math
 import os
 
+from company import day, load_accounts, load_open_deals, publish, redraw
 from served import call, run_sql, running
 
 TERRITORIES, ACCOUNTS, SIZES_EACH = 1728, 20_000, 10
@@ -43,10 +44,10 @@ def time_preview(server, shape):
     # The map is published again as it was, and then each territory takes its neighbor's place.
     for month, shift in [(1, 0), (2, 0), (3, 1)]:
         places = enumerate(cells[shift:] + cells[:shift])
-        drawn = [{"name": f"T{t}", "covers": covers(shape, *cell)} for t, cell in places]
-        call("POST", "/redraws", {"starts_on": f"2020-{month:02}-01", "territories": drawn})
+        drawn = {f"T{t}": covers(shape, *cell) for t, cell in places}
+        publish(redraw(f"2020-{month:02}-01", drawn))
 
-    proposed = {"starts_on": "2021-01-01", "assignments": [{"territory": "T0", "person_id": 1}]}
+    proposed = redraw("2021-01-01", holders={"T0": 1})
     start = cpu_seconds(server)
     for _ in range(2):
         changed = call("POST", "/previews", proposed)["changed_deal_ids"]
@@ -55,12 +56,9 @@ def time_preview(server, shape):
 
 
 with running() as server:
-    run_sql(f"""
-        insert into account (name, region, industry, employees)
-        select 'Acme', 'r0', 'i0', 0 from generate_series(1, {ACCOUNTS});
-        insert into deal (account_id, name, value_cents, opened_on)
-        select id, 'Deal', 100, '2020-01-15' from account order by id;
-        analyze account, deal""")
+    load_accounts(ACCOUNTS)
+    load_open_deals(ACCOUNTS, account="n", opened_on=day("2020-01-15"))
+    run_sql("analyze account, deal")
 
     by_region = time_preview(server, (APART, LEFT_OUT, LEFT_OUT))
     slow = []

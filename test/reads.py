@@ -8,6 +8,7 @@ import itertools
 from functools import partial
 
 import relay
+from company import add_account, open_deal, profile, publish, redraw, win
 from served import call, running
 
 MANY = 500  # changes of one kind, which come to at least 15,000 bytes
@@ -37,33 +38,18 @@ def find_growth(requests, additions):
     return found
 
 
-def publish(starts_on, **changes):
-    return call("POST", "/redraws", {"starts_on": starts_on, **changes})["id"]
-
-
-def add_account(employees):
-    profile = {"region": "ca", "industry": "tech", "employees": employees}
-    return call("POST", "/accounts", {"name": "Acme", "profile": profile})["id"]
-
-
-def open_deal(account, opened_on):
-    deal = {"account_id": account, "name": "Deal", "value_cents": 100, "opened_on": opened_on}
-    return call("POST", "/deals", deal)["id"]
-
-
 def other_territories():
     """Territories that miss an account, in each way that they can, add nothing to its requests."""
     account = add_account(employees=MANY)
     forecast = open_deal(account, "2020-01-01")
-    closing = {"closed_on": "2001-01-01"}
 
     # Each fix has to check a deal that was open while all of those territories came and went.
     fixed = add_account(employees=MANY)
-    call("POST", f"/deals/{open_deal(fixed, '2001-01-01')}/win", {"closed_on": "2009-12-31"})
-    profiles = ({"region": "ca", "industry": f"x{n}", "employees": MANY} for n in itertools.count())
+    win(open_deal(fixed, "2001-01-01"), "2009-12-31")
+    profiles = (profile(industry=f"x{n}", employees=MANY) for n in itertools.count())
     requests = {
         "a fix": lambda: call("PATCH", f"/accounts/{fixed}", {"profile": next(profiles)}),
-        "a win": lambda: call("POST", f"/deals/{open_deal(account, '2001-01-01')}/win", closing),
+        "a win": lambda: win(open_deal(account, "2001-01-01"), "2001-01-01"),
         "a forecast": lambda: call("GET", f"/deals/{forecast}/forecast"),
         "a list of owners": lambda: call("GET", f"/accounts/{account}/owners"),
     }
@@ -79,12 +65,9 @@ def other_territories():
     def draw(miss, match):
         year = next(years)
         names = [f"{year}/{n}" for n in range(MANY)]
-        publish(
-            f"{year}-01-01",
-            territories=[{"name": name, "covers": match | miss(n)} for n, name in enumerate(names)],
-            assignments=[{"territory": name, "person_id": 1} for name in names],
-        )
-        publish(f"{year}-06-01", retired=names)
+        covers = {name: match | miss(n) for n, name in enumerate(names)}
+        publish(redraw(f"{year}-01-01", covers, holders={name: 1 for name in names}))
+        publish(redraw(f"{year}-06-01", retired=names))
 
     return find_growth(requests, {
         f"territories by {by}, with {rest} other labels": partial(draw, miss, match)
@@ -97,9 +80,9 @@ def replaced_changes():
     """Changes of any kind that were replaced before a request's days add nothing to it."""
     accounts = [add_account(employees=0) for _ in range(MANY)]
     open_deal(accounts[0], "2020-01-01")
-    proposed = {"starts_on": "2021-01-01"}
+    proposed = redraw("2021-01-01")
     requests = {
-        "publishing and withdrawing": lambda: call("DELETE", f"/redraws/{publish(**proposed)}"),
+        "publishing and withdrawing": lambda: call("DELETE", f"/redraws/{publish(proposed)}"),
         "a preview": lambda: call("POST", "/previews", proposed),
         "the map": lambda: call("GET", "/map"),
         "a statement": lambda: call("GET", "/statements?first_day=2020-01-01&last_day=2020-12-31"),
@@ -107,27 +90,27 @@ def replaced_changes():
     }
 
     def drawn(names):
-        return [{"name": name, "covers": {"regions": [name]}} for name in names]
+        return {name: {"regions": [name]} for name in names}
 
     def held(names):
-        return [{"territory": name, "person_id": 1} for name in names]
+        return {name: 1 for name in names}
 
     names, old_names = [f"T{n}" for n in range(MANY)], [f"Old {n}" for n in range(MANY)]
-    profile = {"region": "ny", "industry": "tech", "employees": 1}
+    moved = profile(region="ny", employees=1)
     changes = {
-        "territories": drawn(names),
-        "assignments": held(names),
+        "covers": drawn(names),
+        "holders": held(names),
         "exceptions": [{"account_id": account, "person_id": 1} for account in accounts],
-        "reclassified": [{"account_id": account, "profile": profile} for account in accounts],
+        "reclassified": [{"account_id": account, "profile": moved} for account in accounts],
     }
-    publish("2010-01-01", **changes)
+    publish(redraw("2010-01-01", **changes))
 
     def draw_and_retire():
-        publish("2012-01-01", territories=drawn(old_names), assignments=held(old_names))
-        publish("2013-01-01", retired=old_names)
+        publish(redraw("2012-01-01", drawn(old_names), held(old_names)))
+        publish(redraw("2013-01-01", retired=old_names))
 
     additions = {
-        f"newer {kind}": partial(publish, "2011-01-01", **{kind: made})
+        f"newer {kind}": partial(publish, redraw("2011-01-01", **{kind: made}))
         for kind, made in changes.items()
     }
     return find_growth(requests, additions | {"retired territories": draw_and_retire})

@@ -1,47 +1,25 @@
 #!/usr/bin/env python3
 """Restates 20,000 deals in one redraw or one fix, under a map of the largest size."""
-from served import call, run_sql, running, send, timed
+from company import (
+    MOST_CENTS, MOST_TERRITORIES, add_account, add_person, day, largest_map, load_accounts,
+    load_won_deals, profile, publish, redraw, region_in, sql_region_in,
+)
+from served import call, running, send, timed
 
-TERRITORIES, REGIONS_EACH, DEALS = 2000, 100, 20_000
-MOST_CENTS = 10**12
-
-
-def whole_map(starts_on, holder):
-    def regions(t):
-        return [f"{t * REGIONS_EACH + r:x}" for r in range(REGIONS_EACH)]
-
-    numbers = range(TERRITORIES)
-    return {
-        "starts_on": starts_on,
-        "territories": [{"name": f"T{t}", "covers": {"regions": regions(t)}} for t in numbers],
-        "assignments": [{"territory": f"T{t}", "person_id": holder} for t in numbers],
-    }
+DEALS = 20_000
 
 
 def add_won_deals(holder):
-    """Each has its own account. Winning this many through the API would take too long."""
-    run_sql(f"""
-        insert into account (name, region, industry, employees)
-        select 'Acme', to_hex(n % {TERRITORIES} * {REGIONS_EACH}), 'tech', n
-        from generate_series(1, {DEALS}) n;
-        insert into deal (account_id, name, value_cents, status, opened_on, closed_on)
-        select id, 'Deal', {MOST_CENTS}, 'won', '2020-02-01', '2020-03-31' from account;
-        insert into credit (deal_id, position, basis, person_id, territory, cents)
-        select deal.id, 0, 'territory', {holder}, 'T' || employees % {TERRITORIES}, value_cents
-        from deal join account on account.id = account_id""")
+    """Each has its own account."""
+    load_accounts(DEALS, region=sql_region_in(f"n % {MOST_TERRITORIES}"), employees="n")
+    territory = f"'T' || account_id % {MOST_TERRITORIES}"
+    load_won_deals(DEALS, "n", day("2020-02-01"), day("2020-03-31"), holder, territory, MOST_CENTS)
 
 
 def add_busy_account(holder):
     """It's in T0, and has won as many deals as all the others."""
-    profile = {"region": "0", "industry": "tech", "employees": 1}
-    account = call("POST", "/accounts", {"name": "Acme", "profile": profile})["id"]
-    run_sql(f"""
-        insert into deal (account_id, name, value_cents, status, opened_on, closed_on)
-        select {account}, 'Deal', {MOST_CENTS}, 'won', '2021-02-01', '2021-03-31'
-        from generate_series(1, {DEALS});
-        insert into credit (deal_id, position, basis, person_id, territory, cents)
-        select id, 0, 'territory', {holder}, 'T0', value_cents
-        from deal where account_id = {account}""")
+    account = add_account(region=region_in(0))
+    load_won_deals(DEALS, account, day("2021-02-01"), day("2021-03-31"), holder, "'T0'", MOST_CENTS)
     return account
 
 
@@ -51,18 +29,17 @@ def totals(field, first_day, last_day):
 
 
 with running():
-    person = {"name": "Someone", "role": "representative"}
-    ann, bo = (call("POST", "/people", person)["id"] for _ in range(2))
-    call("POST", "/redraws", whole_map("2020-01-01", ann))
+    ann, bo = add_person(), add_person()
+    publish(largest_map("2020-01-01", [ann]))
     add_won_deals(ann)
 
-    late = whole_map("2020-03-01", bo)
+    late = largest_map("2020-03-01", [bo])
     said = timed("POST", "/previews", late)
     assert said["restated_deal_ids"] == list(range(1, DEALS + 1))
     assert send("POST", "/redraws", late)[1]["details"]["deals"] == str(DEALS)
 
     query = "restate=true&reason=Late&booked_on=2020-04-01"
-    redraw = timed("POST", f"/redraws?{query}", late)["id"]
+    late_id = timed("POST", f"/redraws?{query}", late)["id"]
     moved = DEALS * (MOST_CENTS - MOST_CENTS // 3)
     booked = totals("adjusted_cents", "2020-04-01", "2020-04-30")
     assert booked == {ann: -moved, bo: moved}
@@ -73,18 +50,16 @@ with running():
     after = call("GET", ledger)["next"]
     assert timed("GET", f"{ledger}&after={after}")["items"][0]["deal_id"] == 101
 
-    timed("DELETE", f"/redraws/{redraw}?{query}")
+    timed("DELETE", f"/redraws/{late_id}?{query}")
     timed("POST", "/deals/1/corrections", {"value_cents": 0, "reason": "Refunded"})
     assert totals("credited_cents", "2020-01-01", "9999-12-31") == {
         ann: (DEALS - 1) * MOST_CENTS,
         bo: 0,
     }
 
-    handover = [{"territory": "T1", "person_id": bo}]
-    call("POST", "/redraws", {"starts_on": "2021-01-01", "assignments": handover})
+    publish(redraw("2021-01-01", holders={"T1": bo}))
     path = f"/accounts/{add_busy_account(ann)}"
-    in_t1 = {"region": f"{REGIONS_EACH:x}", "industry": "é" * 100, "employees": 2**63 - 1}
-    fix = {"name": "é" * 100, "profile": in_t1}
+    fix = {"name": "é" * 100, "profile": profile(region_in(1), "é" * 100, 2**63 - 1)}
     assert send("PATCH", path, fix)[1]["details"]["deals"] == str(DEALS)
     timed("PATCH", f"{path}?restate=true&reason=Typo&booked_on=2021-04-01", fix)
     moved = DEALS * MOST_CENTS
