@@ -155,6 +155,20 @@ pub fn book(admin: Admin, edit tx: Tx, dues: [Due], terms: Booking) {
 
 // Every line is saved here, whether it's a win's or an adjustment's.
 pub fn save_lines(admin: Admin, edit tx: Tx, rows: [BookedLine]) {
+  // Each is saved once, either by itself or with all the others.
+  claim before db.Tx.insert<access.Credits, sql.Everyone, BookedLine>(_, _, line) {
+    rows.get(db.Tx.insert.calls.size) == line
+  }
+
+  claim before db.Tx.insert_all<access.Credits, sql.Everyone, BookedLine>(_, _, lines, _) {
+    lines == rows
+  }
+
+  claim if succeeds {
+    (db.Tx.insert.calls.size == rows.size and db.Tx.insert_all.calls.size == 0)
+      or (db.Tx.insert.calls.size == 0 and db.Tx.insert_all.calls.size == 1)
+  }
+
   // Single rows go with the next read or the commit. `insert_all` costs two round trips of its own,
   // which one deal's few lines aren't worth.
   if rows.all(line => line.deal_id == rows[0].deal_id) {
